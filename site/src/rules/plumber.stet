@@ -43,8 +43,14 @@ pub spec fn is_cheapest(shell: Shell, pipes: Pipes, start: Spot, answer: Run?) -
   }
 }
 
+// No run could reach the trap from here, even in a house that had no pipes yet.
+pub spec fn is_cut_off(shell: Shell, start: Spot) -> Bool {
+  every spots: List<Spot> { not is_run(shell, Map(), start, spots) }
+}
+
 pub fn cheapest_run(shell: Shell, pipes: Pipes, start: Spot) -> Run? {
   claim is_cheapest(shell, pipes, start, result)
+  claim if result is none { is_cut_off(shell, start) }
 
   var known = Map<Spot, Run?>()
   search(shell, pipes, start, edit known)
@@ -53,8 +59,17 @@ pub fn cheapest_run(shell: Shell, pipes: Pipes, start: Spot) -> Run? {
 // Pipes only fall, so the best run from a spot is one length and then the best run from below.
 fn search(shell: Shell, pipes: Pipes, start: Spot, edit known: Map<Spot, Run?>) -> Run? {
   proved require every spot, answer in known { is_cheapest(shell, pipes, spot, answer) }
+  proved require every spot, answer in known {
+    if answer is none { is_cut_off(shell, spot) }
+  }
+
   claim every spot, answer in known { is_cheapest(shell, pipes, spot, answer) }
+  claim every spot, answer in known {
+    if answer is none { is_cut_off(shell, spot) }
+  }
+
   claim is_cheapest(shell, pipes, start, result)
+  claim if result is none { is_cut_off(shell, start) }
 
   if is_drained(pipes, start) { return Run { spots: [start], price: 0 } }
   if known.get(start) is some(answer) { return answer }

@@ -2,9 +2,15 @@
 import ./grid {
   Plot, Side, Spot, all_plots, levels_per_storey, plot_at, steps_per_room, top_of_base,
 }
-import ./rooms { Room }
+import ./rooms { Fixture, Room }
 
 pub data Shell { rooms: Map<Plot, Room> = Map(), doorways: Set<Spot> = Set() }
+
+pub fn Shell.fixtures(self) -> List<Fixture> {
+  claim every fixture in result { fixture.drain.level >= top_of_base }
+
+  @rooms.values().flat_map(room => room.fixtures())
+}
 
 // A room needs an empty plot, on the ground or on top of another room.
 pub fn Shell.can_build_on(self, plot: Plot) -> Bool {

@@ -1,0 +1,160 @@
+// A house and its plumbing. Only this file can change them, so its claims hold for every house.
+import ./grid { Plot, Side, Spot, trap }
+import ./plumber { Pipes, Run, cheapest_run, is_cheapest, is_cut_off, is_drained, is_run }
+import ./rooms { Fixture, Room }
+import ./shell { Shell }
+
+// What a player can do. `brick_up` closes the doorway in a plot's right-hand wall.
+pub type Move = add(Room) | brick_up(Plot)
+
+pub type House { pub readonly shell: Shell = Shell {}, pub readonly pipes: Pipes = Map() }
+  // Every pipe empties into another pipe, or into the trap.
+  claim every _, to in @pipes { is_drained(@pipes, to) }
+  // Every pipe is one that the building allows.
+  claim every from, to in @pipes { @shell.can_lay(from, to) }
+
+pub fn House.new() -> House { House {} }
+
+pub fn House.rooms(self) -> List<Room> { @shell.rooms.values() }
+
+pub fn House.is_working(self, fixture: Fixture) -> Bool { @pipes.has(fixture.drain) }
+
+// What all the pipes cost, in cents.
+pub fn House.bill(self) -> Int {
+  var cents = 0
+  for from, to in @pipes { cents += plumber.price_of_length(from, to) }
+  cents
+}
+
+// The spots that water passes through from `start`, until the pipes end.
+pub fn House.way_down(self, start: Spot) -> List<Spot> {
+  claim result.first() == start
+
+  // Water that enters any pipe reaches the trap, and so the sewer.
+  claim if @pipes.has(start) { result.last() == trap }
+
+  // It goes by connected pipes, downhill all the way, and never through a doorway.
+  claim every i in 1..result.size { @pipes.get(result[i - 1]) == result[i] }
+  claim every i in 1..result.size { result[i].level < result[i - 1].level }
+  claim if @pipes.has(start) {
+    every spot in result { not @shell.doorways.has(spot) }
+  }
+
+  next = @pipes.get(start) else return [start]
+  [start] + @way_down(next)
+}
+
+pub fn House.allows(self, move: Move) -> Bool {
+  match move {
+    :add(room) => @shell.can_build_on(room.plot)
+    :brick_up(plot) => @shell.doorways.has(plot.wall(:right))
+  }
+}
+
+// Makes the move and calls the plumber. Returns the runs that he laid, in order, or none if the
+// move isn't allowed.
+pub fn House.make(edit self, move: Move) -> List<Run>? {
+  claim (result is not none) == (old self).allows(move)
+  claim if result is none { identical(self, old self) }
+
+  // Existing pipes are left alone.
+  claim every from, to in old @pipes { @pipes.get(from) == to }
+
+  // A fixture is left out of order only if no pipe at all could take it to the trap.
+  claim if result is not none {
+    every fixture in @shell.fixtures() { @is_working(fixture) or is_cut_off(@shell, fixture.drain) }
+  }
+
+  if not @allows(move) { return none }
+  match move {
+    :add(room) => @add_room(room)
+    :brick_up(plot) => _ = @shell.doorways.swap_remove(plot.wall(:right))
+  }
+
+  @plumb_all(@waiting_fixtures())
+}
+
+// The carpenter cuts a doorway to each neighbor, unless there's a pipe in that wall.
+fn House.add_room(edit self, room: Room) {
+  claim identical(@pipes, old @pipes)
+
+  @shell.rooms[room.plot] = room
+  for side in Side.all {
+    wall = room.plot.wall(side)
+    if @shell.has_room_beside(room.plot, side) and not @pipes.has(wall) {
+      @shell.doorways.add(wall)
+    }
+  }
+}
+
+// The dearest run comes first, so that the others can fall into it on its way.
+fn House.waiting_fixtures(self) -> List<Fixture> {
+  claim every fixture in @shell.fixtures() { @is_working(fixture) or result.has(fixture) }
+
+  @shell.fixtures()
+    .filter(fixture => not @is_working(fixture))
+    .sorted_by(fixture => -(cheapest_run(@shell, @pipes, fixture.drain)?.price else 0))
+}
+
+fn House.plumb_all(edit self, fixtures: [Fixture]) -> List<Run> {
+  claim identical(@shell, old @shell)
+  claim every from, to in old @pipes { @pipes.get(from) == to }
+  claim every fixture in fixtures {
+    is_drained(@pipes, fixture.drain) or is_cut_off(@shell, fixture.drain)
+  }
+
+  var runs = List<Run>()
+  for i, fixture in fixtures {
+    invariant identical(@shell, old @shell)
+    invariant every done in fixtures[..i] {
+      is_drained(@pipes, done.drain) or is_cut_off(@shell, done.drain)
+    }
+
+    if @plumb(fixture.drain) is some(run) { runs.push(run) }
+  }
+
+  runs
+}
+
+// All new pipe comes from here.
+fn House.plumb(edit self, drain: Spot) -> Run? {
+  claim is_cheapest(old @shell, old @pipes, drain, result)
+  claim is_drained(@pipes, drain) or is_cut_off(@shell, drain)
+  claim identical(@shell, old @shell)
+  claim every from, to in old @pipes { @pipes.get(from) == to }
+
+  // He lays the whole of that run, and nothing else.
+  claim if result is some(run) {
+    is_laid(@pipes, run.spots)
+      and every from, _ in @pipes { (old @pipes).has(from) or run.spots.has(from) }
+  } else {
+    identical(@pipes, old @pipes)
+  }
+
+  run = try cheapest_run(@shell, @pipes, drain)
+  @lay(run.spots)
+  run
+}
+
+spec fn is_laid(pipes: Pipes, spots: [Spot]) -> Bool {
+  every i in 1..spots.size { pipes.get(spots[i - 1]) == spots[i] }
+}
+
+// The run is laid from the bottom up, so that no pipe is ever left with an open end.
+fn House.lay(edit self, spots: [Spot]) {
+  proved require spots.size > 0 and is_run(@shell, @pipes, spots[0], spots)
+  claim identical(@shell, old @shell)
+  claim every from, to in old @pipes { @pipes.get(from) == to }
+  claim is_laid(@pipes, spots) and is_drained(@pipes, spots[0])
+  claim every from, _ in @pipes { (old @pipes).has(from) or spots.has(from) }
+  claim every from, _ in @pipes { (old @pipes).has(from) or from.level <= spots[0].level }
+
+  if spots.size == 1 { return }
+  @lay(spots[1..])
+  prove every i in 2..spots.size {
+    @pipes.get(spots[1..][i - 2]) == spots[1..][i - 1] and @pipes.get(spots[i - 1]) == spots[i]
+  }
+
+  prove not @pipes.has(spots[0])
+  @pipes[spots[0]] = spots[1]
+}
