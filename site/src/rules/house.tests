@@ -1,14 +1,4 @@
-import ./rooms { Kind }
-
-fn add(kind: Kind, column: Int, storey: Int, side: Side = :left) -> Move {
-  :add(Room { plot: Plot { column, storey }, kind, side })
-}
-
-fn house_of(moves: [Move]) -> House {
-  var house = House()
-  for move in moves { _ = house.make(move) else panic("the move isn't allowed") }
-  house
-}
+import ./helpers { add, house_of }
 
 fn prices(runs: List<Run>?) -> List<Int> { (runs else []).map(run => run.price) }
 

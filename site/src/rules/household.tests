@@ -1,0 +1,42 @@
+import ./helpers { add }
+
+const kitchen = Plot { column: 2, storey: 0 }
+const bathroom = Plot { column: 3, storey: 0 }
+
+fn two_sinks() -> Household {
+  var household = Household()
+  _ = household.make(add(:kitchen, 2, 0))
+  _ = household.make(add(:bathroom, 3, 0))
+  household
+}
+
+test "a ring rolls to the trap, stays there, and only then can be recovered" {
+  var household = two_sinks()
+  expect household.drop_ring(kitchen)
+  expect household.place_of_ring(kitchen) == :in_pipe(Spot { across: 9, level: 10 })
+  for _ in 0..10 {
+    expect household.open_trap() is none
+    household.roll_ring()
+  }
+
+  expect household.place_of_ring(kitchen) == :in_trap
+  household.roll_ring()
+  expect household.open_trap() == kitchen
+  expect household.place_of_ring(kitchen) == :on_finger
+  expect household.open_trap() is none
+}
+
+test "only one ring is lost at a time" {
+  var household = two_sinks()
+  expect household.drop_ring(kitchen)
+  expect not household.drop_ring(kitchen)
+  expect not household.drop_ring(bathroom)
+  expect household.place_of_ring(bathroom) == :on_finger
+}
+
+test "a ring can't go down a sink that's missing or out of order" {
+  var household = Household()
+  for column in 0..5 { _ = household.make(add(:parlor, column, 0)) }
+  _ = household.make(add(:kitchen, 2, 1))
+  for storey in 0..3 { expect not household.drop_ring(Plot { column: 2, storey }) }
+}
