@@ -1,0 +1,29 @@
+// The state of the page: the house that's being built.
+import ./rules/grid { Plot, Side }
+import ./rules/house { Move }
+import ./rules/household { Household }
+import ./rules/rooms { Kind, Room }
+
+pub var household = built_by(show_home())
+pub live house = @household.house
+
+// The house that a newcomer finds.
+fn show_home() -> List<Move> {
+  [
+    add(:kitchen, 1, 0, :left),
+    add(:parlor, 2, 0, :left),
+    add(:bedroom, 3, 0, :right),
+    add(:bedroom, 1, 1, :left),
+    add(:bathroom, 2, 1, :right),
+  ]
+}
+
+fn add(kind: Kind, column: Int, storey: Int, side: Side) -> Move {
+  :add(Room { plot: Plot { column, storey }, kind, side })
+}
+
+fn built_by(moves: [Move]) -> Household {
+  var built = Household()
+  for move in moves { _ = built.make(move) }
+  built
+}

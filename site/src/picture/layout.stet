@@ -1,0 +1,58 @@
+// Where things are in the picture. The origin is the left end of the ground floor, and y grows
+// downward.
+import ../rules/grid { Level, Plot, Spot, columns, levels_per_storey, steps_per_room, top_of_base }
+import ../rules/rooms { Room }
+
+const step_width = 56
+const fall_in_floor = 6
+const fall_in_base = 9
+
+// The gap between the face of a floor and the nearest pipe inside it.
+const clearance = 8
+
+pub const room_width = step_width * steps_per_room
+pub const room_height = 132
+pub const floor_thickness = 2 * clearance + (levels_per_storey - 2) * fall_in_floor
+pub const storey_height = room_height + floor_thickness
+pub const site_width = columns * room_width
+
+pub data Point { x: F64, y: F64 }
+
+pub fn Point.plus(self, x: F64, y: F64) -> Point { Point { x: @x + x, y: @y + y } }
+
+// The transform that puts a drawing's origin here.
+pub fn Point.translation(self) -> Text { "translate({@coordinates()})" }
+
+pub fn Point.coordinates(self) -> Text { "{@x.to_fixed(1)} {@y.to_fixed(1)}" }
+
+fn y_of(level: Level) -> Int {
+  if level <= top_of_base { return clearance + (top_of_base - level) * fall_in_base }
+  floorboards = -((level - top_of_base - 1) / levels_per_storey * storey_height)
+  match (level - top_of_base - 1) % levels_per_storey {
+    0 => floorboards - room_height / 2
+    row => floorboards - room_height - clearance - (row - 1) * fall_in_floor
+  }
+}
+
+// A pipe that runs downhill is also drawn downhill.
+pub proof fn lower_is_drawn_lower(high: Level, low: Level) {
+  claim if low < high { y_of(low) > y_of(high) }
+}
+
+pub fn point_of(spot: Spot) -> Point {
+  Point { x: F64(spot.across * step_width), y: F64(y_of(spot.level)) }
+}
+
+// Where the plot's floor meets the middle of its left wall.
+pub fn corner_of(plot: Plot) -> Point {
+  Point { x: F64(plot.column * room_width), y: F64(-plot.storey * storey_height) }
+}
+
+// A room is drawn from its bottom left corner, furnished on the left. This puts it in its place.
+pub fn placement_of(room: Room) -> Text {
+  corner = corner_of(room.plot)
+  match room.side {
+    :left => corner.translation()
+    :right => "{corner.plus(F64(room_width), 0.0).translation()} scale(-1 1)"
+  }
+}

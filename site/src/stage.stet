@@ -1,0 +1,14 @@
+// The picture of the house, put together from back to front.
+import ./game
+import ./picture/pipework { Pipework, Trap }
+import ./picture/scenery { Scenery }
+import ./picture/woodwork { Woodwork }
+
+pub view Stage() {
+  <svg class="picture" viewBox="-80 -560 1280 790" role="group" aria-label="The dollhouse">
+    <Scenery/>
+    <Woodwork house={game.house}/>
+    <Pipework pipes={game.house.pipes}/>
+    <Trap/>
+  </svg>
+}
