@@ -74,3 +74,8 @@ body {
   letter-spacing: 0.16em;
   text-transform: uppercase;
 }
+
+.wallpaper-bathroom { fill: url(#bathroom-paper) }
+.wallpaper-kitchen { fill: url(#kitchen-paper) }
+.wallpaper-parlor { fill: url(#parlor-paper) }
+.wallpaper-bedroom { fill: url(#bedroom-paper) }
