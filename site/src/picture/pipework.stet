@@ -17,7 +17,15 @@ fn junctions(pipes: Pipes) -> List<Spot> {
   inlets.keys()
 }
 
+// A pipe that no other feeds is a fixture's drain, so it gets a stub up through the floorboards.
+fn stubs(pipes: Pipes) -> Text {
+  fed = Set.of(pipes.values())
+  drains = pipes.keys().filter(spot => not fed.has(spot)).map(point_of)
+  drains.map(drain => line_between(drain.plus(0.0, -6.0), drain)).join("")
+}
+
 pub view Pipework(pipes: Pipes) {
+  <Copper path={stubs(pipes)}/>
   <g class="pipes">
     <Copper path={path_of(pipes)}/>
     for spot in junctions(pipes) key spot {

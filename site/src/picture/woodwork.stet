@@ -29,7 +29,7 @@ pub view Woodwork(house: House) {
   // Each layer is finished before the next, so that the hollows of neighboring rooms join up.
   <g class="inked">
     for plot in @plots key plot {
-      if is_roofed(house, plot) { <Roof plot={plot}/> }
+      if is_roofed(house, plot) { <Roof house={house} plot={plot}/> }
     }
   </g>
   <g class="inked" fill="#fbf0d9">
@@ -72,9 +72,9 @@ view Timber(plot: Plot, has_ceiling: Bool, inset: Int) {
     for middle in [0, room_width] {
       <rect
         x={middle - @half_wall}
-        y={-room_height - 2 * inset}
+        y={-room_height - inset}
         width={2 * @half_wall}
-        height={room_height + 4 * inset}
+        height={room_height + 3 * inset}
       />
     }
     if has_ceiling {
@@ -88,14 +88,19 @@ view Timber(plot: Plot, has_ceiling: Bool, inset: Int) {
   </g>
 }
 
-view Roof(plot: Plot) {
-  <g transform={corner_of(plot).plus(0.0, -F64(room_height)).translation()}>
+// A roof has eaves where the house ends, and runs straight on where there's a room next door.
+view Roof(house: House, plot: Plot) {
+  live height = if is_ceiling_open(house, plot) { storey_height } else { room_height }
+  live left_edge = if house.shell.has_room_beside(plot, :left) { "M0-6V-68" } else { "M-18-6Q4-26 6-68" }
+  live right_edge = if house.shell.has_room_beside(plot, :right) { "H224V-6" } else { "H218Q220-26 242-6" }
+
+  <g transform={corner_of(plot).plus(0.0, -F64(@height)).translation()}>
     if (plot.column + plot.storey) % 2 == 0 {
       <rect x="166" y="-94" width="22" height="30" fill="url(#bricks)"/>
       <rect x="162" y="-100" width="30" height="7" rx="2" fill="#fbf0d9"/>
     }
-    <path d="M-18-6Q8-26 14-68H210Q216-26 242-6z" fill="url(#shingles)"/>
-    <rect x="8" y="-74" width="208" height="7" rx="3" fill="#fbf0d9"/>
+    <path d="{@left_edge}{@right_edge}z" fill="url(#shingles)"/>
+    <rect y="-74" width={room_width} height="7" rx="2" fill="#fbf0d9"/>
     <rect x="-21" y="-9" width="266" height="9" rx="3" fill="#fbf0d9"/>
     <circle cx="112" cy="-38" r="18" fill="#fbf0d9"/>
     <circle cx="112" cy="-38" r="12.5" fill="#ffdf8e"/>
