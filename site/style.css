@@ -79,3 +79,6 @@ body {
 .wallpaper-kitchen { fill: url(#kitchen-paper) }
 .wallpaper-parlor { fill: url(#parlor-paper) }
 .wallpaper-bedroom { fill: url(#bedroom-paper) }
+
+.hotspot { cursor: pointer }
+.hotspot:focus:not(:focus-visible) { outline: none }

@@ -1,9 +1,13 @@
 // The Dollhouse Plumber: stack rooms, watch the drains go in, and follow a lost ring down them.
+import widgets/dialog
 import ./stage { Stage }
+import ./tray { Tray }
 
 view Page() {
   <main class="workshop light">
     <header class="masthead"><h1>"The Dollhouse Plumber"</h1></header>
+    <Tray/>
     <div class="stage"><Stage/></div>
+    <dialog.ConfirmDialog/>
   </main>
 }

@@ -4,8 +4,25 @@ import ./rules/house { Move }
 import ./rules/household { Household }
 import ./rules/rooms { Kind, Room }
 
+// The plumber always does the same thing, so the moves are enough to rebuild the house.
+pub var moves = show_home()
 pub var household = built_by(show_home())
 pub live house = @household.house
+
+pub fn make(move: Move) {
+  _ = @household.make(move) else return
+  @moves.push(move)
+}
+
+pub fn take_back() {
+  _ = @moves.pop()
+  @household = built_by(@moves)
+}
+
+pub fn start_over() {
+  @moves = []
+  @household = Household()
+}
 
 // The house that a newcomer finds.
 fn show_home() -> List<Move> {

@@ -1,5 +1,6 @@
 // The picture of the house, put together from back to front.
 import ./game
+import ./offers { Offers }
 import ./picture/interiors { Interior, Wallpapers }
 import ./picture/layout { placement_of }
 import ./picture/pipework { Pipework, Trap }
@@ -7,7 +8,7 @@ import ./picture/scenery { Scenery }
 import ./picture/woodwork { Woodwork }
 
 pub view Stage() {
-  <svg class="picture" viewBox="-80 -560 1280 790" role="group" aria-label="The dollhouse">
+  <svg class="picture" viewBox="-80 -860 1280 1090" role="group" aria-label="The dollhouse">
     <Wallpapers/>
     <Scenery/>
     for room in game.house.rooms() key room.plot {
@@ -16,5 +17,6 @@ pub view Stage() {
     <Woodwork house={game.house}/>
     <Pipework pipes={game.house.pipes}/>
     <Trap/>
+    <Offers/>
   </svg>
 }

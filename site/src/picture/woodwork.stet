@@ -91,8 +91,17 @@ view Timber(plot: Plot, has_ceiling: Bool, inset: Int) {
 // A roof has eaves where the house ends, and runs straight on where there's a room next door.
 view Roof(house: House, plot: Plot) {
   live height = if is_ceiling_open(house, plot) { storey_height } else { room_height }
-  live left_edge = if house.shell.has_room_beside(plot, :left) { "M0-6V-68" } else { "M-18-6Q4-26 6-68" }
-  live right_edge = if house.shell.has_room_beside(plot, :right) { "H224V-6" } else { "H218Q220-26 242-6" }
+  live left_edge = if house.shell.has_room_beside(plot, :left) {
+    "M0-6V-68"
+  } else {
+    "M-18-6Q4-26 6-68"
+  }
+
+  live right_edge = if house.shell.has_room_beside(plot, :right) {
+    "H224V-6"
+  } else {
+    "H218Q220-26 242-6"
+  }
 
   <g transform={corner_of(plot).plus(0.0, -F64(@height)).translation()}>
     if (plot.column + plot.storey) % 2 == 0 {

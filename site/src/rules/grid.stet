@@ -45,6 +45,9 @@ pub fn all_plots() -> List<Plot> {
   List.filled_by(columns * storeys, i => Plot { column: i % columns, storey: i / columns })
 }
 
+// Plots are named like apartments, from 1A at the bottom left to 4E at the top right.
+pub fn Plot.name(self) -> Text { "{@storey + 1}{Char("ABCDE"[@column])}" }
+
 pub fn Plot.beside(self, side: Side) -> Plot? {
   plot_at(if side == :left { @column - 1 } else { @column + 1 }, @storey)
 }

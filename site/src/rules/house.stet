@@ -19,6 +19,10 @@ pub fn House.rooms(self) -> List<Room> { @shell.rooms.values() }
 
 pub fn House.is_working(self, fixture: Fixture) -> Bool { @pipes.has(fixture.drain) }
 
+pub fn House.out_of_order(self) -> List<Fixture> {
+  @shell.fixtures().filter(fixture => not @is_working(fixture))
+}
+
 // What all the pipes cost, in cents.
 pub fn House.bill(self) -> Int {
   var cents = 0
@@ -91,9 +95,7 @@ fn House.add_room(edit self, room: Room) {
 fn House.waiting_fixtures(self) -> List<Fixture> {
   claim every fixture in @shell.fixtures() { @is_working(fixture) or result.has(fixture) }
 
-  @shell.fixtures()
-    .filter(fixture => not @is_working(fixture))
-    .sorted_by(fixture => -(cheapest_run(@shell, @pipes, fixture.drain)?.price else 0))
+  @out_of_order().sorted_by(fixture => -(cheapest_run(@shell, @pipes, fixture.drain)?.price else 0))
 }
 
 fn House.plumb_all(edit self, fixtures: [Fixture]) -> List<Run> {

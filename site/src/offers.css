@@ -1,0 +1,40 @@
+.outline {
+  fill: #ffffff55;
+  stroke: #55847e;
+  stroke-dasharray: 7 7;
+  stroke-linecap: round;
+  stroke-width: 2;
+}
+
+.plus {
+  stroke: #55847e;
+  stroke-linecap: round;
+  stroke-width: 5;
+}
+
+.price-tag rect { fill: var(--paper); stroke: #55847e }
+.price-tag text { fill: var(--ink); font: 700 17px var(--font-heading) }
+.stranding rect { fill: var(--berry); stroke: none }
+.stranding text { fill: white }
+
+.planned-edge,
+.planned {
+  fill: none;
+  stroke-linecap: round;
+}
+
+.planned-edge { stroke: #1f5b78; stroke-width: 8 }
+.planned { stroke: #d6f3ff; stroke-dasharray: 4 7; stroke-width: 3.5 }
+
+/* An offer shows what it would build while it has the pointer or the keyboard's focus. */
+.preview {
+  display: none;
+  pointer-events: none;
+}
+
+.offer:has(:focus-visible) .preview { display: inline }
+
+@media (hover: hover) {
+  .offer:hover .preview { display: inline }
+  .offer:hover .outline { fill: transparent }
+}

@@ -1,0 +1,87 @@
+// The places where the chosen tool can be used, each with the plumber's quote.
+import ./game
+import ./picture/hotspot { Hotspot }
+import ./picture/interiors { Interior }
+import ./picture/layout { corner_of, placement_of, room_height, room_width }
+import ./picture/pipework { path_of }
+import ./rules/grid { Plot }
+import ./rules/quote { Quote, quote_for }
+import ./rules/rooms { Room }
+import ./tray
+
+pub view Offers() {
+  match tray.tool {
+    // The key keeps the focus in its column, so that Enter goes on stacking rooms.
+    :room(kind) => for plot in game.house.shell.free_plots() key plot.column {
+      <RoomOffer room={Room { plot, kind, side: tray.side }}/>
+    }
+    :bricks => for plot in game.house.shell.rooms.keys() key plot {
+      if game.house.allows(:brick_up(plot)) { <BrickOffer plot={plot}/> }
+    }
+  }
+}
+
+view RoomOffer(room: Room) {
+  live quote = quote_for(game.house, :add(room))
+
+  <g class="offer" data-plot={room.plot.name()}>
+    <g class="preview">
+      <g opacity="0.8" transform={placement_of(room)}><Interior kind={room.kind}/></g>
+      <PlannedPipes quote={@quote}/>
+    </g>
+    <Hotspot
+      label="Build on {room.plot.name()}"
+      aria-description={words_for(@quote)}
+      transform={corner_of(room.plot).translation()}
+      on.press={game.make(:add(room))}
+    >
+      <rect
+        class="outline"
+        x="16"
+        y={2 - room_height}
+        width={room_width - 32}
+        height={room_height - 14}
+        rx="12"
+      />
+      <path class="plus" d="M112-104v28M98-90h28"/>
+      <PriceTag quote={@quote} x={112} y={-52}/>
+    </Hotspot>
+  </g>
+}
+
+view BrickOffer(plot: Plot) {
+  live quote = quote_for(game.house, :brick_up(plot))
+
+  <g class="offer" data-plot={plot.name()}>
+    <g class="preview"><PlannedPipes quote={@quote}/></g>
+    <Hotspot
+      label="Brick up the doorway right of {plot.name()}"
+      transform={corner_of(plot).plus(F64(room_width), 0.0).translation()}
+      on.press={game.make(:brick_up(plot))}
+    >
+      <rect class="outline" x="-34" y="-108" width="68" height="114" rx="12"/>
+      <path class="preview" d="M-13 0v-80a13 13 0 0 1 26 0V0z" fill="url(#bricks)"/>
+      if @quote.stranded < 0 { <PriceTag quote={@quote} x={0} y={-114}/> }
+    </Hotspot>
+  </g>
+}
+
+view PlannedPipes(quote: Quote) {
+  <path class="planned-edge" d={path_of(quote.new_pipes)}/>
+  <path class="planned" d={path_of(quote.new_pipes)}/>
+}
+
+view PriceTag(quote: Quote, x: Int, y: Int) {
+  live width = 22 + 9 * words_for(quote).char_count()
+
+  <g class="price-tag" class.stranding={quote.stranded > 0} transform="translate({x} {y})">
+    <rect x={-@width / 2} y="-14" width={@width} height="28" rx="14"/>
+    <text y="6">{words_for(quote)}</text>
+  </g>
+}
+
+fn words_for(quote: Quote) -> Text {
+  if quote.stranded > 0 { return "{quote.stranded} won't drain" }
+  if quote.stranded < 0 { return "Mends {-quote.stranded} for {quote.price}¢" }
+  if quote.price == 0 { "No pipes" } else { "{quote.price}¢" }
+}

@@ -1,0 +1,28 @@
+// Things that a player does, for the page tests to share.
+import test_tabs { BrowserTab, css, open_tab }
+
+pub fn open_empty_site() -> BrowserTab {
+  tab = open_tab("/")
+  tab.click("Start over")
+  tab.click("Take it down")
+  tab
+}
+
+pub fn build(tab: BrowserTab, kind: Str, plots: Str) {
+  tab.click(kind)
+  for plot in plots.words() { tab.click("Build on {plot}") }
+}
+
+pub fn drawn_pipes(tab: BrowserTab) -> List<Text> {
+  lengths_in(tab.attribute(css(".pipes .copper"), "d"))
+}
+
+// Each length of pipe in an SVG path, such as "56.0 8.0L112.0 17.0".
+pub fn lengths_in(path: Text?) -> List<Text> {
+  var lengths = List<Text>()
+  for length in (path else "").split('M') {
+    if not length.is_empty() { lengths.push(length) }
+  }
+
+  lengths.sorted()
+}

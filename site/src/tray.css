@@ -1,0 +1,51 @@
+.tray {
+  grid-area: tray;
+  display: flex;
+  flex-wrap: wrap;
+  align-items: center;
+  justify-content: center;
+  gap: 0.6rem 1.5rem;
+  padding: 0.75rem;
+  border: solid var(--card-edge);
+  border-width: 2px 2px 0 0;
+  background: #f5e8cd;
+}
+
+.room-cards {
+  display: grid;
+  flex: 0 1 32rem;
+  grid-template-columns: repeat(4, minmax(0, 1fr));
+  gap: 0.6rem;
+}
+
+.room-card {
+  position: relative;
+  display: grid;
+  grid-template-columns: 100%;
+  gap: 0.15rem;
+  height: auto;
+  padding: 0.3rem 0.3rem 0.2rem;
+  font: 700 1rem var(--font-heading);
+  text-transform: capitalize;
+}
+
+.room-card svg {
+  width: 100%;
+  height: auto;
+  border-radius: 6px;
+  transition: scale 0.25s;
+}
+
+.flipped { scale: -1 1 }
+
+.tools {
+  display: grid;
+  grid-template-columns: 1fr 1fr;
+  gap: 0.5rem;
+}
+
+button[aria-pressed="true"] {
+  border-color: var(--berry);
+  background: var(--berry);
+  color: white;
+}

@@ -1,0 +1,61 @@
+// The tray of rooms and tools under the picture.
+import icons { Icon }
+import widgets/dialog
+import ./game
+import ./picture/interiors { Interior }
+import ./rules/grid { Side }
+import ./rules/rooms { Kind }
+
+pub type Tool = room(Kind) | bricks
+
+pub var tool: Tool = :room(:bathroom)
+pub var side = Side.left
+
+pub fn choose(chosen: Tool) { @tool = chosen }
+pub fn flip() { @side = @side.opposite() }
+
+action ask_to_start_over() {
+  skip if running
+
+  is_sure = await dialog.confirm(
+    "Take the whole house down?",
+    detail: "Every room and pipe goes back in the box.",
+    accept: "Take it down",
+    is_destructive: true,
+  )
+  if is_sure { game.start_over() }
+}
+
+pub view Tray() {
+  <div class="tray">
+    <div class="room-cards" role="group" aria-label="Rooms">
+      for kind in Kind.all { <RoomCard kind={kind}/> }
+    </div>
+    <div class="tools" role="group" aria-label="Tools">
+      <button on.click={flip()}><Icon name={icons.arrow_left_right}/>"Flip"</button>
+      <button aria-pressed={@tool == :bricks} on.click={choose(:bricks)}>
+        <Icon name={icons.brick_wall}/>"Brick up"
+      </button>
+      <button disabled={game.moves.is_empty()} on.click={game.take_back()}>
+        <Icon name={icons.undo_2}/>"Undo"
+      </button>
+      <button disabled={game.moves.is_empty()} on.click={ask_to_start_over()}>
+        <Icon name={icons.rotate_ccw}/>"Start over"
+      </button>
+    </div>
+  </div>
+}
+
+view RoomCard(kind: Kind) {
+  <button
+    class="room-card"
+    aria-label={kind.name}
+    aria-pressed={@tool == :room(kind)}
+    on.click={choose(:room(kind))}
+  >
+    <svg viewBox="8 -132 208 132" class.flipped={@side == :right} aria-hidden="true">
+      <Interior kind={kind}/>
+    </svg>
+    <span>{kind.name}</span>
+  </button>
+}
