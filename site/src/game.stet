@@ -1,4 +1,5 @@
 // The state of the page: the house that's being built.
+import ./picture/shift { Shift }
 import ./rules/grid { Plot, Side }
 import ./rules/house { Move }
 import ./rules/household { Household }
@@ -7,22 +8,34 @@ import ./rules/rooms { Kind, Room }
 // The plumber always does the same thing, so the moves are enough to rebuild the house.
 pub var moves = show_home()
 pub var household = built_by(show_home())
+pub var shift = Shift()
+
 pub live house = @household.house
 
 pub fn make(move: Move) {
-  _ = @household.make(move) else return
+  runs = @household.make(move) else return
   @moves.push(move)
+  @shift.take_on(runs)
 }
 
 pub fn take_back() {
   _ = @moves.pop()
-  @household = built_by(@moves)
+  rebuild()
 }
 
 pub fn start_over() {
   @moves = []
-  @household = Household()
+  rebuild()
 }
+
+fn rebuild() {
+  @household = built_by(@moves)
+  @shift = Shift()
+}
+
+pub live is_still = @shift.is_over()
+
+pub fn advance(seconds: F64) { @shift.advance(seconds) }
 
 // The house that a newcomer finds.
 fn show_home() -> List<Move> {

@@ -20,6 +20,17 @@ pub data Point { x: F64, y: F64 }
 
 pub fn Point.plus(self, x: F64, y: F64) -> Point { Point { x: @x + x, y: @y + y } }
 
+// Goes toward the target as far as `distance` allows, and takes what it used from that. Returns
+// true on arriving.
+pub fn Point.travel(edit self, target: Point, edit distance: F64) -> Bool {
+  (across, down) = (target.x - @x, target.y - @y)
+  gap = (across * across + down * down).sqrt()
+  has_arrived = gap <= distance
+  self = if has_arrived { target } else { @plus(across * distance / gap, down * distance / gap) }
+  distance = max(distance - gap, 0.0)
+  has_arrived
+}
+
 // The transform that puts a drawing's origin here.
 pub fn Point.translation(self) -> Text { "translate({@coordinates()})" }
 

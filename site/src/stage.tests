@@ -1,0 +1,46 @@
+import test_tabs { css, wait }
+import ./steps { build, drawn_pipes, open_empty_site }
+
+with test_tabs
+
+const at_home = "translate(604.0 142.0)"
+
+test "the plumber lays a run from the top down, and then goes home" {
+  tab = open_empty_site()
+  build(tab, "kitchen", "1A")
+  expect drawn_pipes(tab) == []
+  wait(1.5s)
+  expect drawn_pipes(tab).has("56.0 8.0L56.0 17.0")
+  expect not drawn_pipes(tab).has("504.0 89.0L560.0 98.0")
+  expect tab.attribute(css(".plumber"), "transform") != at_home
+  wait(3s)
+  expect drawn_pipes(tab).size == 10 and drawn_pipes(tab).has("504.0 89.0L560.0 98.0")
+  expect tab.attribute(css(".plumber"), "transform") == at_home
+}
+
+test "rooms that are added while he works wait their turn" {
+  tab = open_empty_site()
+  build(tab, "kitchen", "1A")
+  wait(1s)
+  build(tab, "kitchen", "1E")
+  wait(8s)
+  expect drawn_pipes(tab).size == 20
+}
+
+test "Undo while he works leaves no pipe behind" {
+  tab = open_empty_site()
+  build(tab, "kitchen", "1A")
+  wait(1.5s)
+  tab.click("Undo")
+  wait(5s)
+  expect drawn_pipes(tab) == [] and tab.attribute(css(".plumber"), "transform") == at_home
+}
+
+test "the camera draws back as the house grows" {
+  tab = open_empty_site()
+  wait(3s)
+  expect tab.attribute(css(".picture"), "viewBox") == "-70.0 -254.0 1260.0 480.0"
+  build(tab, "parlor", "1A 2A 3A 4A")
+  wait(3s)
+  expect tab.attribute(css(".picture"), "viewBox") == "-70.0 -806.0 1260.0 1032.0"
+}
