@@ -18,6 +18,14 @@ body {
   color: var(--ink);
 }
 
+button:where(:not(.primary, .danger, .ghost)) {
+  border: 1px solid var(--card-edge);
+  background: #fffdf7;
+  color: var(--ink);
+}
+
+button:where(:not(.primary, .danger, :disabled):hover) { border-color: var(--berry) }
+
 /* The frame of the page. */
 
 .workshop {

@@ -1,5 +1,6 @@
 // The Dollhouse Plumber: stack rooms, watch the drains go in, and follow a lost ring down them.
 import widgets/dialog
+import ./notebook { Notebook }
 import ./stage { Stage }
 import ./tray { Tray }
 
@@ -8,6 +9,7 @@ view Page() {
     <header class="masthead"><h1>"The Dollhouse Plumber"</h1></header>
     <Tray/>
     <div class="stage"><Stage/></div>
+    <Notebook/>
     <dialog.ConfirmDialog/>
   </main>
 }

@@ -1,5 +1,6 @@
 // The state of the page: the house that's being built.
 import ./picture/shift { Shift }
+import ./residents { residents_of }
 import ./rules/grid { Plot, Side }
 import ./rules/house { Move }
 import ./rules/household { Household }
@@ -11,6 +12,9 @@ pub var household = built_by(show_home())
 pub var shift = Shift()
 
 pub live house = @household.house
+
+// Those with a complaint come first, and then the newest arrivals.
+pub live dolls = residents_of(@house).reversed().sorted_by(doll => not doll.is_cross())
 
 pub fn make(move: Move) {
   runs = @household.make(move) else return

@@ -4,6 +4,7 @@ import ./game
 import ./offers { Offers }
 import ./picture/interiors { Interior, Wallpapers }
 import ./picture/layout { placement_of }
+import ./picture/occupant { Occupant, OutOfOrderSign, SpeechBubble }
 import ./picture/pipework { Pipework, Trap }
 import ./picture/scenery { Scenery }
 import ./picture/tradesman { Tradesman }
@@ -34,7 +35,31 @@ pub view Stage() {
     <Woodwork house={game.house}/>
     <Pipework pipes={game.shift.laid_part(game.house.pipes)}/>
     <Trap/>
+    for doll in game.dolls key doll.room.plot { <Occupant resident={doll}/> }
+    for fixture in game.house.out_of_order() key fixture.drain {
+      <OutOfOrderSign fixture={fixture}/>
+    }
+    if not game.shift.has_work() { <Chatter/> }
     <Offers/>
     <Tradesman shift={game.shift}/>
   </svg>
+}
+
+// The dolls take turns to speak, starting again whenever the house changes.
+view Chatter() {
+  var turn = 0
+
+  task take_turns {
+    restart on game.moves
+
+    @turn = 0
+    loop {
+      await sleep(5s)
+      @turn += 1
+    }
+  }
+
+  if not game.dolls.is_empty() {
+    <SpeechBubble key={@turn} speaker={game.dolls[@turn % game.dolls.size]}/>
+  }
 }

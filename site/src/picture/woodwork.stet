@@ -91,17 +91,10 @@ view Timber(plot: Plot, has_ceiling: Bool, inset: Int) {
 // A roof has eaves where the house ends, and runs straight on where there's a room next door.
 view Roof(house: House, plot: Plot) {
   live height = if is_ceiling_open(house, plot) { storey_height } else { room_height }
-  live left_edge = if house.shell.has_room_beside(plot, :left) {
-    "M0-6V-68"
-  } else {
-    "M-18-6Q4-26 6-68"
-  }
-
-  live right_edge = if house.shell.has_room_beside(plot, :right) {
-    "H224V-6"
-  } else {
-    "H218Q220-26 242-6"
-  }
+  live left_eave = if house.shell.has_room_beside(plot, :left) { 0 } else { 21 }
+  live right_eave = if house.shell.has_room_beside(plot, :right) { 0 } else { 21 }
+  live left_edge = if @left_eave == 0 { "M0-6V-68" } else { "M-18-6Q4-26 6-68" }
+  live right_edge = if @right_eave == 0 { "H224V-6" } else { "H218Q220-26 242-6" }
 
   <g transform={corner_of(plot).plus(0.0, -F64(@height)).translation()}>
     if (plot.column + plot.storey) % 2 == 0 {
@@ -110,7 +103,14 @@ view Roof(house: House, plot: Plot) {
     }
     <path d="{@left_edge}{@right_edge}z" fill="url(#shingles)"/>
     <rect y="-74" width={room_width} height="7" rx="2" fill="#fbf0d9"/>
-    <rect x="-21" y="-9" width="266" height="9" rx="3" fill="#fbf0d9"/>
+    <rect
+      x={-@left_eave}
+      y="-9"
+      width={@left_eave + room_width + @right_eave}
+      height="9"
+      rx="3"
+      fill="#fbf0d9"
+    />
     <circle cx="112" cy="-38" r="18" fill="#fbf0d9"/>
     <circle cx="112" cy="-38" r="12.5" fill="#ffdf8e"/>
     <path d="M112-50v24M100-38h24"/>

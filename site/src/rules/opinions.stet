@@ -8,7 +8,7 @@ pub type Complaint =
   | gurgling_behind_bed
   | gurgling_under_bed
   | no_doorway
-  | too_many_stacks
+  | too_many_downpipes
 
 pub type Opinion = complains(Complaint) | content | admires
 
@@ -34,7 +34,7 @@ fn complaint_in(house: House, room: Room) -> Complaint? {
     }
     :bedroom => noise_in(house, room)
     :parlor if lacks_doorway(house, room) => :no_doorway
-    :parlor => if stacks(house) > 1 { :too_many_stacks } else { none }
+    :parlor => if downpipes(house) > 1 { :too_many_downpipes } else { none }
   }
 }
 
@@ -61,14 +61,14 @@ pub fn lacks_doorway(house: House, room: Room) -> Bool {
 }
 
 // The most pipes that come down through the walls of any one storey.
-pub fn stacks(house: House) -> Int {
+pub fn downpipes(house: House) -> Int {
   in_walls = house.pipes.keys().filter(spot => spot.is_at_wall_height())
   in_walls.map(spot => in_walls.count(other => other.level == spot.level)).max() else 0
 }
 
-// A tidy house has drains enough to share, needs one stack at most, and bothers nobody.
+// A tidy house has drains enough to share, needs one downpipe at most, and bothers nobody.
 pub fn is_tidy(house: House) -> Bool {
   house.rooms().count(room => room.sink() is not none) >= 2
-    and stacks(house) <= 1
+    and downpipes(house) <= 1
     and house.rooms().all(room => complaint_in(house, room) is none)
 }

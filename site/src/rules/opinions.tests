@@ -31,14 +31,14 @@ test "a parlor misses a doorway that a pipe has taken" {
     == [:content, :content, :complains(:no_doorway)]
 }
 
-test "everyone admires one shared stack, and the parlors object to two" {
+test "everyone admires one shared downpipe, and the parlors object to two" {
   tower = [add(:parlor, 0, 0), add(:kitchen, 0, 1), add(:kitchen, 0, 2)]
   expect opinions(tower) == [:admires, :admires, :admires]
   apart = [add(:parlor, 0, 0), add(:kitchen, 0, 1), add(:kitchen, 4, 0), add(:kitchen, 4, 1)]
-  expect opinions(apart) == [:complains(:too_many_stacks), :content, :content, :content]
+  expect opinions(apart) == [:complains(:too_many_downpipes), :content, :content, :content]
 }
 
-test "two stacks aren't tidy, even with no parlor to object" {
+test "two downpipes aren't tidy, even with no parlor to object" {
   apart = [add(:kitchen, 0, 0), add(:kitchen, 0, 1), add(:kitchen, 4, 0), add(:kitchen, 4, 1)]
   expect not is_tidy(house_of(apart)) and not is_tidy(House())
 }

@@ -1,0 +1,47 @@
+import test_tabs { css, wait }
+import ./steps { build, open_empty_site }
+
+with test_tabs
+
+test "an empty site has no bill and no dolls" {
+  tab = open_empty_site()
+  expect tab.texts(css(".figures dd")) == ["0¢", "0 of 0", "0"]
+  expect tab.has_text(css(".notebook"), "Nobody lives here yet.")
+  expect tab.count(css(".speech")) == 0
+}
+
+test "a pipe behind a bed wakes its doll, who is heard first" {
+  tab = open_empty_site()
+  build(tab, "bedroom", "1C")
+  expect tab.count(css(".gurgle")) == 0
+  build(tab, "kitchen", "2C")
+  wait(4s)
+
+  // That's 8¢ through the floor, 10¢ down the wall and 14¢ across the base.
+  expect tab.texts(css(".figures dd")) == ["32¢", "1 of 1", "1"]
+  expect tab.texts(css(".remarks small")) == ["Ottilie, bedroom 1C", "Clara, kitchen 2C"]
+  expect tab.texts(css(".cross q")) == ["There's gurgling behind my bed!"]
+  expect tab.texts(css(".speech text")) == ["There's gurgling", "behind my bed!"]
+  expect tab.count(css(".gurgle")) == 1 and tab.count(css(".heart")) == 0
+  wait(5s)
+  expect tab.texts(css(".speech text")).join(" ") == "What a wide plughole this sink has."
+}
+
+test "everyone admires a tidy house" {
+  tab = open_empty_site()
+  build(tab, "parlor", "1C")
+  build(tab, "kitchen", "2C 3C")
+
+  // The second sink costs 8¢ in its floor, 10¢ in the wall, and 3¢ to slope into the first's drain.
+  expect tab.texts(css(".figures dd")) == ["53¢", "2 of 2", "1"]
+  expect tab.count(css(".admiring")) == 3 and tab.count(css(".heart")) == 3
+}
+
+test "a fixture that can't drain is counted, marked and complained of" {
+  tab = open_empty_site()
+  build(tab, "bedroom", "1A 1B 1C 1D")
+  build(tab, "bathroom", "2B")
+  expect tab.texts(css(".figures dd"))[1] == "2 of 3"
+  expect tab.attribute(css(".out-of-order"), "transform") == "translate(392.0 -210.0)"
+  expect tab.texts(css(".cross q"))[0] == "My bath won't drain! Brick up a doorway below."
+}
