@@ -18,6 +18,9 @@ body {
   color: var(--ink);
 }
 
+h1, h2, p, small { margin: 0 }
+h2 { font-family: var(--font-heading) }
+
 button:where(:not(.primary, .danger, .ghost)) {
   border: 1px solid var(--card-edge);
   background: #fffdf7;
@@ -61,6 +64,25 @@ button:where(:not(.primary, .danger, :disabled):hover) { border-color: var(--ber
   height: 100%;
   user-select: none;
 }
+
+.banner {
+  position: absolute;
+  inset: auto 0.75rem 0.75rem;
+  display: flex;
+  align-items: center;
+  justify-content: space-between;
+  gap: 1rem;
+  max-width: 42rem;
+  margin-inline: auto;
+  padding: 0.6rem 0.7rem 0.6rem 1.1rem;
+  border: 2px solid var(--brass);
+  border-radius: 14px;
+  background: var(--paper);
+  box-shadow: 0 4px 16px #0004;
+}
+
+.banner p { font: italic 1.15rem/1.2 var(--font-heading) }
+.banner button { flex: none }
 
 /* What all the drawings share. */
 

@@ -1,6 +1,7 @@
 // The Dollhouse Plumber: stack rooms, watch the drains go in, and follow a lost ring down them.
 import widgets/dialog
 import ./notebook { Notebook }
+import ./rings { Commentary }
 import ./stage { Stage }
 import ./tray { Tray }
 
@@ -8,7 +9,10 @@ view Page() {
   <main class="workshop light">
     <header class="masthead"><h1>"The Dollhouse Plumber"</h1></header>
     <Tray/>
-    <div class="stage"><Stage/></div>
+    <div class="stage" tabindex="-1">
+      <Stage/>
+      <Commentary/>
+    </div>
     <Notebook/>
     <dialog.ConfirmDialog/>
   </main>

@@ -1,15 +1,27 @@
 // The camera, which glides to whatever there is to see.
 import ./game
-import ./picture/shot { Shot, wide_shot }
+import ./picture/chase { finger_of_doll_in }
+import ./picture/shot { Shot, close_up, wide_shot }
 
 // How quickly the camera closes on its goal, per second.
 const eagerness = 5.0
 
-live goal = wide_shot(game.house.shell.rooms.keys() + game.house.shell.free_plots())
+// For someone who has asked for less motion, it keeps the whole house in view and never glides.
+var is_calm = Window.matches_media("(prefers-reduced-motion: reduce)")
+
+live whole_house = wide_shot(game.house.shell.rooms.keys() + game.house.shell.free_plots())
+
+live subject = if game.reunion is some(room) {
+  some(finger_of_doll_in(room))
+} else {
+  game.chase?.position
+}
+
+live goal = if not @is_calm and @subject is some(point) { close_up(point) } else { @whole_house }
 
 pub var shot: Shot = @goal
 pub live is_still = @shot == @goal
 
 pub fn advance(seconds: F64) {
-  @shot = @shot.toward(@goal, 1.0 - (-eagerness * seconds).exp())
+  @shot = if @is_calm { @goal } else { @shot.toward(@goal, 1.0 - (-eagerness * seconds).exp()) }
 }

@@ -12,6 +12,8 @@ h2 {
   font-size: 1.15rem;
 }
 
+small { color: #73594b }
+
 .figures {
   display: flex;
   justify-content: space-around;
@@ -24,6 +26,13 @@ h2 {
 .figures div { display: block }
 .figures dt { font-size: 0.8rem }
 .figures dd { margin: 0; font: 700 1.5rem var(--font-heading) }
+
+.mischief {
+  display: grid;
+  grid-template-columns: auto 1fr;
+  align-items: center;
+  gap: 0.6rem;
+}
 
 .remarks {
   display: grid;
@@ -44,6 +53,5 @@ h2 {
 
 .remarks svg { grid-row: span 2 }
 .remarks q { font: italic 1rem/1.2 var(--font-heading) }
-.remarks small { color: #73594b }
 .cross { background: #f9dcd5 }
 .admiring { background: #e4eed6 }

@@ -1,12 +1,14 @@
 // The plumber's notebook, beside the picture: his figures, and what the dolls have told him.
+import icons { Icon }
 import ./game
-import ./picture/doll { Head }
+import ./picture/doll { Head, face_for }
 import ./residents { Resident, doll_name, doll_number }
 import ./rules/opinions { downpipes }
 
 pub view Notebook() {
   <aside class="notebook">
     <Figures/>
+    <Mischief/>
     <section>
       <h2>"Overheard"</h2>
       if game.dolls.is_empty() {
@@ -31,12 +33,31 @@ view Figures() {
   </dl>
 }
 
+view Mischief() {
+  <div class="mischief">
+    <button
+      class="primary"
+      disabled={game.is_ring_lost or game.working_sinks.is_empty()}
+      on.click={game.drop_highest_ring()}
+    >
+      <Icon name={icons.gem}/>"Lose a ring"
+    </button>
+    <small>
+      if game.working_sinks.is_empty() {
+        "That takes a working sink."
+      } else {
+        "Or pick any working sink."
+      }
+    </small>
+  </div>
+}
+
 view Remark(resident: Resident) {
   live plot = resident.room.plot
 
   <li class.cross={resident.is_cross()} class.admiring={resident.opinion == :admires}>
     <svg class="inked" viewBox="-19 -21 38 38" aria-hidden="true">
-      <Head number={doll_number(@plot)} opinion={resident.opinion}/>
+      <Head number={doll_number(@plot)} face={face_for(resident.opinion)}/>
     </svg>
     <q>{resident.remark()}</q>
     <small>"{doll_name(@plot)}, {resident.room.kind.name} {@plot.name()}"</small>

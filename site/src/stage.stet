@@ -9,6 +9,7 @@ import ./picture/pipework { Pipework, Trap }
 import ./picture/scenery { Scenery }
 import ./picture/tradesman { Tradesman }
 import ./picture/woodwork { Woodwork }
+import ./rings { Rings, Sinks }
 
 task animate {
   run while not (game.is_still and camera.is_still)
@@ -35,14 +36,30 @@ pub view Stage() {
     <Woodwork house={game.house}/>
     <Pipework pipes={game.shift.laid_part(game.house.pipes)}/>
     <Trap/>
-    for doll in game.dolls key doll.room.plot { <Occupant resident={doll}/> }
+    for doll in game.dolls key doll.room.plot {
+      <Occupant resident={doll} has_lost_ring={game.household.lost?.owner == doll.room.plot}/>
+    }
     for fixture in game.house.out_of_order() key fixture.drain {
       <OutOfOrderSign fixture={fixture}/>
     }
-    if not game.shift.has_work() { <Chatter/> }
-    <Offers/>
+    <Rings/>
+    if not game.is_ring_lost {
+      <Sinks/>
+      <Offers/>
+    }
+    <Speech/>
     <Tradesman shift={game.shift}/>
   </svg>
+}
+
+view Speech() {
+  if game.household.lost is some(ring) and game.house.shell.rooms.get(ring.owner) is some(room) {
+    <SpeechBubble room={room} words="Oh no, oh no, no! My wedding ring!"/>
+  } else if game.reunion is some(room) {
+    <SpeechBubble room={room} words="My ring! Oh, thank you, you clever little man!"/>
+  } else if not game.shift.has_work() {
+    <Chatter/>
+  }
 }
 
 // The dolls take turns to speak, starting again whenever the house changes.
@@ -60,6 +77,7 @@ view Chatter() {
   }
 
   if not game.dolls.is_empty() {
-    <SpeechBubble key={@turn} speaker={game.dolls[@turn % game.dolls.size]}/>
+    speaker = game.dolls[@turn % game.dolls.size]
+    <SpeechBubble key={@turn} room={speaker.room} words={speaker.remark()}/>
   }
 }

@@ -36,10 +36,10 @@ pub view Tray() {
       <button aria-pressed={@tool == :bricks} on.click={choose(:bricks)}>
         <Icon name={icons.brick_wall}/>"Brick up"
       </button>
-      <button disabled={game.moves.is_empty()} on.click={game.take_back()}>
+      <button disabled={not game.can_take_back} on.click={game.take_back()}>
         <Icon name={icons.undo_2}/>"Undo"
       </button>
-      <button disabled={game.moves.is_empty()} on.click={ask_to_start_over()}>
+      <button disabled={not game.can_take_back} on.click={ask_to_start_over()}>
         <Icon name={icons.rotate_ccw}/>"Start over"
       </button>
     </div>

@@ -1,7 +1,7 @@
 // A doll in her room, with the signs of how she's getting on.
 import ../residents { Resident, doll_number }
-import ../rules/rooms { Fixture, Kind }
-import ./doll { Doll, Head }
+import ../rules/rooms { Fixture, Kind, Room }
+import ./doll { Doll, Face, Head, face_for }
 import ./interiors { Quilt }
 import ./layout { corner_of, placement_of, point_of, room_height, room_width }
 
@@ -12,21 +12,22 @@ table distance_from_wall(kind: Kind) -> Int {
   :parlor               => 127
 }
 
-pub view Occupant(resident: Resident) {
+pub view Occupant(resident: Resident, has_lost_ring: Bool) {
+  live face = if has_lost_ring { Face.aghast } else { face_for(resident.opinion) }
   live number = doll_number(resident.room.plot)
   live x = distance_from_wall(resident.room.kind)
 
   <g class="occupant inked" transform={placement_of(resident.room)}>
     if resident.room.kind != :bedroom {
-      <g transform="translate({@x} 0)"><Doll number={@number} opinion={resident.opinion}/></g>
+      <g transform="translate({@x} 0)"><Doll number={@number} face={@face}/></g>
     } else if resident.is_cross() {
       <path d="M30-26l4-22h12l5 22z" fill="#fff3b8"/>
-      <g transform="translate({@x} -56)"><Head number={@number} opinion={resident.opinion}/></g>
+      <g transform="translate({@x} -56)"><Head number={@number} face={@face}/></g>
       <Quilt/>
       <Gurgle is_under={resident.opinion == :complains(:gurgling_under_bed)}/>
     } else {
       <g transform="translate({@x} -39) rotate(-35)">
-        <Head number={@number} opinion={resident.opinion} is_asleep={true}/>
+        <Head number={@number} face={@face} is_asleep={true}/>
       </g>
       <path class="drifting" d="M52-60h6l-6 6h6M63-71h8l-8 8h8" fill="none" stroke-width="1.6"/>
     }
@@ -54,20 +55,18 @@ pub view OutOfOrderSign(fixture: Fixture) {
   </g>
 }
 
-pub view SpeechBubble(speaker: Resident) {
-  live lines = in_two_lines(speaker.remark())
-  live tail = max(distance_from_wall(speaker.room.kind), 48) - room_width / 2
+pub view SpeechBubble(room: Room, words: Str) {
+  live lines = in_two_lines(words)
+  live tail = max(distance_from_wall(room.kind), 48) - room_width / 2
 
   <g
     class="speech"
-    transform={
-      corner_of(speaker.room.plot).plus(F64(room_width / 2), F64(-room_height)).translation()
-    }
+    transform={corner_of(room.plot).plus(F64(room_width / 2), F64(-room_height)).translation()}
   >
     <g
       class="inked"
       fill="#fff"
-      transform={if speaker.room.side == :left { "scale(1 1)" } else { "scale(-1 1)" }}
+      transform={if room.side == :left { "scale(1 1)" } else { "scale(-1 1)" }}
     >
       <rect x="-106" y="-8" width="212" height="48" rx="16"/>
       <path d="M{@tail} 39l-6 18 22-18"/>

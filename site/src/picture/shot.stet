@@ -24,6 +24,8 @@ pub fn wide_shot(plots: [Plot]) -> Shot {
   }
 }
 
+pub fn close_up(middle: Point) -> Shot { Shot { middle, width: 380.0, height: 300.0 } }
+
 // Goes this share of the way to the goal, or all of it once the rest is too small to see.
 pub fn Shot.toward(self, goal: Shot, share: F64) -> Shot {
   Shot {
