@@ -1,15 +1,22 @@
 // The state of the page: the house that's being built.
+import storage
 import ./picture/chase { Chase }
 import ./picture/shift { Shift }
 import ./residents { residents_of }
-import ./rules/grid { Plot, Side }
 import ./rules/house { Move }
 import ./rules/household { Household }
-import ./rules/rooms { Kind, Room }
+import ./rules/plans { read_plan, write_plan }
+import ./rules/rooms { Room }
+import ./saved { Saved }
+
+// The house that a newcomer finds.
+const show_home = "k1Bl-p1Cl-b1Dr-b2Bl-w2Cr"
+
+live slot = storage.slot("dollhouse", Saved {}, on.outside_change: restore())
 
 // The plumber always does the same thing, so the moves are enough to rebuild the house.
-pub var moves = show_home()
-pub var household = built_by(show_home())
+pub var moves: List<Move> = []
+pub var household = Household()
 pub var shift = Shift()
 pub var chase: Chase? = none
 
@@ -32,27 +39,39 @@ pub fn make(move: Move) {
   @moves.push(move)
   @shift.take_on(runs)
   @reunion = none
+  save()
 }
 
 pub fn take_back() {
   if not @can_take_back { return }
-  _ = @moves.pop()
-  rebuild()
+  rebuild(@moves[..@moves.size - 1].list())
+  save()
 }
 
 pub fn start_over() {
   if not @can_take_back { return }
-  @moves = []
-  rebuild()
+  rebuild([])
+  save()
 }
 
-fn rebuild() {
-  @household = built_by(@moves)
+fn rebuild(take plan: List<Move>) {
+  @household = Household()
+  @moves = []
+  for move in plan {
+    if @household.make(move) is not none { @moves.push(move) }
+  }
+
+  @chase = none
   @shift = Shift()
   @reunion = none
 }
 
 pub fn drop_ring(room: Room) {
+  start_chase(room)
+  save()
+}
+
+fn start_chase(room: Room) {
   if not @household.drop_ring(room.plot) { return }
 
   // The plumber finishes at once, so that the ring is never seen in a pipe that isn't drawn yet.
@@ -75,6 +94,7 @@ pub fn open_trap() {
   owner = @household.open_trap() else return
   @chase = none
   @reunion = @house.shell.rooms.get(owner)
+  save()
 }
 
 task end_reunion {
@@ -91,23 +111,24 @@ pub fn advance(seconds: F64) {
   if edit @chase is some(chase) { chase.advance(edit @household, seconds) }
 }
 
-// The house that a newcomer finds.
-fn show_home() -> List<Move> {
-  [
-    add(:kitchen, 1, 0, :left),
-    add(:parlor, 2, 0, :left),
-    add(:bedroom, 3, 0, :right),
-    add(:bedroom, 1, 1, :left),
-    add(:bathroom, 2, 1, :right),
-  ]
+fn save() {
+  plan = write_plan(@moves)
+  lost_ring = @household.lost?.owner.name()
+  @slot.change(it => {
+    it.plans["own_house"] = copy plan
+    it.lost_ring = copy lost_ring
+  })
 }
 
-fn add(kind: Kind, column: Int, storey: Int, side: Side) -> Move {
-  :add(Room { plot: Plot { column, storey }, kind, side })
+fn restore() {
+  rebuild(read_plan(@slot.value.plans.get("own_house") else show_home) else [])
+
+  // A ring that was left in the pipes has had time to reach the trap.
+  if copy @working_sinks.first_where(room => room.plot.name() == @slot.value.lost_ring)
+      is some(room) {
+    start_chase(room)
+    skip_to_trap()
+  }
 }
 
-fn built_by(moves: [Move]) -> Household {
-  var built = Household()
-  for move in moves { _ = built.make(move) }
-  built
-}
+task load { restore() }

@@ -1,0 +1,52 @@
+// A list of moves as a short line of text, to keep in the browser or to send in a link.
+//
+// "k1Bl-p1Cr-x1B" builds a kitchen on 1B and a flipped parlor on 1C, and bricks up their doorway.
+import ./grid { Plot, Side, all_plots }
+import ./house { Move }
+import ./rooms { Kind, Room }
+
+table letter_for(kind: Kind) -> Str {
+  :bathroom => "w"
+  :kitchen  => "k"
+  :parlor   => "p"
+  :bedroom  => "b"
+}
+
+pub fn write_plan(moves: [Move]) -> Text { moves.map(write_move).join("-") }
+
+fn write_move(move: Move) -> Text {
+  match move {
+    :add(room) => "{letter_for(room.kind)}{room.plot.name()}{room.side.name[..1]}"
+    :brick_up(plot) => "x{plot.name()}"
+  }
+}
+
+// Returns none if any part isn't a move. Whether the moves are allowed is for the house to say.
+pub fn read_plan(plan: Str) -> List<Move>? {
+  var moves = List<Move>()
+  if plan.is_empty() { return moves }
+  known = Map.of(all_plots().flat_map(moves_on), move => (write_move(move), move))
+  for word in plan.split('-') { moves.push(try known.get(word)) }
+  moves
+}
+
+fn moves_on(plot: Plot) -> List<Move> {
+  var moves: List<Move> = [:brick_up(plot)]
+  for kind in Kind.all {
+    for side in Side.all { moves.push(:add(Room { plot, kind, side })) }
+  }
+
+  moves
+}
+
+test "a plan reads back as it was written" (moves: List<Move>) {
+  expect read_plan(write_plan(moves)) == moves
+}
+
+test "a plan's words mean what saved plans rely on" {
+  (b1, c2) = (Plot { column: 1, storey: 0 }, Plot { column: 2, storey: 1 })
+  moves: List<Move> = [:add(Room { plot: c2, kind: :bathroom, side: :right }), :brick_up(b1)]
+  expect read_plan("w2Cr-x1B") == moves
+}
+
+expect read_plan(each("k1B", "k5Al", "k1Fl", "k1Bl-", "é", "k1Bl-nonsense")) is none

@@ -1,0 +1,49 @@
+import test_tabs { css, open_tab, wait }
+import ./steps { build, drawn_pipes, open_empty_site }
+
+with test_tabs
+
+test "a reload keeps the house, its pipes and the power to undo" {
+  tab = open_empty_site()
+  build(tab, "parlor", "1A 1B")
+  tab.click("Flip")
+  build(tab, "bathroom", "2A")
+  wait(10s)
+  pipes = drawn_pipes(tab)
+  tab.reload()
+  expect drawn_pipes(tab) == pipes and tab.count(css(".room")) == 3
+  for _ in 0..3 { tab.click("Undo") }
+  tab.reload()
+  expect tab.count(css(".room")) == 0
+}
+
+test "a ring that's left in the pipes is found in the trap" {
+  tab = open_tab("/")
+  tab.click("Drop Mabel's ring")
+  tab.reload()
+  expect tab.is_visible("Mabel's ring is safe in the trap.") and tab.count(css(".ring")) == 2
+  tab.click("Open the trap")
+  tab.reload()
+  expect not tab.is_visible("Open the trap")
+}
+
+test "two tabs build the same house, and chase the same ring" {
+  first = open_empty_site()
+  second = open_tab("/")
+  build(first, "kitchen", "1A")
+  build(second, "bedroom", "2A")
+  expect first.count(css(".room")) == 2 and second.count(css(".room")) == 2
+  first.click("Lose a ring")
+  second.click("Open the trap")
+  expect first.count(css(".banner")) == 0 and first.count(css(".ring")) == 1
+}
+
+test "a damaged save gives as much of the house as can stand" {
+  tab = open_tab("/")
+  tab.store(:local, "dollhouse", `{"plans":{"own_house":"k1Al-k1Al-w3Al"},"lost_ring":"3A"}`)
+  tab.reload()
+  expect tab.count(css(".room")) == 1 and tab.count(css(".banner")) == 0
+  tab.store(:local, "dollhouse", "rubbish")
+  tab.reload()
+  expect tab.count(css(".room")) == 5
+}
