@@ -1,0 +1,48 @@
+import ./helpers { add, house_of }
+import ./plans { read_plan }
+
+table solution(job: Job) -> Str {
+  :cottage   => "p1Cl-w2Cl-k1Br-b2Br"
+  :townhouse => "k1Dl-w2Dr-p1El-w3Dr-b2Er-b3Er"
+  :bakery    => "b1Cl-p1Bl-w2Cr-b1Dr-p1Al-p1Er-k2Dl-k2Br"
+  :towers    => "b1Cl-b1Br-p2Br-w3Bl-k1Dr-b2Cr-b2Dl-w3Dl"
+  :lodgings  => "p1Cl-b1Ar-b1Br-b2Cl-b2Ar-b2Bl-w3Cl-w3Br-k3Ar"
+  :hotel     => "p1Cr-p2Cl-b1Dl-w2Dr-b3Cl-k4Cr-w3Dr-b1Bl-k1El-p2Br-w2El-b3Bl-b1Ar-b2Ar"
+  else       => ""
+}
+
+fn planned(plan: Str) -> House { house_of(read_plan(plan) else panic("that isn't a plan")) }
+
+test "every commission can be finished, with no room left over" {
+  job = each(Job.all.filter(job => job.commission() is not none))
+  var house = House()
+  for move in read_plan(solution(job)) else [] {
+    expect job.progress(house) == :building and job.allows(house, move)
+    expect house.make(move) is not none
+  }
+
+  expect job.progress(house) == :finished
+  expect Kind.all.all(kind => job.rooms_left(house, kind) == 0)
+}
+
+test "a commission keeps to its plots and its stock" {
+  house = planned("k1Bl")
+  expect Job.cottage.allows(house, add(:parlor, 2, 0))
+  expect not Job.cottage.allows(house, add(:parlor, 3, 0))
+  expect not Job.cottage.allows(house, add(:kitchen, 2, 0))
+  expect Job.own_house.allows(house, add(:kitchen, 3, 0))
+}
+
+fn tells_apart(wish: Wish, kept: Str, broken: Str) -> Bool {
+  not wish.is_broken_by(planned(kept)) and wish.is_broken_by(planned(broken))
+}
+
+test "each wish tells a house that keeps it from one that nearly does" {
+  expect tells_apart(:all_drain, "p1Al-p1Bl-p1Cl-p1Dl-k2Bl", "p1Al-p1Bl-p1Cl-p1Dl-k2Br")
+  expect tells_apart(room_on(:kitchen, 1, 0), "p1Al-k1Bl", "k1Al-p1Bl")
+  expect tells_apart(:upstairs(:kitchen), "p1Al-k2Al", "k1Al-k2Al")
+  expect tells_apart(:quiet, "b1Cr-k2Cl", "b1Cl-k2Cl")
+  expect tells_apart(:all_doorways, "b1Al-b1Bl", "b1Al-b1Bl-x1A")
+  expect tells_apart(:one_downpipe, "p1Al-k2Al-k3Al", "p1Al-k2Al-p1El-k2El")
+  expect tells_apart(:budget(12), "k1Cl", "k1Dl")
+}
