@@ -1,5 +1,6 @@
 // The Dollhouse Plumber: stack rooms, watch the drains go in, and follow a lost ring down them.
 import widgets/dialog
+import ./commissions { Verdict }
 import ./notebook { Notebook }
 import ./rings { Commentary }
 import ./stage { Stage }
@@ -12,6 +13,7 @@ view Page() {
     <div class="stage" tabindex="-1">
       <Stage/>
       <Commentary/>
+      <Verdict/>
     </div>
     <Notebook/>
     <dialog.ConfirmDialog/>

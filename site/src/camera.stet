@@ -9,7 +9,12 @@ const eagerness = 5.0
 // For someone who has asked for less motion, it keeps the whole house in view and never glides.
 var is_calm = Window.matches_media("(prefers-reduced-motion: reduce)")
 
-live whole_house = wide_shot(game.house.shell.rooms.keys() + game.house.shell.free_plots())
+// A commission's shape is known from the start, but any other house is followed as it grows.
+live whole_house = if game.job.commission() is none {
+  wide_shot(game.house.shell.rooms.keys() + game.free_plots)
+} else {
+  wide_shot(game.job.plots())
+}
 
 live subject = if game.reunion is some(room) {
   some(finger_of_doll_in(room))

@@ -5,6 +5,7 @@ import ./picture/shift { Shift }
 import ./residents { residents_of }
 import ./rules/house { Move }
 import ./rules/household { Household }
+import ./rules/jobs { Job }
 import ./rules/plans { read_plan, write_plan }
 import ./rules/rooms { Room }
 import ./saved { Saved }
@@ -13,6 +14,8 @@ import ./saved { Saved }
 const show_home = "k1Bl-p1Cl-b1Dr-b2Bl-w2Cr"
 
 live slot = storage.slot("dollhouse", Saved {}, on.outside_change: restore())
+
+pub var job = Job.own_house
 
 // The plumber always does the same thing, so the moves are enough to rebuild the house.
 pub var moves: List<Move> = []
@@ -23,7 +26,13 @@ pub var chase: Chase? = none
 // The room of the doll who has just been given her ring back.
 pub var reunion: Room? = none
 
+// A commission has just been finished, and somebody is about to be careless.
+pub var is_housewarming = false
+
 pub live house = @household.house
+pub live progress = @job.progress(@house)
+pub live free_plots = @job.plots().filter(plot => @house.shell.can_build_on(plot))
+pub live best_bills = @slot.value.best_bills
 
 // Those with a complaint come first, and then the newest arrivals.
 pub live dolls = residents_of(@house).reversed().sorted_by(doll => not doll.is_cross())
@@ -34,11 +43,19 @@ pub live is_ring_lost = @household.lost is not none
 // Pipes can't be taken out while there's a ring in them.
 pub live can_take_back = not @moves.is_empty() and not @is_ring_lost
 
+pub fn open(chosen: Job) {
+  if @is_ring_lost { return }
+  @slot.change(it => it.job = chosen.name)
+  restore()
+}
+
 pub fn make(move: Move) {
+  if not @job.allows(@house, move) { return }
   runs = @household.make(move) else return
   @moves.push(move)
   @shift.take_on(runs)
   @reunion = none
+  @is_housewarming = @progress == :finished
   save()
 }
 
@@ -58,12 +75,18 @@ fn rebuild(take plan: List<Move>) {
   @household = Household()
   @moves = []
   for move in plan {
-    if @household.make(move) is not none { @moves.push(move) }
+    if @job.allows(@house, move) and @household.make(move) is not none { @moves.push(move) }
   }
 
+  settle()
+}
+
+// Cuts short whatever was playing out.
+fn settle() {
   @chase = none
   @shift = Shift()
   @reunion = none
+  @is_housewarming = false
 }
 
 pub fn drop_ring(room: Room) {
@@ -75,15 +98,21 @@ fn start_chase(room: Room) {
   if not @household.drop_ring(room.plot) { return }
 
   // The plumber finishes at once, so that the ring is never seen in a pipe that isn't drawn yet.
-  @shift = Shift()
+  settle()
   @chase = Chase(room)
-  @reunion = none
 }
 
 // The highest sink gives the longest ride.
 pub fn drop_highest_ring() {
   room = copy @working_sinks.max_by(room => room.plot.storey) else return
   drop_ring(room)
+}
+
+task spoil_housewarming {
+  run while @is_housewarming and not @shift.has_work()
+
+  await sleep(3.5s)
+  drop_highest_ring()
 }
 
 pub fn skip_to_trap() {
@@ -112,16 +141,23 @@ pub fn advance(seconds: F64) {
 }
 
 fn save() {
+  name = @job.name
   plan = write_plan(@moves)
+  final_bill = if @progress == :finished { some(@house.bill()) } else { none }
   lost_ring = @household.lost?.owner.name()
   @slot.change(it => {
-    it.plans["own_house"] = copy plan
+    it.plans[name] = copy plan
     it.lost_ring = copy lost_ring
+    if final_bill is some(bill) {
+      it.best_bills[name] = min(bill, it.best_bills.get(name) else bill)
+    }
   })
 }
 
 fn restore() {
-  rebuild(read_plan(@slot.value.plans.get("own_house") else show_home) else [])
+  @job = Job.from_name(@slot.value.job) else :own_house
+  first_plan = if @job == :own_house { show_home } else { "" }
+  rebuild(read_plan(@slot.value.plans.get(@job.name) else first_plan) else [])
 
   // A ring that was left in the pipes has had time to reach the trap.
   if copy @working_sinks.first_where(room => room.plot.name() == @slot.value.lost_ring)

@@ -1,5 +1,6 @@
 // The plumber's notebook, beside the picture: his figures, and what the dolls have told him.
 import icons { Icon }
+import ./commissions { Brief }
 import ./game
 import ./picture/doll { Head, face_for }
 import ./residents { Resident, doll_name, doll_number }
@@ -7,6 +8,7 @@ import ./rules/opinions { downpipes }
 
 pub view Notebook() {
   <aside class="notebook">
+    <Brief/>
     <Figures/>
     <Mischief/>
     <section>

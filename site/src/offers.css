@@ -1,5 +1,5 @@
 .outline {
-  fill: #ffffff55;
+  fill: #f3faf7aa;
   stroke: #55847e;
   stroke-dasharray: 7 7;
   stroke-linecap: round;
@@ -10,6 +10,11 @@
   stroke: #55847e;
   stroke-linecap: round;
   stroke-width: 5;
+}
+
+.plot-name {
+  fill: #2f5a55;
+  font: 700 16px var(--font-heading);
 }
 
 .price-tag rect { fill: var(--paper); stroke: #55847e }

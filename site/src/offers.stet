@@ -10,13 +10,42 @@ import ./rules/rooms { Room }
 import ./tray
 
 pub view Offers() {
-  match tray.tool {
+  if game.job.commission() is not none { <Blueprint/> }
+
+  tool = tray.tool else return
+
+  match tool {
     // The key keeps the focus in its column, so that Enter goes on stacking rooms.
-    :room(kind) => for plot in game.house.shell.free_plots() key plot.column {
+    :room(kind) => for plot in game.free_plots key plot.column {
       <RoomOffer room={Room { plot, kind, side: tray.side }}/>
     }
     :bricks => for plot in game.house.shell.rooms.keys() key plot {
       if game.house.allows(:brick_up(plot)) { <BrickOffer plot={plot}/> }
+    }
+  }
+}
+
+// The plots of a commission that have nothing to stand on yet.
+view Blueprint() {
+  for plot in game.job.plots() key plot {
+    if game.house.shell.rooms.has(plot) or game.free_plots.has(plot) { continue }
+    <g opacity="0.75" transform={corner_of(plot).translation()}><EmptyPlot plot={plot}/></g>
+  }
+}
+
+view EmptyPlot(plot: Plot) {
+  <rect
+    class="outline"
+    x="16"
+    y={2 - room_height}
+    width={room_width - 32}
+    height={room_height - 14}
+    rx="12"
+  />
+  <text class="plot-name" x="38" y="-109">{plot.name()}</text>
+  for i, wish in game.job.wishes() key i {
+    if wish is :room_on(kind, wanted) and wanted == plot {
+      <text class="plot-name" x="112" y="-20">"{kind.name} wanted"</text>
     }
   }
 }
@@ -35,14 +64,7 @@ view RoomOffer(room: Room) {
       transform={corner_of(room.plot).translation()}
       on.press={game.make(:add(room))}
     >
-      <rect
-        class="outline"
-        x="16"
-        y={2 - room_height}
-        width={room_width - 32}
-        height={room_height - 14}
-        rx="12"
-      />
+      <EmptyPlot plot={room.plot}/>
       <path class="plus" d="M112-104v28M98-90h28"/>
       <PriceTag quote={@quote} x={112} y={-52}/>
     </Hotspot>

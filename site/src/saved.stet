@@ -7,6 +7,12 @@ pub data Saved {
 
   // The name of the plot whose doll is missing her ring.
   lost_ring: Text? = none,
+
+  // The name of the job that's open.
+  job: Text = "",
+
+  // The lowest bill for each commission that has been finished, by its name.
+  best_bills: Map<Text, Int> = Map(),
 }
 
 Saved is Json

@@ -36,6 +36,17 @@
   transition: scale 0.25s;
 }
 
+.stock {
+  position: absolute;
+  top: -0.45rem;
+  right: -0.3rem;
+  padding: 0.1rem 0.45rem;
+  border: 1px solid var(--ink);
+  border-radius: 1rem;
+  background: var(--brass);
+  color: var(--ink);
+}
+
 .flipped { scale: -1 1 }
 
 .tools {

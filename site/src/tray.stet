@@ -8,13 +8,21 @@ import ./rules/rooms { Kind }
 
 pub type Tool = room(Kind) | bricks
 
-pub var tool: Tool = :room(:bathroom)
+var chosen: Tool = :room(:bathroom)
 pub var side = Side.left
 
-pub fn choose(chosen: Tool) { @tool = chosen }
+live in_stock = Kind.all.filter(kind => game.job.rooms_left(game.house, kind) != 0)
+
+// When the chosen kind of room runs out, the first that's left takes its place.
+pub live tool: Tool? = match @chosen {
+  :room(kind) if not @in_stock.has(kind) => @in_stock.first().map(other => Tool.room(other))
+  else => @chosen
+}
+
+pub fn choose(choice: Tool) { @chosen = choice }
 pub fn flip() { @side = @side.opposite() }
 
-action ask_to_start_over() {
+pub action ask_to_start_over() {
   skip if running
 
   is_sure = await dialog.confirm(
@@ -51,11 +59,13 @@ view RoomCard(kind: Kind) {
     class="room-card"
     aria-label={kind.name}
     aria-pressed={@tool == :room(kind)}
+    disabled={not @in_stock.has(kind)}
     on.click={choose(:room(kind))}
   >
     <svg viewBox="8 -132 208 132" class.flipped={@side == :right} aria-hidden="true">
       <Interior kind={kind}/>
     </svg>
     <span>{kind.name}</span>
+    if game.job.rooms_left(game.house, kind) is some(left) { <span class="stock">"×{left}"</span> }
   </button>
 }

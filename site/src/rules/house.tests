@@ -1,3 +1,4 @@
+import ./grid { all_plots }
 import ./helpers { add, house_of }
 
 fn prices(runs: List<Run>?) -> List<Int> { (runs else []).map(run => run.price) }
@@ -36,7 +37,8 @@ test "bricking up a doorway lets the plumber reach a stranded sink" {
 // Generated moves seldom fit, so this lets each room fall to the lowest free plot in its column.
 fn settled(house: House, move: Move) -> Move {
   :add(room) = move else return move
-  free = house.shell.free_plots().first_where(plot => plot.column == room.plot.column)
+  free = all_plots()
+    .first_where(plot => plot.column == room.plot.column and house.shell.can_build_on(plot))
   :add(Room { ..room, plot: free else room.plot })
 }
 

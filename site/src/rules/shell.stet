@@ -1,7 +1,5 @@
 // The woodwork: the rooms, the doorways between them, and the hollows that they leave for pipes.
-import ./grid {
-  Plot, Side, Spot, all_plots, levels_per_storey, plot_at, steps_per_room, top_of_base,
-}
+import ./grid { Plot, Side, Spot, levels_per_storey, plot_at, steps_per_room, top_of_base }
 import ./rooms { Fixture, Room }
 
 pub data Shell { rooms: Map<Plot, Room> = Map(), doorways: Set<Spot> = Set() }
@@ -18,8 +16,6 @@ pub fn Shell.can_build_on(self, plot: Plot) -> Bool {
   below = plot.below() else return true
   @rooms.has(below)
 }
-
-pub fn Shell.free_plots(self) -> List<Plot> { all_plots().filter(plot => @can_build_on(plot)) }
 
 pub fn Shell.has_room_beside(self, plot: Plot, side: Side) -> Bool {
   plot.beside(side) is some(neighbor) and @rooms.has(neighbor)

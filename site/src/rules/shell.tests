@@ -1,3 +1,5 @@
+import ./grid { all_plots }
+
 fn spot(across: Int, level: Int) -> Spot { Spot { across, level } }
 
 // One parlor, whose walls are 4 and 8 steps across.
@@ -9,8 +11,8 @@ fn one_room() -> Shell {
 }
 
 test "a room can go on the ground or on another room" {
-  free = one_room().free_plots().map(plot => (Int(plot.column), Int(plot.storey)))
-  expect free == [(0, 0), (2, 0), (3, 0), (4, 0), (1, 1)]
+  free = all_plots().filter(plot => one_room().can_build_on(plot))
+  expect free.map(plot => plot.name()) == ["1A", "1C", "1D", "1E", "2B"]
 }
 
 test "pipes fit in the base, the walls and the ceiling" (at: Spot) {

@@ -1,0 +1,65 @@
+.brief {
+  display: grid;
+  gap: 0.3rem;
+}
+
+.brief h2 {
+  margin-top: 0.5rem;
+  font-size: 1.15rem;
+}
+
+.brief p { font-size: 0.9rem }
+
+.wishes {
+  margin: 0;
+  padding: 0;
+}
+
+.wishes li {
+  display: flex;
+  align-items: center;
+  gap: 0.5rem;
+  margin: 0.2rem 0 0;
+}
+
+.met { color: var(--leaf) }
+.broken { color: var(--berry); font-weight: 700 }
+
+.job-list {
+  display: grid;
+  gap: 0.5rem;
+}
+
+.job {
+  display: grid;
+  grid-template-columns: 3.2rem 1fr auto;
+  gap: 0.8rem;
+  height: auto;
+  padding: 0.5rem 0.7rem;
+  text-align: start;
+  white-space: normal;
+}
+
+.job[aria-current="true"] { border-color: var(--berry); background: #fcece4 }
+.job strong { display: block; font: 700 1.05rem var(--font-heading) }
+.job small { display: block; line-height: 1.25 }
+
+.silhouette {
+  width: 100%;
+  height: auto;
+  fill: #c9777e;
+}
+
+.confetti {
+  position: absolute;
+  top: -1rem;
+  width: 0.8rem;
+  height: 0.45rem;
+  pointer-events: none;
+}
+
+@media (prefers-reduced-motion: no-preference) {
+  .confetti { animation: fall 2.4s ease-in }
+}
+
+@keyframes fall { to { translate: 3rem 100vh; rotate: 3turn } }

@@ -1,0 +1,90 @@
+import test_tabs { BrowserTab, css, open_tab, wait }
+import ./steps { build }
+
+with test_tabs
+
+fn open_cottage() -> BrowserTab {
+  tab = open_tab("/")
+  tab.set_frame_rate(10)
+  tab.click("Choose a job")
+  tab.click("Honeymoon Cottage")
+  tab
+}
+
+// The bathroom comes before the kitchen, so its pipe takes the middle wall, away from the bed.
+fn finish_cottage(tab: BrowserTab) {
+  build(tab, "parlor", "1C")
+  build(tab, "bathroom", "2C")
+  tab.click("Flip")
+  build(tab, "kitchen", "1B")
+  build(tab, "bedroom", "2B")
+}
+
+test "a commission offers only its own plots, and its rooms run out" {
+  tab = open_cottage()
+  expect tab.texts(css(".offer .plot-name")) == ["1B", "1C"]
+  build(tab, "bathroom", "1B")
+  expect tab.texts(css(".stock")) == ["×0", "×1", "×1", "×1"] and tab.is_disabled("bathroom")
+  expect tab.texts(css(".broken span")) == ["No bathroom on the ground floor"]
+  expect tab.count(css(".met")) == 0
+  tab.click("Build on 1C")
+  expect tab.texts(css(".stock")) == ["×0", "×0", "×1", "×1"]
+}
+
+test "a full house that breaks a wish isn't done" {
+  tab = open_cottage()
+  build(tab, "bathroom", "1B 1C 2B 2C")
+  wait(20s)
+  expect tab.is_visible("The rooms are all in, with 1 wish not met.")
+  expect tab.texts(css(".met span"))
+    == ["Everything drains", "No gurgling near a bed", "A bill of 48¢ or less"]
+  tab.click("Try again")
+  tab.click("Take it down")
+  expect tab.count(css(".room")) == 0
+  tab.click("Choose a job")
+  expect tab.count(css(".badge")) == 0
+}
+
+test "a ring is lost at the housewarming, and then the next job is offered" {
+  tab = open_cottage()
+  finish_cottage(tab)
+  wait(30s)
+  expect tab.is_disabled("Choose a job")
+  tab.click("Open the trap")
+  expect tab.is_visible("Honeymoon Cottage: done for 43¢.")
+  tab.click("Next job")
+  tab.reload()
+  expect tab.texts(css(".brief h2")) == ["The Narrow Townhouse"]
+  tab.click("Choose a job")
+  expect tab.texts(css(".badge")) == ["Done for 43¢"]
+  tab.click("Your own dollhouse")
+  expect tab.count(css(".room")) == 5 and tab.count(css(".stock")) == 0
+}
+
+test "Undo calls off the housewarming" {
+  tab = open_cottage()
+  finish_cottage(tab)
+  tab.click("Undo")
+  wait(30s)
+  expect tab.count(css(".banner")) == 0
+}
+
+test "a dearer finish leaves the best bill, and the last job closes the book" {
+  tab = open_cottage()
+  bills = `{"cottage":40,"townhouse":1,"bakery":1,"towers":1,"lodgings":1,"hotel":1}`
+  tab.store(:local, "dollhouse", `{"job":"cottage","best_bills":` + bills + "}")
+  finish_cottage(tab)
+  tab.reload()
+  expect tab.is_visible("That's every job in the book. The plumber puts the kettle on.")
+  tab.click("Choose a job")
+  expect tab.texts(css(".badge"))[0] == "Done for 40¢"
+}
+
+test "jobs can be played when the browser can't save" {
+  tab = open_tab("/")
+  tab.set_storage_full(true)
+  tab.click("Choose a job")
+  tab.click("Honeymoon Cottage")
+  build(tab, "parlor", "1B")
+  expect tab.texts(css(".brief h2")) == ["Honeymoon Cottage"] and tab.count(css(".room")) == 1
+}
