@@ -51,6 +51,24 @@ button:where(:not(.primary, .danger, :disabled):hover) { border-color: var(--ber
   line-height: 1.1;
 }
 
+.masthead-buttons {
+  display: flex;
+  gap: 0.4rem;
+  margin-top: 0.7rem;
+}
+
+.masthead-buttons > button { flex: 1 }
+
+dialog {
+  background: var(--paper);
+  color: var(--ink);
+}
+
+.handbook {
+  display: grid;
+  gap: 0.7rem;
+}
+
 .stage {
   grid-area: stage;
   position: relative;

@@ -1,19 +1,28 @@
 // The Dollhouse Plumber: stack rooms, watch the drains go in, and follow a lost ring down them.
 import widgets/dialog
-import ./commissions { Verdict }
+import ./commissions { JobsButton, Verdict }
+import ./handbook { HandbookButton }
+import ./keys
 import ./notebook { Notebook }
 import ./rings { Commentary }
 import ./stage { Stage }
-import ./tray { Tray }
+import ./tray { BrickHint, Tray }
 
 view Page() {
-  <main class="workshop light">
-    <header class="masthead"><h1>"The Dollhouse Plumber"</h1></header>
+  <main class="workshop light" on.keydown={keys.press(event)}>
+    <header class="masthead">
+      <h1>"The Dollhouse Plumber"</h1>
+      <div class="masthead-buttons">
+        <JobsButton/>
+        <HandbookButton/>
+      </div>
+    </header>
     <Tray/>
     <div class="stage" tabindex="-1">
       <Stage/>
       <Commentary/>
       <Verdict/>
+      <BrickHint/>
     </div>
     <Notebook/>
     <dialog.ConfirmDialog/>

@@ -3,10 +3,7 @@
   gap: 0.3rem;
 }
 
-.brief h2 {
-  margin-top: 0.5rem;
-  font-size: 1.15rem;
-}
+.brief h2 { font-size: 1.15rem }
 
 .brief p { font-size: 0.9rem }
 

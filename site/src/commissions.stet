@@ -6,20 +6,23 @@ import ./rules/jobs { Job }
 import ./rules/wishes { Wish }
 import ./tray
 
-pub view Brief() {
+pub view JobsButton() {
   var is_choosing = false
 
+  <button disabled={game.is_ring_lost} on.click={@is_choosing = true}>
+    <Icon name={icons.clipboard_list}/>"Jobs"
+  </button>
+  if @is_choosing { <JobList on.close={@is_choosing = false}/> }
+}
+
+pub view Brief() {
   <section class="brief">
-    <button disabled={game.is_ring_lost} on.click={@is_choosing = true}>
-      <Icon name={icons.clipboard_list}/>"Choose a job"
-    </button>
     <h2>{game.job.title}</h2>
     <p>{game.job.blurb}</p>
     <ul class="wishes">
       for i, wish in game.job.wishes() key i { <WishRow wish={wish}/> }
     </ul>
   </section>
-  if @is_choosing { <JobList on.close={@is_choosing = false}/> }
 }
 
 // A wish isn't ticked until the last room is in, since any room might break it.
@@ -38,7 +41,7 @@ view WishRow(wish: Wish) {
 }
 
 view JobList(on.close) {
-  <dialog.Dialog aria-label="Jobs" on.close={on.close()}>
+  <dialog.Dialog aria-label="Order book" on.close={on.close()}>
     <div class="job-list">
       <h2>"The plumber's order book"</h2>
       for job in Job.all {

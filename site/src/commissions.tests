@@ -6,7 +6,7 @@ with test_tabs
 fn open_cottage() -> BrowserTab {
   tab = open_tab("/")
   tab.set_frame_rate(10)
-  tab.click("Choose a job")
+  tab.click("Jobs")
   tab.click("Honeymoon Cottage")
   tab
 }
@@ -41,7 +41,7 @@ test "a full house that breaks a wish isn't done" {
   tab.click("Try again")
   tab.click("Take it down")
   expect tab.count(css(".room")) == 0
-  tab.click("Choose a job")
+  tab.click("Jobs")
   expect tab.count(css(".badge")) == 0
 }
 
@@ -49,13 +49,13 @@ test "a ring is lost at the housewarming, and then the next job is offered" {
   tab = open_cottage()
   finish_cottage(tab)
   wait(30s)
-  expect tab.is_disabled("Choose a job")
+  expect tab.is_disabled("Jobs")
   tab.click("Open the trap")
   expect tab.is_visible("Honeymoon Cottage: done for 43¢.")
   tab.click("Next job")
   tab.reload()
   expect tab.texts(css(".brief h2")) == ["The Narrow Townhouse"]
-  tab.click("Choose a job")
+  tab.click("Jobs")
   expect tab.texts(css(".badge")) == ["Done for 43¢"]
   tab.click("Your own dollhouse")
   expect tab.count(css(".room")) == 5 and tab.count(css(".stock")) == 0
@@ -76,14 +76,14 @@ test "a dearer finish leaves the best bill, and the last job closes the book" {
   finish_cottage(tab)
   tab.reload()
   expect tab.is_visible("That's every job in the book. The plumber puts the kettle on.")
-  tab.click("Choose a job")
+  tab.click("Jobs")
   expect tab.texts(css(".badge"))[0] == "Done for 40¢"
 }
 
 test "jobs can be played when the browser can't save" {
   tab = open_tab("/")
   tab.set_storage_full(true)
-  tab.click("Choose a job")
+  tab.click("Jobs")
   tab.click("Honeymoon Cottage")
   build(tab, "parlor", "1B")
   expect tab.texts(css(".brief h2")) == ["Honeymoon Cottage"] and tab.count(css(".room")) == 1

@@ -54,6 +54,19 @@ pub view Tray() {
   </div>
 }
 
+pub view BrickHint() {
+  if @tool != :bricks or game.is_ring_lost or game.progress != :building { return }
+  <div class="banner">
+    <p role="status">
+      if game.house.shell.doorways.is_empty() {
+        "There's no doorway to brick up. Pick a room to go on building."
+      } else {
+        "Pick a doorway to brick up, and the plumber can use that wall."
+      }
+    </p>
+  </div>
+}
+
 view RoomCard(kind: Kind) {
   <button
     class="room-card"

@@ -5,7 +5,7 @@ import ./rooms { Kind }
 import ./wishes { Wish }
 
 pub table Job | title: Str             | blurb: Str {
-  own_house   | "Your own dollhouse"   | "Pick a room, then a plot. The plumber does the rest."
+  own_house   | "Your own dollhouse"   | "Pick a room, then a plot, and the plumber does the rest. For a puzzle, take a job."
   cottage     | "Honeymoon Cottage"    | "Four rooms for two newlyweds. Flip a room to move its bed or its drains."
   townhouse   | "The Narrow Townhouse" | "It's a long way from the sewer, so the drains had better share."
   bakery      | "The Attic Bakery"     | "Pipes can't cross doorways. But they can get there first."

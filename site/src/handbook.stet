@@ -1,0 +1,45 @@
+// The rules of the house, as the plumber would tell them.
+import icons { Icon }
+import widgets/dialog
+import widgets/shortcuts
+import ./keys
+import ./rules/plumber { price_of_drop, price_of_half_wall, price_of_slope }
+
+pub view HandbookButton() {
+  var is_open = false
+
+  <button on.click={@is_open = true}><Icon name={icons.book_open}/>"Help"</button>
+  if @is_open {
+    <dialog.Dialog aria-label="Help" on.close={@is_open = false}>
+      <div class="handbook">
+        <Handbook/>
+        <button on.click={@is_open = false}>"Close"</button>
+      </div>
+    </dialog.Dialog>
+  }
+}
+
+view Handbook() {
+  <h2 tabindex="-1" autofocus>"The plumber's handbook"</h2>
+  <p>
+    <strong>"Water won't climb. "</strong>
+    "Every pipe slopes, so a floor can carry one for a room and a half. By then it has to find a "
+    "solid wall to go down. A pipe in a wall is a downpipe."
+  </p>
+  <p>
+    <strong>"No pipe crosses a doorway. "</strong>
+    "Neighboring rooms get one, unless a pipe was in that wall first. If a drain is stranded, "
+    "brick up a doorway below it."
+  </p>
+  <p>
+    <strong>"I lay the cheapest run, and never move an old one. "</strong>
+    "It's {price_of_drop}¢ to drop a notch, {price_of_slope}¢ to slope across a quarter of a room, "
+    "and {2 * price_of_half_wall}¢ to go down a wall. Sharing a pipe is free, so the order matters."
+  </p>
+  <p>
+    <strong>"Dolls have sharp ears. "</strong>
+    "They hear a pipe behind the headboard, or under an upstairs bed. Give them two sinks or more, "
+    "one downpipe at most and nothing to grumble at, and they'll call it tidy."
+  </p>
+  <shortcuts.Sheet commands={keys.commands}/>
+}

@@ -1,0 +1,41 @@
+import test_tabs { css }
+import ./steps { open_empty_site }
+
+with test_tabs
+
+test "the keys choose, flip and undo" {
+  tab = open_empty_site()
+  for i, kind in ["bathroom", "kitchen", "parlor", "bedroom"] {
+    tab.press("{i + 1}")
+    expect tab.attribute(kind, "aria-pressed") == "true"
+  }
+
+  tab.press("2")
+  tab.press("f")
+  tab.click("Build on 1A")
+  expect tab.texts(css(".figures dd"))[0] == "24¢"
+  tab.press("b")
+  expect tab.has_text(css(".banner"), "There's no doorway to brick up.")
+  tab.press("ctrl+z")
+  tab.press("ctrl+z")
+  expect tab.count(css(".room")) == 0
+}
+
+test "keys can't take the pipes from around a lost ring, or drop it again" {
+  tab = open_empty_site()
+  tab.click("Build on 1A")
+  tab.press("r")
+  tab.click("Skip to the trap")
+  tab.press("ctrl+z")
+  tab.press("r")
+  expect tab.count(css(".room")) == 1 and tab.is_visible("Agnes's ring is safe in the trap.")
+}
+
+test "the handbook gives the prices and the keys" {
+  tab = open_empty_site()
+  tab.click("Help")
+  expect tab.has_text(css("dialog"), "10¢ to go down a wall")
+    and tab.count(css("kbd.shortcut")) == 8
+  tab.click("Close")
+  expect tab.count(css("dialog")) == 0
+}
