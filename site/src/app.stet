@@ -1,10 +1,12 @@
 // The Dollhouse Plumber: stack rooms, watch the drains go in, and follow a lost ring down them.
 import widgets/dialog
+import widgets/toasts
 import ./commissions { JobsButton, Verdict }
 import ./handbook { HandbookButton }
 import ./keys
 import ./notebook { Notebook }
 import ./rings { Commentary }
+import ./sharing { ShareButton }
 import ./stage { Stage }
 import ./tray { BrickHint, Tray }
 
@@ -14,6 +16,7 @@ view Page() {
       <h1>"The Dollhouse Plumber"</h1>
       <div class="masthead-buttons">
         <JobsButton/>
+        <ShareButton/>
         <HandbookButton/>
       </div>
     </header>
@@ -26,5 +29,6 @@ view Page() {
     </div>
     <Notebook/>
     <dialog.ConfirmDialog/>
+    <toasts.ToastList/>
   </main>
 }

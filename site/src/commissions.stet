@@ -44,7 +44,7 @@ view JobList(on.close) {
   <dialog.Dialog aria-label="Order book" on.close={on.close()}>
     <div class="job-list">
       <h2>"The plumber's order book"</h2>
-      for job in Job.all {
+      for job in game.jobs {
         <button
           class="job"
           aria-label={job.title}

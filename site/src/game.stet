@@ -1,5 +1,7 @@
-// The state of the page: the house that's being built.
+// The state of the page: the job, its house, and whatever is playing out in it.
+import router
 import storage
+import widgets/toasts
 import ./picture/chase { Chase }
 import ./picture/shift { Shift }
 import ./residents { residents_of }
@@ -33,6 +35,7 @@ pub live house = @household.house
 pub live progress = @job.progress(@house)
 pub live free_plots = @job.plots().filter(plot => @house.shell.can_build_on(plot))
 pub live best_bills = @slot.value.best_bills
+pub live jobs = Job.all.filter(job => job != :visit or @slot.value.plans.has(job.name))
 
 // Those with a complaint come first, and then the newest arrivals.
 pub live dolls = residents_of(@house).reversed().sorted_by(doll => not doll.is_cross())
@@ -146,8 +149,10 @@ fn save() {
   final_bill = if @progress == :finished { some(@house.bill()) } else { none }
   lost_ring = @household.lost?.owner.name()
   @slot.change(it => {
+    it.job = name
     it.plans[name] = copy plan
-    it.lost_ring = copy lost_ring
+    _ = it.lost_rings.swap_remove(name)
+    if lost_ring is some(owner) { it.lost_rings[name] = copy owner }
     if final_bill is some(bill) {
       it.best_bills[name] = min(bill, it.best_bills.get(name) else bill)
     }
@@ -160,11 +165,23 @@ fn restore() {
   rebuild(read_plan(@slot.value.plans.get(@job.name) else first_plan) else [])
 
   // A ring that was left in the pipes has had time to reach the trap.
-  if copy @working_sinks.first_where(room => room.plot.name() == @slot.value.lost_ring)
-      is some(room) {
-    start_chase(room)
-    skip_to_trap()
-  }
+  owner = @slot.value.lost_rings.get(@job.name) else return
+  room = copy @working_sinks.first_where(room => room.plot.name() == owner) else return
+  start_chase(room)
+  skip_to_trap()
 }
 
-task load { restore() }
+task load {
+  restore()
+  plan = router.query("house") else return
+
+  // The link is used up, so that a reload doesn't undo what the visitor adds.
+  router.replace("/")
+  if read_plan(plan) is some(shared) {
+    @job = :visit
+    rebuild(shared)
+    save()
+  } else {
+    toasts.show("The house in that link couldn't be read.", kind: :warning)
+  }
+}

@@ -5,8 +5,8 @@ pub data Saved {
   // The plan of each house, by the name of its job.
   plans: Map<Text, Text> = Map(),
 
-  // The name of the plot whose doll is missing her ring.
-  lost_ring: Text? = none,
+  // For each job that has a ring in its pipes, the name of the owner's plot.
+  lost_rings: Map<Text, Text> = Map(),
 
   // The name of the job that's open.
   job: Text = "",

@@ -40,7 +40,11 @@ test "two tabs build the same house, and chase the same ring" {
 
 test "a damaged save gives as much of the house as can stand" {
   tab = open_tab("/")
-  tab.store(:local, "dollhouse", `{"plans":{"own_house":"k1Al-k1Al-w3Al"},"lost_ring":"3A"}`)
+  tab.store(
+    :local,
+    "dollhouse",
+    `{"plans":{"own_house":"k1Al-k1Al-w3Al"},"lost_rings":{"own_house":"3A"}}`,
+  )
   tab.reload()
   expect tab.count(css(".room")) == 1 and tab.count(css(".banner")) == 0
   tab.store(:local, "dollhouse", "rubbish")

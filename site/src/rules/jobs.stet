@@ -12,6 +12,7 @@ pub table Job | title: Str             | blurb: Str {
   towers      | "The Sisters' Towers"  | "They won't share a bathroom, and they're all light sleepers."
   lodgings    | "Mrs. Peg's Lodgings"  | "Five lodgers, with all the plumbing over their heads."
   hotel       | "The Grand Hotel"      | "Fourteen rooms, a rooftop kitchen and a very small budget."
+  visit       | "A friend's dollhouse" | "It came in a link. Add to it as you like, since your own is safe under Jobs."
 }
 
 pub data Commission {
@@ -25,7 +26,7 @@ pub data Commission {
 
 pub fn Job.commission(self) -> Commission? {
   match self {
-    :own_house => none
+    :own_house | :visit => none
     :cottage => Commission {
       heights: [0, 2, 2, 0, 0],
       stock: [1, 1, 1, 1],

@@ -1,0 +1,29 @@
+import test_tabs { css, open_tab, wait }
+import ./steps { build, drawn_pipes }
+
+with test_tabs
+
+test "a link shows a friend the same house, and leaves their own alone" {
+  mine = open_tab("/")
+  build(mine, "bathroom", "3B")
+  wait(8s)
+  mine.click("Share")
+  query = (mine.copied() else "").cut('?').1 else ""
+
+  theirs = open_tab("/?{query}", browser: "friend")
+  expect drawn_pipes(theirs) == drawn_pipes(mine)
+  build(theirs, "parlor", "1A")
+  theirs.reload()
+  expect theirs.count(css(".room")) == 7
+  theirs.click("Jobs")
+  expect theirs.count(css(".job")) == 8
+  theirs.click("Your own dollhouse")
+  expect theirs.count(css(".room")) == 5
+}
+
+test "a link that was cut short says so" {
+  tab = open_tab("/?house=k1Bl-p1")
+  expect tab.has_text(css(".toast"), "couldn't be read") and tab.count(css(".room")) == 5
+  tab.click("Jobs")
+  expect tab.count(css(".job")) == 7
+}
