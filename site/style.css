@@ -69,6 +69,13 @@ dialog {
   gap: 0.7rem;
 }
 
+.handbook .shortcuts {
+  display: grid;
+  grid-template-columns: 1fr 1fr;
+  column-gap: 1.5rem;
+  margin: 0;
+}
+
 .stage {
   grid-area: stage;
   position: relative;
@@ -101,6 +108,18 @@ dialog {
 
 .banner p { font: italic 1.15rem/1.2 var(--font-heading) }
 .banner button { flex: none }
+
+@media (max-width: 56rem) {
+  .workshop {
+    grid-template: "masthead" auto "stage" min(92vw, 68dvh) "tray" auto "notebook" 1fr / minmax(0, 1fr);
+    height: auto;
+  }
+
+  .masthead { padding: 0.75rem }
+  .stage { border-right: none }
+  .banner { inset: auto 0.4rem 0.4rem; padding: 0.3rem 0.4rem 0.3rem 0.7rem }
+  .banner p { font-size: 0.95rem }
+}
 
 /* What all the drawings share. */
 

@@ -21,7 +21,7 @@ view Page() {
       </div>
     </header>
     <Tray/>
-    <div class="stage" tabindex="-1">
+    <div id="stage" class="stage" tabindex="-1">
       <Stage/>
       <Commentary/>
       <Verdict/>

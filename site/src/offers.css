@@ -6,6 +6,13 @@
   stroke-width: 2;
 }
 
+.door-outline {
+  fill: #ffd93d22;
+  stroke: var(--berry);
+  stroke-dasharray: 8 6;
+  stroke-width: 3;
+}
+
 .plus {
   stroke: #55847e;
   stroke-linecap: round;
@@ -42,4 +49,10 @@
 @media (hover: hover) {
   .offer:hover .preview { display: inline }
   .offer:hover .outline { fill: transparent }
+}
+
+/* The picture is small on a phone, so its words are drawn larger. */
+@media (max-width: 36rem) {
+  .price-tag > * { scale: 1.5 }
+  .plot-name { font-size: 22px }
 }

@@ -81,7 +81,7 @@ view BrickOffer(plot: Plot) {
       transform={corner_of(plot).plus(F64(room_width), 0.0).translation()}
       on.press={game.make(:brick_up(plot))}
     >
-      <rect class="outline" x="-34" y="-108" width="68" height="114" rx="12"/>
+      <rect class="door-outline" x="-34" y="-108" width="68" height="114" rx="12"/>
       <path class="preview" d="M-13 0v-80a13 13 0 0 1 26 0V0z" fill="url(#bricks)"/>
       if @quote.stranded < 0 { <PriceTag quote={@quote} x={0} y={-114}/> }
     </Hotspot>

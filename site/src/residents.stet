@@ -42,8 +42,14 @@ fn lines_for(opinion: Opinion, kind: Kind) -> List<Text> {
       "Something is gurgling under my bed!",
       "Must it all gurgle under my bed?",
     ]
-    :complains(:no_doorway) => ["Bricks, where a doorway ought to be!"]
-    :complains(:too_many_downpipes) => ["A nice house has just one pipe down its walls."]
+    :complains(:no_doorway) => [
+      "Bricks, where a doorway ought to be!",
+      "Must my guests come in by the chimney?",
+    ]
+    :complains(:too_many_downpipes) => [
+      "A nice house makes do with one downpipe.",
+      "So many downpipes! What will people say?",
+    ]
     :admires => [
       "Such tidy pipes! I could weep.",
       "The tidiest drains in the nursery!",

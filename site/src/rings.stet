@@ -63,7 +63,8 @@ pub view Commentary() {
   owner = game.household.lost?.owner else return
   place = game.household.place_of_ring(owner)
 
-  <div class="banner">
+  // On a phone, the picture may have been scrolled away.
+  <div class="banner" on.mount={Window.scroll_into_view("stage")}>
     <p role="status">
       "{doll_name(owner)}'s ring is {whereabouts(place, game.household.plughole(owner))}."
     </p>

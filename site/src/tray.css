@@ -60,3 +60,10 @@ button[aria-pressed="true"] {
   background: var(--berry);
   color: white;
 }
+
+@media (max-width: 56rem) {
+  .tray { border-right: none }
+  .room-card { font-size: 0.9rem }
+  .tools { display: flex; flex-wrap: wrap; justify-content: center; gap: 0.3rem }
+  .tools button { padding-inline: 0.5rem }
+}

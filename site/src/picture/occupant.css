@@ -15,9 +15,10 @@
 }
 
 @media (prefers-reduced-motion: no-preference) {
-  .gurgle { animation: appear 0.6s infinite alternate }
+  .gurgle { animation: throb 0.6s infinite alternate }
   .drifting { animation: drift 1.4s ease-in-out infinite alternate }
 }
 
 @keyframes appear { from { opacity: 0.15 } }
+@keyframes throb { to { opacity: 0.2 } }
 @keyframes drift { to { translate: 0 -5px } }

@@ -53,6 +53,7 @@ pub fn Shift.advance(edit self, seconds: F64) {
   var distance = running_speed * seconds
   goal = if @unlaid.first() is some(length) { point_of(length.from) } else { home }
   @is_laying = @go_to(goal, edit distance) and @has_work()
+  if @is_over() { @facing = :left }
 }
 
 fn Shift.lay(edit self, reach: F64) {

@@ -44,6 +44,7 @@ pub view Woodwork(house: House) {
   </g>
   <g class="inked">
     for plot in @plots key plot {
+      if plot.storey == 0 { <Flagstones plot={plot}/> }
       if house.shell.has_room_beside(plot, :right) {
         <Doorway plot={plot} is_open={house.shell.doorways.has(plot.wall(:right))}/>
       }
@@ -72,7 +73,7 @@ view Timber(plot: Plot, has_ceiling: Bool, inset: Int) {
     for middle in [0, room_width] {
       <rect
         x={middle - @half_wall}
-        y={-room_height - inset}
+        y={-room_height - inset - 1}
         width={2 * @half_wall}
         height={room_height + 3 * inset}
       />
@@ -114,6 +115,13 @@ view Roof(house: House, plot: Plot) {
     <circle cx="112" cy="-38" r="18" fill="#fbf0d9"/>
     <circle cx="112" cy="-38" r="12.5" fill="#ffdf8e"/>
     <path d="M112-50v24M100-38h24"/>
+  </g>
+}
+
+view Flagstones(plot: Plot) {
+  <g transform={corner_of(plot).translation()}>
+    <rect x="-11" width={room_width + 22} height="6" fill="#b8ada0"/>
+    for x in 17..room_width by 28 { <path d="M{x} 0v6"/> }
   </g>
 }
 
