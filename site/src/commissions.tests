@@ -88,3 +88,12 @@ test "jobs can be played when the browser can't save" {
   build(tab, "parlor", "1B")
   expect tab.texts(css(".brief h2")) == ["Honeymoon Cottage"] and tab.count(css(".room")) == 1
 }
+
+test "a plot says which room the client wants on it" {
+  tab = open_tab("/")
+  tab.click("Jobs")
+  tab.click("The Attic Bakery")
+  build(tab, "parlor", "1C")
+  expect tab.texts(css("[data-plot='2C'] .plot-name")) == ["2C", "bathroom wanted"]
+  expect tab.count(css(".plot-name", text: "bathroom wanted")) == 1
+}

@@ -63,3 +63,15 @@ test "an empty site has nothing to undo" {
   tab = open_empty_site()
   expect tab.is_disabled("Undo") and tab.is_disabled("Start over")
 }
+
+test "a flipped room is drawn mirrored, with its drain under its sink" {
+  tab = open_empty_site()
+  build(tab, "kitchen", "1A")
+  tab.click("Flip")
+  build(tab, "kitchen", "1B")
+  wait(6s)
+  expect tab.count(css(".room[transform='translate(0.0 0.0)']")) == 1
+  expect tab.count(css(".room[transform='translate(448.0 0.0) scale(-1 1)']")) == 1
+  drains = drawn_pipes(tab).filter(pipe => pipe.contains(" 8.0L"))
+  expect drains == ["392.0 8.0L392.0 17.0", "56.0 8.0L56.0 17.0"]
+}

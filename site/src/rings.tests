@@ -103,3 +103,12 @@ test "the camera holds still for someone who asks for less motion" {
   wait(15s)
   expect claras_ring(tab) == in_trap and tab.attribute(css(".picture"), "viewBox") == before
 }
+
+test "water marks the way from the ring's own sink" {
+  tab = open_cottage()
+  tab.click("Drop Clara's ring")
+  way = tab.attribute(css(".water"), "points") else ""
+  expect way.starts_with("504.0 -176.0")
+    and way.contains("448.0 -66.0")
+    and way.ends_with("560.0 98.0")
+}
