@@ -75,3 +75,11 @@ test "a flipped room is drawn mirrored, with its drain under its sink" {
   drains = drawn_pipes(tab).filter(pipe => pipe.contains(" 8.0L"))
   expect drains == ["392.0 8.0L392.0 17.0", "56.0 8.0L56.0 17.0"]
 }
+
+test "a quote leaves out the pipes that are already paid for" {
+  tab = open_empty_site()
+  build(tab, "kitchen", "1A")
+
+  // The new sink drops five notches into the first one's run.
+  expect tab.texts(css("[data-plot='1B'] .price-tag")) == ["5¢"]
+}

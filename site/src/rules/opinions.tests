@@ -42,3 +42,10 @@ test "two downpipes aren't tidy, even with no parlor to object" {
   apart = [add(:kitchen, 0, 0), add(:kitchen, 0, 1), add(:kitchen, 4, 0), add(:kitchen, 4, 1)]
   expect not is_tidy(house_of(apart)) and not is_tidy(House())
 }
+
+test "nobody admires a house that keeps a doll awake" {
+  tower = [add(:bedroom, 0, 0), add(:kitchen, 0, 1), add(:kitchen, 0, 2)]
+  expect opinions(tower) == [:admires, :admires, :admires]
+  noisy = [add(:bedroom, 0, 0, side: :right), add(:kitchen, 0, 1), add(:kitchen, 0, 2)]
+  expect opinions(noisy) == [:complains(:gurgling_behind_bed), :content, :content]
+}
