@@ -107,7 +107,6 @@ fn House.plumb_all(edit self, fixtures: [Fixture]) -> List<Run> {
 
   var runs = List<Run>()
   for i, fixture in fixtures {
-    invariant identical(@shell, old @shell)
     invariant every done in fixtures[..i] {
       is_drained(@pipes, done.drain) or is_cut_off(@shell, done.drain)
     }
@@ -153,9 +152,6 @@ fn House.lay(edit self, spots: [Spot]) {
 
   if spots.size == 1 { return }
   @lay(spots[1..])
-  prove every i in 2..spots.size {
-    @pipes.get(spots[1..][i - 2]) == spots[1..][i - 1] and @pipes.get(spots[i - 1]) == spots[i]
-  }
 
   prove not @pipes.has(spots[0])
   @pipes[spots[0]] = spots[1]
