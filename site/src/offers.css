@@ -40,14 +40,15 @@
 
 /* An offer shows what it would build while it has the pointer or the keyboard's focus. */
 .preview {
-  display: none;
+  visibility: hidden;
   pointer-events: none;
 }
 
-.offer:has(:focus-visible) .preview { display: inline }
+.offer:has(:global(:focus-visible)) .preview { visibility: visible }
+.offer:has(:global(:focus-visible)) .outline { fill: transparent }
 
 @media (hover: hover) {
-  .offer:hover .preview { display: inline }
+  .offer:hover .preview { visibility: visible }
   .offer:hover .outline { fill: transparent }
 }
 

@@ -83,3 +83,12 @@ test "a quote leaves out the pipes that are already paid for" {
   // The new sink drops five notches into the first one's run.
   expect tab.texts(css("[data-plot='1B'] .price-tag")) == ["5¢"]
 }
+
+test "a plot shows its preview while it has the keyboard's focus" {
+  tab = open_tab("/")
+  preview = css("[data-plot='1E'] .planned")
+  expect not tab.is_visible(preview)
+  tab.focus("Build on 1A")
+  tab.press("tab")
+  expect tab.is_visible(preview) and tab.bounding_box(preview).width > 0.0
+}
