@@ -6,7 +6,7 @@ It's a page of HTML and SVG, written in Stet. Stet's pages are experimental, and
 
     stet run --watch    # serves the page, and needs Node 22.15 or later
     stet prove
-    stet test           # three of the tests need Chromium
+    stet test           # a few of the tests need Chromium
     stet release        # writes the site to site/dist
 
 ## How to play
@@ -38,7 +38,7 @@ It's also proved that a lower level is drawn lower (site/src/picture/layout.stet
 
 These are only tested:
 
-- Where the walls and floors leave room for a pipe, and what each length costs. The proofs take both as given. A separate, plain model checks them and the bill on generated houses.
+- Where the walls and floors leave room for a pipe, and what each length costs. The proofs take both as given. A separate, plain model checks them on generated houses. It also checks the bill, and that a move adds no pipe but the plumber's runs.
 - Where doorways are cut and drains are put, the dolls' other opinions, the clients' wishes, and that every commission can be finished.
 - All that the page shows and does: the quotes and figures, that the pipes drawn are those laid, that a ring is drawn once and stays on its pipes with the camera following, Undo, saving, links and keys.
 
