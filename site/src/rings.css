@@ -22,7 +22,9 @@
 
 @media (prefers-reduced-motion: no-preference) {
   .tumbling .band { animation: tumble 0.7s linear infinite }
-  .water { animation: flow 0.25s linear infinite }
+
+  /* The water stops after half a minute, since a ring may be left in the trap all day. */
+  .water { animation: flow 0.25s linear 120 }
 }
 
 @keyframes tumble { to { rotate: 1turn } }
