@@ -112,3 +112,13 @@ test "water marks the way from the ring's own sink" {
     and way.contains("448.0 -66.0")
     and way.ends_with("560.0 98.0")
 }
+
+test "a bathroom's water starts under its sink, and not its bath" {
+  tab = open_empty_site()
+  build(tab, "bathroom", "1A")
+  tab.click("Flip")
+  build(tab, "bathroom", "1B")
+  (doll, drain) = each(("Agnes", "56.0 8.0,"), ("Mabel", "392.0 8.0,"))
+  tab.click("Drop {doll}'s ring")
+  expect (tab.attribute(css(".water"), "points") else "").starts_with(drain)
+}

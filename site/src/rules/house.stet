@@ -12,6 +12,8 @@ pub type House { pub readonly shell: Shell = Shell {}, pub readonly pipes: Pipes
   claim every _, to in @pipes { is_drained(@pipes, to) }
   // Every pipe is one that the building allows.
   claim every from, to in @pipes { @shell.can_lay(from, to) }
+  // The room that's found by a plot is the one that stands there.
+  claim every plot, room in @shell.rooms { room.plot == plot }
 
 pub fn House.new() -> House { House {} }
 

@@ -2,6 +2,7 @@
 import ./grid { Plot, Spot, trap }
 import ./house { House, Move }
 import ./plumber { Run, is_drained }
+import ./rooms { Fixture }
 
 pub type Place = on_finger | in_pipe(Spot) | in_trap
 
@@ -32,6 +33,21 @@ pub fn Household.make(edit self, move: Move) -> List<Run>? {
 
 // The drain of the working sink on this plot.
 pub fn Household.plughole(self, plot: Plot) -> Spot? {
+  // A ring goes down its own doll's sink, and never a bath, a toilet or a neighbor's drain.
+  claim if result is some(drain) {
+    @house.shell.rooms.get(plot) is some(room)
+      and room.plot == plot
+      and room.fixtures().has(Fixture { appliance: :sink, drain })
+      and @house.pipes.has(drain)
+  }
+
+  // Every working sink can take one.
+  claim if @house.shell.rooms.get(plot) is some(room) {
+    every fixture in room.fixtures() {
+      if fixture.appliance == :sink and @house.pipes.has(fixture.drain) { result == fixture.drain }
+    }
+  }
+
   sink = try @house.shell.rooms.get(plot)?.sink()
   if @house.is_working(sink) { sink.drain } else { none }
 }

@@ -1,3 +1,4 @@
+import ./grid { Side }
 import ./helpers { add }
 
 const kitchen = Plot { column: 2, storey: 0 }
@@ -39,4 +40,12 @@ test "a ring can't go down a sink that's missing or out of order" {
   for column in 0..5 { _ = household.make(add(:parlor, column, 0)) }
   _ = household.make(add(:kitchen, 2, 1))
   for storey in 0..3 { expect not household.drop_ring(Plot { column: 2, storey }) }
+}
+
+test "a bathroom's ring goes down the sink, whichever way the room faces" {
+  (side, across) = each((Side.left, 13), (Side.right, 15))
+  var household = Household()
+  _ = household.make(add(:bathroom, 3, 0, side: side))
+  expect household.drop_ring(bathroom)
+  expect household.place_of_ring(bathroom) == :in_pipe(Spot { across, level: 10 })
 }

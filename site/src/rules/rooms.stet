@@ -18,6 +18,17 @@ pub fn Room.fixtures(self) -> List<Fixture> {
 }
 
 pub fn Room.sink(self) -> Fixture? {
+  claim (result is not none) == (@kind is :bathroom | :kitchen)
+
+  // Its drain is just under the floorboards, one step in from the furnished wall.
+  claim if result is some(sink) {
+    wall = @plot.wall(@side)
+    sink.appliance == :sink
+      and @fixtures().has(sink)
+      and sink.drain.level == wall.level - 1
+      and sink.drain.across == wall.across + if @side == :left { 1 } else { -1 }
+  }
+
   @fixtures().first_where(fixture => fixture.appliance == :sink)
 }
 
