@@ -57,6 +57,8 @@ pub fn Plot.below(self) -> Plot? { plot_at(@column, @storey - 1) }
 
 // The spot inside one of the plot's side walls. It can hold a pipe or a doorway.
 pub fn Plot.wall(self, side: Side) -> Spot {
+  claim result.is_at_wall_height() and result.across % steps_per_room == 0
+
   Spot {
     across: (if side == :left { @column } else { @column + 1 }) * steps_per_room,
     level: top_of_base + @storey * levels_per_storey + 1,

@@ -14,6 +14,16 @@ pub type House { pub readonly shell: Shell = Shell {}, pub readonly pipes: Pipes
   claim every from, to in @pipes { @shell.can_lay(from, to) }
   // The room that's found by a plot is the one that stands there.
   claim every plot, room in @shell.rooms { room.plot == plot }
+  // A doorway has a room on each side of it.
+  claim every spot in @shell.doorways {
+    every side: Side {
+      any plot, _ in @shell.rooms { plot.wall(side) == spot }
+    }
+  }
+  // No room floats.
+  claim every plot, _ in @shell.rooms {
+    plot.storey == 0 or @shell.rooms.has(Plot { ..plot, storey: plot.storey - 1 })
+  }
 
 pub fn House.new() -> House { House {} }
 
@@ -57,11 +67,39 @@ pub fn House.allows(self, move: Move) -> Bool {
   }
 }
 
+// The move changes the rooms and the doorways in this way, and in no other.
+pub spec fn is_carpentry(was: House, move: Move, now: Shell) -> Bool {
+  match move {
+    :add(room) => {
+      has_its_rooms = every plot: Plot {
+        now.rooms.get(plot) == if plot == room.plot { room } else { was.shell.rooms.get(plot) }
+      }
+
+      has_its_rooms and every spot: Spot {
+        is_cut = is_party_wall(was.shell, room.plot, spot) and not was.pipes.has(spot)
+        now.doorways.has(spot) == (was.shell.doorways.has(spot) or is_cut)
+      }
+    }
+    :brick_up(plot) => identical(now.rooms, was.shell.rooms) and every spot: Spot {
+      now.doorways.has(spot) == (was.shell.doorways.has(spot) and spot != plot.wall(:right))
+    }
+  }
+}
+
+// Whether the spot is in a wall that the plot shares with one of the rooms.
+spec fn is_party_wall(shell: Shell, plot: Plot, spot: Spot) -> Bool {
+  any other, _ in shell.rooms {
+    (spot == plot.wall(:left) and spot == other.wall(:right))
+      or (spot == plot.wall(:right) and spot == other.wall(:left))
+  }
+}
+
 // Makes the move and calls the plumber. Returns the runs that he laid, in order, or none if the
 // move isn't allowed.
 pub fn House.make(edit self, move: Move) -> List<Run>? {
   claim (result is not none) == (old self).allows(move)
   claim if result is none { identical(self, old self) }
+  claim if result is not none { is_carpentry(old self, move, @shell) }
 
   // Existing pipes are left alone.
   claim every from, to in old @pipes { @pipes.get(from) == to }
@@ -82,7 +120,9 @@ pub fn House.make(edit self, move: Move) -> List<Run>? {
 
 // The carpenter cuts a doorway to each neighbor, unless there's a pipe in that wall.
 fn House.add_room(edit self, room: Room) {
+  proved require @shell.can_build_on(room.plot)
   claim identical(@pipes, old @pipes)
+  claim is_carpentry(old self, :add(room), @shell)
 
   @shell.rooms[room.plot] = room
   for side in Side.all {

@@ -25,6 +25,12 @@ test "neighbors get a doorway, unless a pipe was in that wall first" {
   expect pipe_first.pipes.has(wall) and pipe_first.shell.doorways.is_empty()
 }
 
+test "a house with no pipes has a doorway in every inner wall, up to the top storey" {
+  house = house_of(all_plots().map(plot => add(:parlor, plot.column, plot.storey)))
+  expect house.shell.doorways.size == 16
+  expect house.shell.doorways.has(Spot { across: each(4, 8, 12, 16), level: each(11, 19, 27, 35) })
+}
+
 test "bricking up a doorway lets the plumber reach a stranded sink" {
   var house = house_of(List.filled_by(5, column => add(:parlor, column, 0)))
   expect prices(house.make(add(:kitchen, 2, 1))) == []

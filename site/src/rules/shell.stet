@@ -12,6 +12,12 @@ pub fn Shell.fixtures(self) -> List<Fixture> {
 
 // A room needs an empty plot, on the ground or on top of another room.
 pub fn Shell.can_build_on(self, plot: Plot) -> Bool {
+  spec is_on_a_room = any other, _ in @rooms {
+    other.column == plot.column and other.storey + 1 == plot.storey
+  }
+
+  claim result == (not @rooms.has(plot) and (plot.storey == 0 or is_on_a_room))
+
   if @rooms.has(plot) { return false }
   below = plot.below() else return true
   @rooms.has(below)
