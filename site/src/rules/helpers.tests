@@ -1,5 +1,6 @@
 // Shorthand for building houses in tests.
-import ./grid { Plot, Side }
+import random
+import ./grid { Plot, Side, all_plots }
 import ./house { House, Move }
 import ./rooms { Kind, Room }
 
@@ -11,4 +12,24 @@ pub fn house_of(moves: [Move]) -> House {
   var house = House()
   for move in moves { _ = house.make(move) else panic("the move isn't allowed") }
   house
+}
+
+// Generated moves seldom fit, so this lets each room fall to the lowest free plot in its column.
+pub fn settled(house: House, move: Move) -> Move {
+  :add(room) = move else return move
+  free = all_plots()
+    .first_where(plot => plot.column == room.plot.column and house.shell.can_build_on(plot))
+  :add(Room { ..room, plot: free else room.plot })
+}
+
+// Once they're settled, these fill most of a house. A generated list seldom gets to the top storey.
+pub fn many_moves(seed: u64) -> List<Move> {
+  var dice = random.new(seed), moves = List<Move>()
+  for _ in 0..36 {
+    plot = all_plots()[dice.below(20)]
+    room = Room { plot, kind: Kind.all[dice.below(4)], side: Side.all[dice.below(2)] }
+    moves.push(if dice.below(3) == 0 { :brick_up(plot) } else { :add(room) })
+  }
+
+  moves
 }

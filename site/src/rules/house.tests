@@ -1,5 +1,6 @@
 import ./grid { all_plots }
-import ./helpers { add, house_of }
+import ./helpers { add, house_of, many_moves, settled }
+import ./model { Cell, Model }
 
 fn prices(runs: List<Run>?) -> List<Int> { (runs else []).map(run => run.price) }
 
@@ -40,71 +41,43 @@ test "bricking up a doorway lets the plumber reach a stranded sink" {
   expect house.is_working(sink)
 }
 
-// Generated moves seldom fit, so this lets each room fall to the lowest free plot in its column.
-fn settled(house: House, move: Move) -> Move {
-  :add(room) = move else return move
-  free = all_plots()
-    .first_where(plot => plot.column == room.plot.column and house.shell.can_build_on(plot))
-  :add(Room { ..room, plot: free else room.plot })
-}
+fn cell(spot: Spot) -> Cell { (spot.across, spot.level) }
 
-// Where pipes fit, worked out from the rooms without the code under test.
-fn model_hollows(house: House) -> Set<(Int, Int)> {
-  var hollows = Set<(Int, Int)>()
-  for x in 0..=20 {
-    for y in 0..=10 { hollows.add((x, y)) }
-  }
+fn check_against_model(moves: [Move]) {
+  var house = House(), model = Model {}, total = 0
+  for wanted in moves {
+    move = settled(house, wanted)
+    expect house.allows(move) == model.build(move)
+    runs = house.make(move) else continue
+    expect house.rooms() == model.rooms
+    expect Set.of(house.shell.doorways.map(cell)) == model.doorways
 
-  for room in house.rooms() {
-    (left, wall) = (room.plot.column * 4, room.plot.storey * 8 + 11)
-    hollows.add((left, wall))
-    hollows.add((left + 4, wall))
-    for x in left..=left + 4 {
-      for y in wall + 1..=wall + 7 { hollows.add((x, y)) }
-    }
-  }
+    // The dearest fixture comes first, by the prices before any of these runs was laid.
+    estimates = runs.filter_map(run => model.price_from(cell(run.spots[0])))
+    expect estimates == estimates.sorted().reversed()
 
-  for doorway in house.shell.doorways { hollows.swap_remove((doorway.across, doorway.level)) }
-  hollows
-}
-
-// Floods prices down from the drain, where the plumber works up from the bottom.
-fn model_price(hollows: Set<(Int, Int)>, drained: Set<(Int, Int)>, drain: Spot) -> Int? {
-  var row = Map<Int, Int>(), offers = List<Int>()
-  row[drain.across] = 0
-  for y in reverse 0..Int(drain.level) {
-    is_wall = [10, 11, 18, 19, 26, 27, 34, 35].has(y)
-    var next_row = Map<Int, Int>()
-    for from, spent in row {
-      for x in from - 1..=from + 1 {
-        if not hollows.has((x, y)) or (is_wall and x != from) { continue }
-        price = spent + if is_wall { 5 } else if x == from { 1 } else { 3 }
-        if drained.has((x, y)) { offers.push(price) }
-        next_row[x] = min(price, next_row.get(x) else price)
-      }
-    }
-
-    row = next_row
-  }
-
-  offers.min()
-}
-
-test "every run costs what a plain model says, and the bill is their sum" (moves: List<Move>) {
-  var house = House(), drained = Set.of([(10, 0)]), total = 0
-  for move in moves {
-    runs = house.make(settled(house, move)) else continue
-    hollows = model_hollows(house)
     for run in runs {
-      expect model_price(hollows, drained, run.spots[0]) == run.price
-      for spot in run.spots { drained.add((spot.across, spot.level)) }
+      cells = run.spots.map(cell)
+      expect model.dry_drains().has(cells[0]) and model.price_from(cells[0]) == run.price
+      for i in 1..cells.size { model.pipes[cells[i - 1]] = cells[i] }
       total += run.price
     }
 
-    expect house.bill() == total and house.pipes.size == drained.size - 1
-    for spot in drained { expect hollows.has(spot) }
+    expect house.bill() == total and house.pipes.size == model.pipes.size
+    expect house.pipes.all((from, to) => model.pipes.get(cell(from)) == cell(to))
+    hollows = model.hollows()
+    expect model.pipes.all((from, to) => hollows.has(from) and hollows.has(to))
+    expect house.out_of_order().map(fixture => cell(fixture.drain)) == model.dry_drains()
     for fixture in house.shell.fixtures() {
-      expect house.is_working(fixture) == (model_price(hollows, drained, fixture.drain) is not none)
+      expect house.is_working(fixture) == (model.price_from(cell(fixture.drain)) is not none)
     }
   }
+}
+
+test "the doorways, drains, runs and bill are what a plain model says" (moves: List<Move>) {
+  check_against_model(moves)
+}
+
+test "they are in a house that's nearly full, too" (seed: u64) {
+  check_against_model(many_moves(seed))
 }
