@@ -94,6 +94,31 @@ spec fn is_party_wall(shell: Shell, plot: Plot, spot: Spot) -> Bool {
   }
 }
 
+// The pipes went from `was` to `now` by these runs, one after another, and by nothing else. Each
+// starts at a fixture's drain, and was the cheapest when its turn came.
+pub spec fn is_plumbing(shell: Shell, was: Pipes, runs: [Run], now: Pipes) -> Bool {
+  run = runs.last() else return identical(now, was)
+  any earlier: Pipes {
+    is_plumbing(shell, was, runs[..runs.size - 1], earlier) and connects(shell, earlier, run, now)
+  }
+}
+
+spec fn connects(shell: Shell, was: Pipes, run: Run, now: Pipes) -> Bool {
+  drain = run.spots.first() else return false
+  is_a_drain(shell, drain) and is_cheapest(shell, was, drain, run) and adds_only(was, run, now)
+}
+
+spec fn is_a_drain(shell: Shell, spot: Spot) -> Bool {
+  any fixture in shell.fixtures() { fixture.drain == spot }
+}
+
+// The whole of the run has been laid, and nothing else has changed.
+spec fn adds_only(was: Pipes, run: Run, now: Pipes) -> Bool {
+  is_laid(now, run.spots)
+    and (every from, to in was { now.get(from) == to })
+    and (every from, _ in now { was.has(from) or run.spots.has(from) })
+}
+
 // Makes the move and calls the plumber. Returns the runs that he laid, in order, or none if the
 // move isn't allowed.
 pub fn House.make(edit self, move: Move) -> List<Run>? {
@@ -103,6 +128,9 @@ pub fn House.make(edit self, move: Move) -> List<Run>? {
 
   // Existing pipes are left alone.
   claim every from, to in old @pipes { @pipes.get(from) == to }
+
+  // The plumber lays the cheapest run for each fixture that he connects, and nothing else.
+  claim if result is some(runs) { is_plumbing(@shell, old @pipes, runs, @pipes) }
 
   // A fixture is left out of order only if no pipe at all could take it to the trap.
   claim if result is not none {
@@ -136,11 +164,14 @@ fn House.add_room(edit self, room: Room) {
 // The dearest run comes first, so that the others can fall into it on its way.
 fn House.waiting_fixtures(self) -> List<Fixture> {
   claim every fixture in @shell.fixtures() { @is_working(fixture) or result.has(fixture) }
+  claim every fixture in result { is_a_drain(@shell, fixture.drain) }
 
   @out_of_order().sorted_by(fixture => -(cheapest_run(@shell, @pipes, fixture.drain)?.price else 0))
 }
 
 fn House.plumb_all(edit self, fixtures: [Fixture]) -> List<Run> {
+  proved require every fixture in fixtures { is_a_drain(@shell, fixture.drain) }
+  claim is_plumbing(@shell, old @pipes, result, @pipes)
   claim identical(@shell, old @shell)
   claim every from, to in old @pipes { @pipes.get(from) == to }
   claim every fixture in fixtures {
@@ -149,6 +180,7 @@ fn House.plumb_all(edit self, fixtures: [Fixture]) -> List<Run> {
 
   var runs = List<Run>()
   for i, fixture in fixtures {
+    invariant is_plumbing(@shell, old @pipes, runs, @pipes)
     invariant every done in fixtures[..i] {
       is_drained(@pipes, done.drain) or is_cut_off(@shell, done.drain)
     }
