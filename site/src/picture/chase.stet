@@ -16,6 +16,11 @@ pub fn finger_of_doll_in(room: Room) -> Point {
   point_of(room.under_floor(1)).plus(if room.side == :left { -11.0 } else { 11.0 }, -52.0)
 }
 
+// The house is as it was, and the same ring is lost.
+spec fn has_only_rolled(was: Household, now: Household) -> Bool {
+  identical(now.house, was.house) and now.lost?.owner == was.lost?.owner
+}
+
 pub type Chase { pub readonly position: Point, seconds: F64 = 0.0, is_in_pipes: Bool = false }
 
 pub fn Chase.new(room: Room) -> Chase { Chase { position: finger_of_doll_in(room) } }
@@ -23,6 +28,8 @@ pub fn Chase.new(room: Room) -> Chase { Chase { position: finger_of_doll_in(room
 pub fn Chase.is_over(self) -> Bool { @position == sieve }
 
 pub fn Chase.advance(edit self, edit household: Household, seconds: F64) {
+  claim has_only_rolled(old household, household)
+
   here = point_of(household.lost?.spot else return)
   @seconds += seconds
   if @seconds < teetering_seconds {
@@ -43,6 +50,12 @@ pub fn Chase.advance(edit self, edit household: Household, seconds: F64) {
 }
 
 pub fn Chase.skip(edit self, edit household: Household) {
+  claim has_only_rolled(old household, household)
+
+  // No ring gets stuck on the way.
+  claim terminates
+  claim if old household.lost is some(ring) { household.place_of_ring(ring.owner) == :in_trap }
+
   while household.next_spot() is not none { household.roll_ring() }
   @position = sieve
   @is_in_pipes = true

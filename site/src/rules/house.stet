@@ -24,6 +24,10 @@ pub type House { pub readonly shell: Shell = Shell {}, pub readonly pipes: Pipes
   claim every plot, _ in @shell.rooms {
     plot.storey == 0 or @shell.rooms.has(Plot { ..plot, storey: plot.storey - 1 })
   }
+  // Nothing moves or takes out a pipe, not even a method that's added later.
+  claim every method {
+    every from, to in old @pipes { @pipes.get(from) == to }
+  }
 
 pub fn House.new() -> House { House {} }
 
@@ -44,6 +48,8 @@ pub fn House.bill(self) -> Int {
 
 // The spots that water passes through from `start`, until the pipes end.
 pub fn House.way_down(self, start: Spot) -> List<Spot> {
+  decreases start.level
+  claim terminates
   claim result.first() == start
 
   // Water that enters any pipe reaches the trap, and so the sewer.

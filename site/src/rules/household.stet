@@ -1,7 +1,7 @@
 // A house, and the wedding rings of the dolls who live in it. A doll is known by her room's plot.
 import ./grid { Plot, Spot, trap }
-import ./house { House, Move }
-import ./plumber { Run, is_drained }
+import ./house { House, Move, is_carpentry, is_plumbing }
+import ./plumber { Run, is_cut_off, is_drained }
 import ./rooms { Fixture }
 
 pub type Place = on_finger | in_pipe(Spot) | in_trap
@@ -12,6 +12,19 @@ pub data LostRing { owner: Plot, spot: Spot }
 pub type Household { pub readonly house: House, pub readonly lost: LostRing? = none }
   // A lost ring is always inside the plumbing.
   claim if @lost is some(ring) { is_drained(@house.pipes, ring.spot) }
+  // Only a move changes the house. Dropping, rolling or recovering a ring leaves it as it was.
+  claim every method except [make] { identical(@house, old @house) }
+  // No method, even one that's added later, lets a ring jump.
+  claim every method {
+    every owner: Plot {
+      (was, now) = ((old self).place_of_ring(owner), @place_of_ring(owner))
+      now == was or match was {
+        :on_finger => now is :in_pipe(spot) and @plughole(owner) == spot
+        :in_pipe(spot) => now != :on_finger and @house.pipes.get(spot) == @lost?.spot
+        :in_trap => now == :on_finger
+      }
+    }
+  }
 
 pub fn Household.new() -> Household { Household { house: House() } }
 
@@ -25,6 +38,22 @@ pub fn Household.place_of_ring(self, owner: Plot) -> Place {
 }
 
 pub fn Household.make(edit self, move: Move) -> List<Run>? {
+  claim (result is not none) == (old @house).allows(move)
+
+  // The room or the bricks go in, and so do the cheapest runs, for every fixture that can drain.
+  claim if result is some(runs) {
+    is_carpentry(old @house, move, @house.shell)
+      and is_plumbing(@house.shell, old @house.pipes, runs, @house.pipes)
+      and every fixture in @house.shell.fixtures() {
+        @house.pipes.has(fixture.drain) or is_cut_off(@house.shell, fixture.drain)
+      }
+  } else {
+    identical(self, old self)
+  }
+
+  // Existing pipes are left alone.
+  claim every from, to in old @house.pipes { @house.pipes.get(from) == to }
+
   // Building never moves a ring.
   claim every owner: Plot { @place_of_ring(owner) == (old self).place_of_ring(owner) }
 
