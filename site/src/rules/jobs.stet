@@ -1,6 +1,7 @@
 // The houses that there are to build. A commission fixes the shape, the rooms and some wishes.
 import ./grid { Plot, all_plots, columns }
 import ./house { House, Move }
+import ./opinions { has_pipe_by_bed }
 import ./rooms { Kind }
 import ./wishes { Wish }
 
@@ -96,6 +97,15 @@ pub fn Job.allows(self, house: House, move: Move) -> Bool {
 pub type Progress = building | unsatisfied | finished
 
 pub fn Job.progress(self, house: House) -> Progress {
+  // No client accepts a fixture that doesn't drain, or a noisy bed if they wished for quiet.
+  claim if result == :finished {
+    every fixture in house.shell.fixtures() { house.pipes.has(fixture.drain) }
+  }
+
+  claim if result == :finished and @wishes().has(:quiet) {
+    every room in house.rooms() { not has_pipe_by_bed(house, room) }
+  }
+
   if @commission() is none or house.rooms().size < @plots().size { return :building }
   if @wishes().any(wish => wish.is_broken_by(house)) { :unsatisfied } else { :finished }
 }

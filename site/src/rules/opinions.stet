@@ -1,5 +1,5 @@
 // What the doll in each room thinks of the plumbing.
-import ./grid { Side }
+import ./grid { Side, Spot, levels_per_storey }
 import ./house { House }
 import ./rooms { Appliance, Room }
 
@@ -12,6 +12,21 @@ pub type Complaint =
 
 pub type Opinion = complains(Complaint) | content | admires
 
+// The bed is one step in from the furnished wall, and the floor's hollow goes down from there to
+// the ceiling of the room below.
+spec fn is_under_upstairs_bed(bedroom: Room, spot: Spot) -> Bool {
+  wall = bedroom.plot.wall(bedroom.side)
+  bedroom.plot.storey > 0
+    and 0 < wall.level - spot.level < levels_per_storey
+    and spot.across == wall.across + if bedroom.side == :left { 1 } else { -1 }
+}
+
+pub spec fn has_pipe_by_bed(house: House, room: Room) -> Bool {
+  room.kind == :bedroom and any spot, _ in house.pipes {
+    spot == room.plot.wall(room.side) or is_under_upstairs_bed(room, spot)
+  }
+}
+
 pub fn opinion_in(house: House, room: Room) -> Opinion {
   // A doll whose fixture doesn't drain always says so.
   claim if any fixture in room.fixtures() { not house.is_working(fixture) } {
@@ -21,6 +36,18 @@ pub fn opinion_in(house: House, room: Room) -> Opinion {
   // Dolls complain of gurgling behind the bed exactly when there's a pipe in that wall.
   claim (result == :complains(:gurgling_behind_bed))
     == (room.kind == :bedroom and house.pipes.has(room.plot.wall(room.side)))
+
+  // No doll sleeps through a pipe behind or under her bed, and none imagines one.
+  claim (result is :complains(:gurgling_behind_bed | :gurgling_under_bed))
+    == has_pipe_by_bed(house, room)
+
+  // Nobody admires a house that keeps a doll awake, or has a fixture out of order.
+  claim if result == :admires {
+    every other in house.rooms() {
+      not has_pipe_by_bed(house, other)
+        and every fixture in other.fixtures() { house.is_working(fixture) }
+    }
+  }
 
   if complaint_in(house, room) is some(complaint) { return :complains(complaint) }
   if is_tidy(house) { :admires } else { :content }
@@ -50,6 +77,8 @@ fn noise_in(house: House, bedroom: Room) -> Complaint? {
 }
 
 pub fn sleepless_dolls(house: House) -> Int {
+  claim (result > 0) == any room in house.rooms() { has_pipe_by_bed(house, room) }
+
   house.rooms().count(room => room.kind == :bedroom and noise_in(house, room) is not none)
 }
 

@@ -1,5 +1,6 @@
 import ./helpers { add, house_of }
 import ./house { Move }
+import ./plans { read_plan }
 
 fn opinions(moves: [Move]) -> List<Opinion> {
   house = house_of(moves)
@@ -24,6 +25,11 @@ test "a pipe under the bed is heard upstairs, but not through the ground floor" 
   ]
   expect opinions(upstairs)[4..] == [:complains(:gurgling_under_bed), :content, :content]
   expect opinions([add(:kitchen, 0, 0), add(:bedroom, 1, 0)]) == [:content, :content]
+}
+
+test "a pipe at the very bottom of the floor is heard too" {
+  moves = read_plan("k1Cl-w1Bl-b2Cr-w2Br") else panic("that isn't a plan")
+  expect opinions(moves) == [:content, :content, :complains(:gurgling_under_bed), :content]
 }
 
 test "a parlor misses a doorway that a pipe has taken" {
