@@ -1,6 +1,6 @@
 import ./grid { all_plots }
 import ./helpers { add, house_of, many_moves, settled }
-import ./model { Cell, Model }
+import ./model { Model, cell }
 
 fn prices(runs: List<Run>?) -> List<Int> { (runs else []).map(run => run.price) }
 
@@ -41,8 +41,6 @@ test "bricking up a doorway lets the plumber reach a stranded sink" {
   expect house.is_working(sink)
 }
 
-fn cell(spot: Spot) -> Cell { (spot.across, spot.level) }
-
 fn check_against_model(moves: [Move]) {
   var house = House(), model = Model {}, total = 0
   for wanted in moves {
@@ -57,9 +55,9 @@ fn check_against_model(moves: [Move]) {
     expect estimates == estimates.sorted().reversed()
 
     for run in runs {
-      cells = run.spots.map(cell)
-      expect model.dry_drains().has(cells[0]) and model.price_from(cells[0]) == run.price
-      for i in 1..cells.size { model.pipes[cells[i - 1]] = cells[i] }
+      drain = cell(run.spots[0])
+      expect model.dry_drains().has(drain) and model.price_from(drain) == run.price
+      model.lay(run.spots)
       total += run.price
     }
 

@@ -1,10 +1,13 @@
 // A slow, plain model of a house. It's told only the moves and the runs that were laid, and calls
 // none of the code that it checks, so its numbers are written out.
+import ./grid { Spot }
 import ./house { Move }
 import ./rooms { Room }
 
 // A spot, as steps across and levels up.
 pub type Cell = (Int, Int)
+
+pub fn cell(spot: Spot) -> Cell { (spot.across, spot.level) }
 
 pub data Model {
   rooms: List<Room> = [],
@@ -45,6 +48,10 @@ pub fn Model.build(edit self, move: Move) -> Bool {
       true
     }
   }
+}
+
+pub fn Model.lay(edit self, spots: [Spot]) {
+  for i in 1..spots.size { @pipes[cell(spots[i - 1])] = cell(spots[i]) }
 }
 
 pub fn Model.party_walls(self, room: Room) -> List<Cell> {

@@ -1,6 +1,8 @@
-import ./helpers { add, house_of }
+import ./helpers { add, house_of, many_moves, settled }
 import ./house { Move }
+import ./model { Model, drains_of, left_wall, right_wall }
 import ./plans { read_plan }
+import ./wishes { Wish }
 
 fn opinions(moves: [Move]) -> List<Opinion> {
   house = house_of(moves)
@@ -54,4 +56,56 @@ test "nobody admires a house that keeps a doll awake" {
   expect opinions(tower) == [:admires, :admires, :admires]
   noisy = [add(:bedroom, 0, 0, side: :right), add(:kitchen, 0, 1), add(:kitchen, 0, 2)]
   expect opinions(noisy) == [:complains(:gurgling_behind_bed), :content, :content]
+}
+
+fn model_downpipes(model: Model) -> Int {
+  [11, 19, 27, 35].map(level => model.pipes.count((at, _) => at.1 == level)).max() else 0
+}
+
+fn has_bricks(model: Model, room: Room) -> Bool {
+  model.party_walls(room).any(wall => not model.doorways.has(wall))
+}
+
+fn model_complaint(model: Model, room: Room) -> Complaint? {
+  for i, drain in drains_of(room) {
+    if not model.pipes.has(drain) { return :out_of_order([Appliance.sink, :toilet, :bath][i]) }
+  }
+
+  if room.kind == :bedroom {
+    (x, y) = if room.side == :left { left_wall(room) } else { right_wall(room) }
+    if model.pipes.has((x, y)) { return :gurgling_behind_bed }
+    bed = if room.side == :left { x + 1 } else { x - 1 }
+    for depth in 1..=7 {
+      if y > 11 and model.pipes.has((bed, y - depth)) { return :gurgling_under_bed }
+    }
+  }
+
+  if room.kind == :parlor and has_bricks(model, room) { return :no_doorway }
+  if room.kind == :parlor and model_downpipes(model) > 1 { return :too_many_downpipes }
+  none
+}
+
+test "the dolls and the clients judge a growing house as a plain model does" (seed: u64) {
+  var house = House(), model = Model {}
+  for wanted in many_moves(seed) {
+    move = settled(house, wanted)
+    runs = house.make(move) else continue
+    expect model.build(move)
+    for run in runs { model.lay(run.spots) }
+
+    cross = model.rooms.filter(room => model_complaint(model, room) is not none)
+    sinks = model.rooms.count(room => not drains_of(room).is_empty())
+    is_admired = cross.is_empty() and sinks >= 2 and model_downpipes(model) <= 1
+    for room in model.rooms {
+      expect opinion_in(house, room) == match model_complaint(model, room) {
+        some(complaint) => :complains(complaint)
+        none => if is_admired { :admires } else { :content }
+      }
+    }
+
+    expect downpipes(house) == model_downpipes(model)
+    expect Wish.one_downpipe.is_broken_by(house) == (model_downpipes(model) > 1)
+    expect Wish.quiet.is_broken_by(house) == cross.any(room => room.kind == :bedroom)
+    expect Wish.all_doorways.is_broken_by(house) == model.rooms.any(room => has_bricks(model, room))
+  }
 }
