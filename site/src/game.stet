@@ -47,7 +47,10 @@ pub live is_ring_lost = @household.lost is not none
 pub live can_take_back = not @moves.is_empty() and not @is_ring_lost
 
 pub fn open(chosen: Job) {
-  if @is_ring_lost { return }
+  if not @is_ring_lost { switch_to(chosen) }
+}
+
+fn switch_to(chosen: Job) {
   @slot.change(it => it.job = chosen.name)
   restore()
 }
@@ -178,10 +181,24 @@ task load {
   // The link is used up, so that a reload doesn't undo what the visitor adds.
   router.replace("/")
   if read_plan(plan) is some(shared) {
-    @job = :visit
-    rebuild(shared)
-    save()
+    visit(shared)
   } else {
     toasts.show("The house in that link couldn't be read.", kind: :warning)
   }
+}
+
+// A link's house takes the place of the last one, unless that would take a lost ring with it.
+fn visit(take plan: List<Move>) {
+  switch_to(:visit)
+  if @is_ring_lost {
+    toasts.show(
+      "A ring is still lost in the last house you visited. Give it back, and open the link again.",
+      kind: :warning,
+      duration: 0s,
+    )
+    return
+  }
+
+  rebuild(plan)
+  save()
 }

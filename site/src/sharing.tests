@@ -27,3 +27,27 @@ test "a link that was cut short says so" {
   tab.click("Jobs")
   expect tab.count(css(".job")) == 7
 }
+
+test "a ring that's lost at home stays lost during a visit" {
+  tab = open_tab("/")
+  tab.click("Drop Mabel's ring")
+  tab.visit("/?house=k1Al")
+  tab.click("Drop Agnes's ring")
+  tab.click("Skip to the trap")
+  tab.click("Open the trap")
+  tab.click("Jobs")
+  tab.click("Your own dollhouse")
+  expect tab.is_visible("Mabel's ring is safe in the trap.")
+}
+
+test "a link can't replace a friend's house that has a ring in its pipes" {
+  tab = open_tab("/?house=k1Al")
+  tab.click("Drop Agnes's ring")
+  (link, rooms) = each(("/?house=k1Al", 1), ("/?house=p1Al-p1Bl", 2))
+  tab.visit(link)
+  expect tab.is_visible("Agnes's ring is safe in the trap.") and tab.count(css(".room")) == 1
+  expect tab.has_text(css(".toast"), "open the link again")
+  tab.click("Open the trap")
+  tab.visit(link)
+  expect tab.count(css(".room")) == rooms and not tab.is_visible("Open the trap")
+}
