@@ -2,13 +2,22 @@
 import widgets/dialog
 import widgets/toasts
 import ./commissions { JobsButton, Verdict }
+import ./game
 import ./handbook { HandbookButton }
 import ./keys
 import ./notebook { Notebook }
 import ./rings { Commentary }
+import ./rules/household { Household }
+import ./saved { Saved }
 import ./sharing { ShareButton }
 import ./stage { Stage }
 import ./tray { BrickHint, Tray }
+
+// No handler strikes a ring from the save until the trap has given it back, unless the save is
+// damaged, and names a sink that no ring could have gone down.
+claim before Saved.forget_ring(_, _) {
+  Household.open_trap returned some(_) or game.sink_named returned none
+}
 
 view Page() {
   <main class="workshop light" on.keydown={keys.press(event)}>

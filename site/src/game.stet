@@ -10,12 +10,12 @@ import ./rules/household { Household }
 import ./rules/jobs { Job }
 import ./rules/plans { read_plan, write_plan }
 import ./rules/rooms { Room }
-import ./saved { Saved }
+import ./saved { nothing_saved }
 
 // The house that a newcomer finds.
 const show_home = "k1Bl-p1Cl-b1Dr-b2Bl-w2Cr"
 
-live slot = storage.slot("dollhouse", Saved {}, on.outside_change: restore())
+live slot = storage.slot("dollhouse", nothing_saved, on.outside_change: restore())
 
 pub var job = Job.own_house
 
@@ -43,6 +43,10 @@ pub live dolls = residents_of(@house).reversed().sorted_by(doll => not doll.is_c
 pub live working_sinks = @house.rooms().filter(room => @household.plughole(room.plot) is not none)
 pub live is_ring_lost = @household.lost is not none
 
+// The page and the save agree on whose ring is lost, and a lost ring is always being followed.
+tested claim @slot.value.lost_rings.get(@job.name) == @household.lost?.owner.name()
+tested claim @is_ring_lost == (@chase is not none)
+
 // Pipes can't be taken out while there's a ring in them.
 pub live can_take_back = not @moves.is_empty() and not @is_ring_lost
 
@@ -51,12 +55,12 @@ pub fn open(chosen: Job) {
 }
 
 fn switch_to(chosen: Job) {
-  @slot.change(it => it.job = chosen.name)
+  @slot.change(it => it.open(chosen.name))
   restore()
 }
 
 pub fn make(move: Move) {
-  if not @job.allows(@house, move) { return }
+  if @is_ring_lost or not @job.allows(@house, move) { return }
   runs = @household.make(move) else return
   @moves.push(move)
   @shift.take_on(runs)
@@ -129,7 +133,12 @@ pub fn open_trap() {
   owner = @household.open_trap() else return
   @chase = none
   @reunion = @house.shell.rooms.get(owner)
-  save()
+  forget_ring()
+}
+
+fn forget_ring() {
+  name = @job.name
+  @slot.change(it => it.forget_ring(name))
 }
 
 task end_reunion {
@@ -152,13 +161,9 @@ fn save() {
   final_bill = if @progress == :finished { some(@house.bill()) } else { none }
   lost_ring = @household.lost?.owner.name()
   @slot.change(it => {
-    it.job = name
-    it.plans[name] = copy plan
-    _ = it.lost_rings.swap_remove(name)
-    if lost_ring is some(owner) { it.lost_rings[name] = copy owner }
-    if final_bill is some(bill) {
-      it.best_bills[name] = min(bill, it.best_bills.get(name) else bill)
-    }
+    it.open(name)
+    it.keep_house(name, plan, lost_ring)
+    if final_bill is some(bill) { it.keep_bill(name, bill) }
   })
 }
 
@@ -169,9 +174,17 @@ fn restore() {
 
   // A ring that was left in the pipes has had time to reach the trap.
   owner = @slot.value.lost_rings.get(@job.name) else return
-  room = copy @working_sinks.first_where(room => room.plot.name() == owner) else return
-  start_chase(room)
-  skip_to_trap()
+  if sink_named(owner) is some(room) {
+    start_chase(room)
+    skip_to_trap()
+  } else {
+    forget_ring()
+  }
+}
+
+// For a saved ring's owner, this is none only if the save is damaged.
+fn sink_named(plot_name: Str) -> Room? {
+  @working_sinks.first_where(room => room.plot.name() == plot_name)
 }
 
 task load {

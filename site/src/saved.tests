@@ -51,3 +51,31 @@ test "a damaged save gives as much of the house as can stand" {
   tab.reload()
   expect tab.count(css(".room")) == 5
 }
+
+test "a damaged save's ring is forgotten, and doesn't hold up the building" {
+  tab = open_tab("/")
+  tab.store(:local, "dollhouse", `{"plans":{"own_house":"p1Al"},"lost_rings":{"own_house":"2A"}}`)
+  build(tab, "kitchen", "2A")
+  tab.reload()
+  expect tab.count(css(".room")) == 2 and tab.is_visible("Drop Imani's ring")
+}
+
+test "a tab that hasn't heard of a lost ring can't save over it" {
+  var saved = nothing_saved
+  saved.keep_house("own_house", "k1Al-k1Bl", "1A")
+  saved.keep_house("own_house", "k1Al", each(none, some("1B")))
+  expect saved.plans.get("own_house") == "k1Al-k1Bl" and saved.lost_rings.get("own_house") == "1A"
+}
+
+test "a ring can be lost and found when the browser can't save" {
+  tab = open_tab("/")
+  tab.set_storage_full(each(true, false))
+  tab.click("Drop Mabel's ring")
+  tab.set_storage_full(true)
+  tab.click("Skip to the trap")
+  tab.click("Open the trap")
+  tab.set_storage_full(false)
+  build(tab, "parlor", "1A")
+  tab.reload()
+  expect tab.count(css(".room")) == 6 and tab.is_visible("Drop Mabel's ring")
+}
