@@ -1,4 +1,5 @@
-import test_tabs { css, open_tab, wait }
+import random
+import test_tabs { BrowserTab, css, open_tab, wait }
 import ./steps { build, drawn_pipes, open_empty_site }
 
 with test_tabs
@@ -78,4 +79,76 @@ test "a ring can be lost and found when the browser can't save" {
   build(tab, "parlor", "1A")
   tab.reload()
   expect tab.count(css(".room")) == 6 and tab.is_visible("Drop Mabel's ring")
+}
+
+test "a dialog that was already open can't take the house from around a lost ring" {
+  (first, second) = (open_tab("/"), open_tab("/"))
+  (button, answer) = each(("Start over", "Take it down"), ("Jobs", "Honeymoon Cottage"))
+  first.click(button)
+  second.click("Drop Mabel's ring")
+  first.click(answer)
+  expect first.count(css(".room")) == 5 and first.is_visible("Mabel's ring is safe in the trap.")
+}
+
+type Step = build | undo | lose_ring | recover_ring | reload | follow_link | go_home
+
+// Each house here is a stack of kitchens on 1A, so a ring is lost from the top one.
+data Tower { kitchens: Int = 1, has_lost_ring: Bool = false }
+
+test "two tabs keep each house and its ring as a plain model does" {
+  set_time_limit(240s)
+
+  // A session takes seconds, so there are a few long ones in place of hundreds of generated ones.
+  var dice = random.new(each(1, 2, 3))
+  tabs = [open_empty_site(), open_tab("/")]
+  build(tabs[0], "kitchen", "1A")
+  var home = Tower {}, friends = Tower {}, is_home = true
+  for _ in 0..40 {
+    tab = tabs[dice.below(2)]
+    step = Step.all[dice.below(Step.all.size)]
+    if step == :follow_link { is_home = false }
+    edit tower = if is_home { home } else { friends }
+    match step {
+      :build => if not tower.has_lost_ring and tower.kitchens < 4 {
+        tower.kitchens += 1
+        build(tab, "kitchen", "{tower.kitchens}A")
+      }
+      :undo => {
+        tab.press("ctrl+z")
+        if not tower.has_lost_ring { tower.kitchens = max(tower.kitchens - 1, 0) }
+      }
+      :lose_ring => {
+        tab.press("r")
+        tower.has_lost_ring = tower.kitchens > 0
+      }
+      :recover_ring => if tower.has_lost_ring {
+        if tab.is_visible("Skip to the trap") { tab.click("Skip to the trap") }
+        tab.click("Open the trap")
+        tower.has_lost_ring = false
+      }
+      :reload => tab.reload()
+      :follow_link => {
+        tab.visit("/?house=k1Al-k2Al")
+        if not tower.has_lost_ring { tower.kitchens = 2 }
+      }
+      :go_home => if not tower.has_lost_ring {
+        tab.click("Jobs")
+        tab.click("Your own dollhouse")
+        is_home = true
+      }
+    }
+
+    for shown in tabs {
+      expect_tower(shown, if is_home { home } else { friends })
+    }
+  }
+}
+
+fn expect_tower(tab: BrowserTab, tower: Tower) {
+  expect tab.count(css(".room")) == tower.kitchens and tab.count(css(".ring")) == tower.kitchens
+  expect tab.count(css(".lost")) == if tower.has_lost_ring { 1 } else { 0 }
+  if tower.has_lost_ring {
+    owner = ["Agnes", "Imani", "Nell", "Tilly"][tower.kitchens - 1]
+    expect tab.attribute(css(".lost .ring"), "data-owner") == owner
+  }
 }
