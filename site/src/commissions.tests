@@ -97,3 +97,9 @@ test "a plot says which room the client wants on it" {
   expect tab.texts(css("[data-plot='2C'] .plot-name")) == ["2C", "bathroom wanted"]
   expect tab.count(css(".plot-name", text: "bathroom wanted")) == 1
 }
+
+test "a save can't bring a commission rooms that are off its plots or out of stock" {
+  tab = open_tab("/")
+  tab.store(:local, "dollhouse", `{"job":"cottage","plans":{"cottage":"p1Al-k1Bl-k1Cl"}}`)
+  expect tab.texts(css(".remarks small")) == ["Mabel, kitchen 1B"]
+}

@@ -53,6 +53,10 @@ pub fn Saved.keep_house(edit self, job: Str, plan: Str, lost_ring: Text?) {
 }
 
 pub fn Saved.keep_bill(edit self, job: Str, bill: Int) {
+  claim @best_bills.get(job) is some(best)
+    and best <= bill
+    and (best == bill or (old @best_bills).get(job) == best)
+
   @best_bills[job] = min(bill, @best_bills.get(job) else bill)
 }
 

@@ -97,6 +97,12 @@ pub fn Job.allows(self, house: House, move: Move) -> Bool {
 pub type Progress = building | unsatisfied | finished
 
 pub fn Job.progress(self, house: House) -> Progress {
+  // A commission is finished exactly when it has enough rooms, and breaks none of its wishes.
+  claim (result == :finished)
+    == (@commission() is not none
+      and house.rooms().size >= @plots().size
+      and every wish in @wishes() { not wish.is_broken_by(house) })
+
   // No client accepts a fixture that doesn't drain, or a noisy bed if they wished for quiet.
   claim if result == :finished {
     every fixture in house.shell.fixtures() { house.pipes.has(fixture.drain) }

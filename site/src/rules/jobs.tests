@@ -31,6 +31,11 @@ test "a commission keeps to its plots and its stock" {
   expect not Job.cottage.allows(house, add(:parlor, 3, 0))
   expect not Job.cottage.allows(house, add(:kitchen, 2, 0))
   expect Job.own_house.allows(house, add(:kitchen, 3, 0))
+  expect not Job.cottage.allows(planned("k1Bl-p2Bl"), add(:bedroom, 1, 2))
+}
+
+test "any job lets a doorway be bricked up" {
+  expect each(Job.all).allows(planned("k1Bl-p1Cl"), :brick_up(Plot { column: 1, storey: 0 }))
 }
 
 fn tells_apart(wish: Wish, kept: Str, broken: Str) -> Bool {
@@ -45,4 +50,13 @@ test "each wish tells a house that keeps it from one that nearly does" {
   expect tells_apart(:all_doorways, "b1Al-b1Bl", "b1Al-b1Bl-x1A")
   expect tells_apart(:one_downpipe, "p1Al-k2Al-k3Al", "p1Al-k2Al-p1El-k2El")
   expect tells_apart(:budget(12), "k1Cl", "k1Dl")
+}
+
+test "a wish about where a room goes is judged on every plot" {
+  plot = each(all_plots())
+  below = List.filled_by(plot.storey, storey => add(:parlor, plot.column, storey))
+  house = house_of(below + [add(:bedroom, plot.column, plot.storey)])
+  expect Wish.upstairs(:bedroom).is_broken_by(house) == (plot.storey == 0)
+  expect Wish.room_on(:kitchen, plot).is_broken_by(house)
+  expect not Wish.room_on(:bedroom, plot).is_broken_by(house)
 }
