@@ -1,6 +1,7 @@
 import ./grid { all_plots }
 import ./helpers { add, house_of, many_moves, settled }
 import ./model { Model, cell }
+import ./quote { quote_for }
 
 fn prices(runs: List<Run>?) -> List<Int> { (runs else []).map(run => run.price) }
 
@@ -45,6 +46,8 @@ fn check_against_model(moves: [Move]) {
   var house = House(), model = Model {}, total = 0
   for wanted in moves {
     move = settled(house, wanted)
+    quoted = quote_for(house, move)
+    (old_pipes, were_dry) = (copy model.pipes, model.dry_drains().size)
     expect house.allows(move) == model.build(move)
     runs = house.make(move) else continue
     expect house.rooms() == model.rooms
@@ -69,13 +72,21 @@ fn check_against_model(moves: [Move]) {
     for fixture in house.shell.fixtures() {
       expect house.is_working(fixture) == (model.price_from(cell(fixture.drain)) is not none)
     }
+
+    // The move did just what its quote said.
+    expect quoted.price == runs.sum(run => run.price)
+    expect quoted.stranded == model.dry_drains().size - were_dry
+    expect quoted.new_pipes.size == model.pipes.size - old_pipes.size
+    for from, to in quoted.new_pipes {
+      expect not old_pipes.has(cell(from)) and model.pipes.get(cell(from)) == cell(to)
+    }
   }
 }
 
-test "the doorways, drains, runs and bill are what a plain model says" (moves: List<Move>) {
+test "the doorways, drains, runs, bill and quotes are what a plain model says" (moves: List<Move>) {
   check_against_model(moves)
 }
 
-test "they are in a house that's nearly full, too" (seed: u64) {
+test "a house that's nearly full agrees with the model too" (seed: u64) {
   check_against_model(many_moves(seed))
 }
