@@ -1,4 +1,4 @@
-import test_tabs { css, wait }
+import test_tabs { css, open_tab, wait }
 import ./steps { build, open_empty_site }
 
 with test_tabs
@@ -25,6 +25,15 @@ test "a pipe behind a bed wakes its doll, who is heard first" {
   expect tab.count(css(".gurgle")) == 1 and tab.count(css(".heart")) == 0
   wait(5s)
   expect tab.texts(css(".speech text")).join(" ") == "What a wide plughole this sink has."
+}
+
+test "each of the other complaints is put in words that fit it" {
+  (plan, words) = each(
+    ("k1Cl-w1Bl-b2Cr-w2Br", "Must it all gurgle under my bed?"),
+    ("p1Al-b1Bl-x1A", "Bricks, where a doorway ought to be!"),
+    ("p1Al-k2Al-k1El-k2El", "A nice house makes do with one downpipe."),
+  )
+  expect open_tab("/?house={plan}").texts(css(".cross q")) == [words]
 }
 
 test "everyone admires a tidy house" {

@@ -122,3 +122,10 @@ test "a bathroom's water starts under its sink, and not its bath" {
   tab.click("Drop {doll}'s ring")
   expect (tab.attribute(css(".water"), "points") else "").starts_with(drain)
 }
+
+test "a flipped room's ring is on its doll's finger" {
+  tab = open_empty_site()
+  tab.click("Flip")
+  build(tab, "bathroom", "1B")
+  expect tab.attribute(css(".ring"), "transform") == "translate(403.0 -44.0)"
+}

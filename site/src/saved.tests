@@ -18,6 +18,20 @@ test "a reload keeps the house, its pipes and the power to undo" {
   expect tab.count(css(".room")) == 0
 }
 
+test "bricks upstairs are drawn, and outlast a reload and the undoing of a later move" {
+  tab = open_empty_site()
+  build(tab, "parlor", "1A 1B 2A 2B")
+  tab.click("Brick up")
+  tab.click("Brick up the doorway right of 2A")
+  build(tab, "parlor", "1E")
+  tab.reload()
+  tab.click("Undo")
+  expect tab.count(css(".room")) == 4 and tab.count(css(".doorway")) == 1
+  expect tab.attribute(css(".bricked"), "transform") == "translate(224.0 -184.0)"
+  tab.click("Undo")
+  expect tab.count(css(".room")) == 4 and tab.count(css(".doorway")) == 2
+}
+
 test "a ring that's left in the pipes is found in the trap" {
   tab = open_tab("/")
   tab.click("Drop Mabel's ring")
