@@ -33,7 +33,13 @@ pub fn House.new() -> House { House {} }
 
 pub fn House.rooms(self) -> List<Room> { @shell.rooms.values() }
 
-pub fn House.is_working(self, fixture: Fixture) -> Bool { @pipes.has(fixture.drain) }
+pub fn House.is_working(self, fixture: Fixture) -> Bool {
+  claim if result {
+    @pipes.has(fixture.drain) and @way_down(fixture.drain).last() == trap
+  }
+
+  @pipes.has(fixture.drain)
+}
 
 pub fn House.out_of_order(self) -> List<Fixture> {
   @shell.fixtures().filter(fixture => not @is_working(fixture))

@@ -6,6 +6,9 @@ pub data Shell { rooms: Map<Plot, Room> = Map(), doorways: Set<Spot> = Set() }
 
 pub fn Shell.fixtures(self) -> List<Fixture> {
   claim every fixture in result { fixture.drain.level >= top_of_base }
+  claim every fixture: Fixture {
+    result.has(fixture) == any _, room in @rooms { room.fixtures().has(fixture) }
+  }
 
   @rooms.values().flat_map(room => room.fixtures())
 }
