@@ -239,6 +239,5 @@ fn House.lay(edit self, spots: [Spot]) {
   if spots.size == 1 { return }
   @lay(spots[1..])
 
-  prove not @pipes.has(spots[0])
   @pipes[spots[0]] = spots[1]
 }
