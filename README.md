@@ -17,30 +17,43 @@ It's a page of HTML and SVG, written in Stet. Stet's pages are experimental, and
 - **Lose a ring,** with the button or by picking a working sink, and open the trap to give it back. Building waits until you have.
 - **Take a job.** Six commissions fix the shape, the rooms and the client's wishes. Somebody loses a ring at each housewarming.
 
-**Help** has the prices and the keys. Houses are kept in the browser, and **Share** copies a link to one. A ring that's in the pipes at a reload is found in the trap.
+**Help** has the prices and the keys. Houses are kept in the browser, and **Share** copies a link to one. A ring that's in the pipes at a reload is found in the trap, and that's also where a second tab shows it. A link replaces the last friend's house that you visited, unless a ring is lost there. Then give it back, and open the link again.
 
 ## The rules that it keeps
 
-These are proved, for every house that can be built. The files are in site/src/rules.
+These are proved, for every house that can be built. The files are in site/src/rules, unless they have a path.
 
 | Rule | Where |
 |-|-|
-| Every working fixture drains by connected pipes to the trap, which stands on the sewer. Each length is lower than the last, and none is in a doorway. | house.stet, `House` and `way_down` |
-| A fixture is left out of order only if no run could reach the trap from it. | house.stet, `make` |
-| When the plumber connects a fixture, he lays a run that no allowed run undercuts, and nothing else. It stops at the first plumbing that it meets. | plumber.stet, and `plumb` in house.stet |
-| Adding a room or bricking up a doorway leaves every existing pipe as it was. | house.stet, `make` |
-| A ring is in exactly one place: on its doll's finger, in a pipe that exists, or in the trap. It goes in at a working drain, moves only to the lower end of the pipe that it's in, and is recovered only from the trap. | household.stet |
-| A doll whose fixture doesn't drain complains of it. One complains of gurgling behind her bed exactly when that wall has a pipe. | opinions.stet |
+| Every working fixture drains by connected pipes to the trap, which stands on the sewer. Each length is lower than the last, and none is in a doorway. | house.stet, `House`, `is_working` and `way_down` |
+| A room can go on any empty plot that's on the ground or on another room. It gets a doorway to each neighbor, unless that wall has a pipe. Only bricking it up closes one. | shell.stet, and `is_carpentry` in house.stet |
+| A fixture is left out of order only if no run could reach the trap from it. | `make`, in house.stet and household.stet |
+| A move's only new pipes are runs from fixtures' drains. When each is laid, no allowed run undercuts it, and it stops at the first plumbing that it meets. | `make` in both, by `is_plumbing` and plumber.stet |
+| Nothing moves or removes a house's existing pipes. | house.stet, `House` |
+| A ring is in exactly one place: on its doll's finger, in a pipe that exists, or in the trap. It goes in at her own working sink, moves only to the lower end of the pipe that it's in, and is recovered only from the trap. | household.stet, and `sink` in rooms.stet |
+| Dropping, rolling or recovering a ring leaves the house as it was, and a ring that goes on rolling reaches the trap. | household.stet, and site/src/picture/chase.stet |
+| A doll whose fixture doesn't drain complains of it. One complains of gurgling exactly when there's a pipe in the wall behind her bed, or at any depth in the floor under an upstairs bed. Nobody admires a house with either fault. | opinions.stet |
+| A commission is finished exactly when it has enough rooms and breaks no wish. Then every fixture drains, and if the client wished for quiet, no bed has a pipe by it. | jobs.stet, `progress` |
+| Saving a house, a bill or the choice of job keeps every lost ring, and the house that it's in. No handler strikes a ring from the save unless it has opened the trap, or found that the save names no working sink. | site/src/saved.stet and site/src/app.stet |
 
-It's also proved that a lower level is drawn lower (site/src/picture/layout.stet).
+It's also proved that a lower level is drawn lower (site/src/picture/layout.stet), and that saving never raises a best bill.
 
 "Cheapest" is about one run, and not the whole house. The plumber takes a room's fixtures in turn, dearest first, and shares a pipe when that's the cheapest way. Undo is the player's: it rebuilds the house without its last move, and so without that move's pipes.
 
-These are only tested:
+### Where the proofs stop
 
-- Where the walls and floors leave room for a pipe, and what each length costs. The proofs take both as given. A separate, plain model checks them on generated houses. It also checks the bill, and that a move adds no pipe but the plumber's runs.
-- Where doorways are cut and drains are put, the dolls' other opinions, the clients' wishes, and that every commission can be finished.
-- All that the page shows and does: the quotes and figures, that the pipes drawn are those laid, that a ring is drawn once and stays on its pipes with the camera following, Undo, saving, links and keys.
+- **They take the measurements as given:** where the walls and floors are and leave room for a pipe, where a toilet and a bath drain, and what each length costs.
+- **They follow one house from move to move.** A reload, Undo, Start over, a link, a change of job or another tab's save builds a new one, in site/src/game.stet. It's only tested that this has the right rooms, pipes and lost ring.
+- **The save's proof is about its methods, and when a ring is struck out.** It's only tested that the page saves each dropped ring, names the right job, tells a damaged save from a sound one, and never replaces the save as a whole. The claim about handlers rests on Stet's experimental model of a page.
+- **They're about calls that return.** Nothing claims that the page never panics, and a range or an index that the compiler can't prove is checked at run time. So is "building waits for a lost ring", by game.stet on each move.
+
+### What's only tested
+
+- A separate, plain model (model.tests) works out its own rooms, doorways, drains and prices from the moves, on generated houses of every height. It checks the measurements, the order of the runs, the bill, the quotes, the count of downpipes, and every doll's opinion.
+- What the clients' other wishes mean, that a commission keeps to its plots and its stock, and that every commission can be finished.
+- That a ring is drawn in the pipe that it's in, on every frame, from each sink of generated houses.
+- That two tabs, links and reloads keep each house and its ring. Two `tested claim`s in game.stet also check, after every event of every page test, that the page and the save agree on the lost ring, and that it's being followed. If two tabs save within a few milliseconds, the browser can still lose one's change.
+- All else that the page shows and does: the figures and remarks, that the pipes and doorways drawn are those built, that a ring is drawn once with the camera following, Undo, saving, links and keys.
 
 ## The code
 
