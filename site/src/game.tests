@@ -1,4 +1,6 @@
-import test_tabs { css, open_tab }
+import json
+import test_tabs { BrowserTab, css, open_tab }
+import ./saved { Saved }
 import ./steps { build }
 
 with test_tabs
@@ -13,4 +15,70 @@ test "a yes to taking down the cottage leaves the player's own house standing" {
   second.click("Your own dollhouse")
   first.click("Take it down")
   expect first.count(css(".room")) == 5 and second.count(css(".room")) == 5
+}
+
+// What another tab can do while a question is waiting for its answer.
+type Meddling =
+  | look
+  | add_a_room
+  | undo
+  | build_and_undo
+  | swap_a_room
+  | change_job
+  | leave_and_return
+  | lose_ring
+
+fn meddle(tab: BrowserTab, meddling: Meddling, asked: Job) {
+  match meddling {
+    :look => tab.reload()
+    :add_a_room => build(tab, "bedroom", "2B")
+    :undo => tab.click("Undo")
+    :build_and_undo => {
+      build(tab, "bedroom", "2B")
+      tab.click("Undo")
+    }
+    :swap_a_room => {
+      tab.click("Undo")
+      build(tab, "bedroom", "1C")
+    }
+    :change_job => take_job(tab, :cottage)
+    :leave_and_return => {
+      take_job(tab, :cottage)
+      take_job(tab, asked)
+    }
+    :lose_ring => tab.click("Lose a ring")
+  }
+}
+
+fn take_job(tab: BrowserTab, chosen: Job) {
+  tab.click("Jobs")
+  tab.click(chosen.title)
+}
+
+fn saved_in(tab: BrowserTab) -> Saved {
+  json.decode<Saved>(tab.stored(:local, "dollhouse") else "")
+}
+
+// The houses are all alike, so only the job tells them apart.
+fn open_at(chosen: Job) -> BrowserTab {
+  tab = open_tab("/")
+  plans = `{"own_house":"k1Bl-p1Cl","cottage":"k1Bl-p1Cl","visit":"k1Bl-p1Cl"}`
+  tab.store(:local, "dollhouse", `{"plans":` + plans + `,"job":"` + chosen.name + `"}`)
+  tab
+}
+
+test "an answer changes no house but the one that was asked about, as it stood then" {
+  set_time_limit(120s)
+  (asked, answer) = (Job.own_house, each("Take it down", "Cancel"))
+  (asker, other) = (open_at(asked), open_tab("/"))
+  asker.click("Start over")
+  meddling = each(Meddling.all)
+  meddle(other, meddling, asked)
+  var expected = copy saved_in(asker).plans
+  if answer != "Cancel" and meddling is :look | :build_and_undo | :leave_and_return {
+    expected[asked.name] = ""
+  }
+
+  asker.click(answer)
+  expect saved_in(asker).plans == expected
 }
