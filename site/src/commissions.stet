@@ -4,7 +4,6 @@ import widgets/dialog
 import ./game
 import ./rules/jobs { Job }
 import ./rules/wishes { Wish }
-import ./tray
 
 pub view JobsButton() {
   var is_choosing = false
@@ -85,7 +84,7 @@ pub view Verdict() {
       <p role="status">
         "The rooms are all in, with {@broken.size.with_noun("wish", "wishes")} not met."
       </p>
-      <button on.click={tray.ask_to_start_over()}>"Try again"</button>
+      <button on.click={game.start_over()}>"Try again"</button>
     } else if game.is_housewarming {
       <p role="status">"Every wish is met! The dolls wash their hands for the housewarming…"</p>
     } else if @next is some(next) {

@@ -1,6 +1,7 @@
 // The state of the page: the job, its house, and whatever is playing out in it.
 import router
 import storage
+import widgets/dialog
 import widgets/toasts
 import ./picture/chase { Chase }
 import ./picture/shift { Shift }
@@ -75,9 +76,28 @@ pub fn take_back() {
   save()
 }
 
-pub fn start_over() {
-  if not @can_take_back { return }
-  rebuild([])
+pub action start_over() {
+  skip if running
+
+  await ask_to_replace(
+    [],
+    "Take the whole house down?",
+    "Every room and pipe goes back in the box.",
+    "Take it down",
+  )
+}
+
+// Another tab can change the house while the question is open, and a yes is only for this one.
+fn ask_to_replace(take plan: List<Move>, question: Str, detail: Str, accept: Str) {
+  asked_about = (@job, copy @moves)
+  is_sure = await dialog.confirm(question, detail: detail, accept: accept, is_destructive: true)
+  if not is_sure or @is_ring_lost { return }
+  if (@job, @moves) != asked_about {
+    toasts.show("The house changed in another tab, so nothing was taken down.", kind: :warning)
+    return
+  }
+
+  rebuild(plan)
   save()
 }
 

@@ -15,6 +15,7 @@ test "a yes to taking down the cottage leaves the player's own house standing" {
   second.click("Your own dollhouse")
   first.click("Take it down")
   expect first.count(css(".room")) == 5 and second.count(css(".room")) == 5
+  expect first.has_text(css(".toast"), "nothing was taken down")
 }
 
 // What another tab can do while a question is waiting for its answer.

@@ -1,6 +1,5 @@
 // The tray of rooms and tools under the picture.
 import icons { Icon }
-import widgets/dialog
 import ./game
 import ./picture/interiors { Interior }
 import ./rules/grid { Side }
@@ -22,18 +21,6 @@ pub live tool: Tool? = match @chosen {
 pub fn choose(choice: Tool) { @chosen = choice }
 pub fn flip() { @side = @side.opposite() }
 
-pub action ask_to_start_over() {
-  skip if running
-
-  is_sure = await dialog.confirm(
-    "Take the whole house down?",
-    detail: "Every room and pipe goes back in the box.",
-    accept: "Take it down",
-    is_destructive: true,
-  )
-  if is_sure { game.start_over() }
-}
-
 pub view Tray() {
   <div class="tray">
     <div class="room-cards" role="group" aria-label="Rooms">
@@ -47,7 +34,7 @@ pub view Tray() {
       <button disabled={not game.can_take_back} on.click={game.take_back()}>
         <Icon name={icons.undo_2}/>"Undo"
       </button>
-      <button disabled={not game.can_take_back} on.click={ask_to_start_over()}>
+      <button disabled={not game.can_take_back} on.click={game.start_over()}>
         <Icon name={icons.rotate_ccw}/>"Start over"
       </button>
     </div>
