@@ -51,3 +51,11 @@ test "a link can't replace a friend's house that has a ring in its pipes" {
   tab.visit(link)
   expect tab.count(css(".room")) == rooms and not tab.is_visible("Open the trap")
 }
+
+test "opening a link again doesn't silently throw away what the visitor added" {
+  tab = open_tab("/?house=k1Al")
+  build(tab, "parlor", "1B 1C")
+  tab.visit("/?house=k1Al")
+  tab.reload()
+  expect tab.count(css(".room")) == 3
+}
