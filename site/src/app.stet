@@ -19,6 +19,9 @@ claim before Saved.forget_ring(_, _) {
   Household.open_trap returned some(_) or game.sink_named returned none
 }
 
+// A house is taken apart only to undo a move, to load what's saved, or with the player's yes.
+claim never uses game.rebuild except [game.take_back, game.restore, game.ask_to_replace]
+
 view Page() {
   <main class="workshop light" on.keydown={keys.press(event)}>
     <header class="masthead">

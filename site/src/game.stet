@@ -89,6 +89,8 @@ pub action start_over() {
 
 // Another tab can change the house while the question is open, and a yes is only for this one.
 fn ask_to_replace(take plan: List<Move>, question: Str, detail: Str, accept: Str) {
+  claim before rebuild(_) { dialog.confirm returned true }
+
   asked_about = (@job, copy @moves)
   is_sure = await dialog.confirm(question, detail: detail, accept: accept, is_destructive: true)
   if not is_sure or @is_ring_lost { return }
