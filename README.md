@@ -17,7 +17,7 @@ It's a page of HTML and SVG, written in Stet. Stet's pages are experimental, and
 - **Lose a ring,** with the button or by picking a working sink, and open the trap to give it back. Building waits until you have.
 - **Take a job.** Six commissions fix the shape, the rooms and the client's wishes. Somebody loses a ring at each housewarming.
 
-**Help** has the prices and the keys. Houses are kept in the browser, and **Share** copies a link to one. A ring that's in the pipes at a reload is found in the trap, and that's also where a second tab shows it. A link replaces the last friend's house that you visited, unless a ring is lost there. Then give it back, and open the link again.
+**Help** has the prices and the keys. Houses are kept in the browser, and **Share** copies a link to one. A ring that's in the pipes at a reload is found in the trap, and that's also where a second tab shows it. A link replaces the last friend's house that you visited, and asks first unless it has all of that house's rooms and bricks, in the same order. If a ring is lost there, give it back and open the link again.
 
 ## The rules that it keeps
 

@@ -20,7 +20,8 @@ claim before Saved.forget_ring(_, _) {
 }
 
 // A house is taken apart only to undo a move, to load what's saved, or with the player's yes.
-claim never uses game.rebuild except [game.take_back, game.restore, game.ask_to_replace]
+claim never uses game.rebuild except [game.take_back, game.restore, game.replace_house]
+claim before game.replace_house(_) { dialog.confirm returned true }
 
 view Page() {
   <main class="workshop light" on.keydown={keys.press(event)}>

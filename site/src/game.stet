@@ -89,8 +89,6 @@ pub action start_over() {
 
 // Another tab can change the house while the question is open, and a yes is only for this one.
 fn ask_to_replace(take plan: List<Move>, question: Str, detail: Str, accept: Str) {
-  claim before rebuild(_) { dialog.confirm returned true }
-
   asked_about = (@job, copy @moves)
   is_sure = await dialog.confirm(question, detail: detail, accept: accept, is_destructive: true)
   if not is_sure or @is_ring_lost { return }
@@ -99,6 +97,10 @@ fn ask_to_replace(take plan: List<Move>, question: Str, detail: Str, accept: Str
     return
   }
 
+  replace_house(plan)
+}
+
+fn replace_house(take plan: List<Move>) {
   rebuild(plan)
   save()
 }
@@ -106,6 +108,10 @@ fn ask_to_replace(take plan: List<Move>, question: Str, detail: Str, accept: Str
 fn rebuild(take plan: List<Move>) {
   @household = Household()
   @moves = []
+  build_on(plan)
+}
+
+fn build_on(plan: [Move]) {
   for move in plan {
     if @job.allows(@house, move) and @household.make(move) is not none { @moves.push(move) }
   }
@@ -216,13 +222,15 @@ task load {
   // The link is used up, so that a reload doesn't undo what the visitor adds.
   router.replace("/")
   if read_plan(plan) is some(shared) {
-    visit(shared)
+    await visit(shared)
   } else {
     toasts.show("The house in that link couldn't be read.", kind: :warning)
   }
 }
 
-// A link's house takes the place of the last one, unless that would take a lost ring with it.
+// A link's house takes the place of the last one, unless that would take a lost ring with it. If
+// the link lacks any of the last one's moves, they may be the visitor's own, so the visitor
+// decides.
 fn visit(take plan: List<Move>) {
   switch_to(:visit)
   if @is_ring_lost {
@@ -231,9 +239,15 @@ fn visit(take plan: List<Move>) {
       kind: :warning,
       duration: 0s,
     )
-    return
+  } else if plan.size >= @moves.size and plan[..@moves.size] == @moves {
+    build_on(plan[@moves.size..])
+    save()
+  } else {
+    await ask_to_replace(
+      plan,
+      "Replace this house with the one in the link?",
+      "There's room for one friend's house. This one would go, with anything that you added to it.",
+      "Replace it",
+    )
   }
-
-  rebuild(plan)
-  save()
 }

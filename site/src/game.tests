@@ -1,7 +1,5 @@
-import json
 import test_tabs { BrowserTab, css, open_tab }
-import ./saved { Saved }
-import ./steps { build }
+import ./steps { build, saved_in }
 
 with test_tabs
 
@@ -56,10 +54,6 @@ fn take_job(tab: BrowserTab, chosen: Job) {
   tab.click(chosen.title)
 }
 
-fn saved_in(tab: BrowserTab) -> Saved {
-  json.decode<Saved>(tab.stored(:local, "dollhouse") else "")
-}
-
 // The houses are all alike, so only the job tells them apart.
 fn open_at(chosen: Job) -> BrowserTab {
   tab = open_tab("/")
@@ -70,14 +64,18 @@ fn open_at(chosen: Job) -> BrowserTab {
 
 test "an answer changes no house but the one that was asked about, as it stood then" {
   set_time_limit(120s)
-  (asked, answer) = (Job.own_house, each("Take it down", "Cancel"))
+  (asked, answer, replacement) = each<(Job, Text, Text?)>(
+    (Job.own_house, "Take it down", some("")),
+    (Job.own_house, "Cancel", none),
+    (Job.visit, "Replace it", some("b1El")),
+  )
   (asker, other) = (open_at(asked), open_tab("/"))
-  asker.click("Start over")
+  if asked == :visit { asker.visit("/?house=b1El") } else { asker.click("Start over") }
   meddling = each(Meddling.all)
   meddle(other, meddling, asked)
   var expected = copy saved_in(asker).plans
-  if answer != "Cancel" and meddling is :look | :build_and_undo | :leave_and_return {
-    expected[asked.name] = ""
+  if replacement is some(plan) and meddling is :look | :build_and_undo | :leave_and_return {
+    expected[asked.name] = plan
   }
 
   asker.click(answer)

@@ -143,7 +143,10 @@ test "two tabs keep each house and its ring as a plain model does" {
       :reload => tab.reload()
       :follow_link => {
         tab.visit("/?house=k1Al-k2Al")
-        if not tower.has_lost_ring { tower.kitchens = 2 }
+        if not tower.has_lost_ring {
+          if tower.kitchens > 2 { tab.click("Replace it") }
+          tower.kitchens = 2
+        }
       }
       :go_home => if not tower.has_lost_ring {
         tab.click("Jobs")

@@ -1,5 +1,5 @@
 import test_tabs { css, open_tab, wait }
-import ./steps { build, drawn_pipes }
+import ./steps { build, drawn_pipes, saved_in }
 
 with test_tabs
 
@@ -49,6 +49,7 @@ test "a link can't replace a friend's house that has a ring in its pipes" {
   expect tab.has_text(css(".toast"), "open the link again")
   tab.click("Open the trap")
   tab.visit(link)
+  if rooms == 2 { tab.click("Replace it") }
   expect tab.count(css(".room")) == rooms and not tab.is_visible("Open the trap")
 }
 
@@ -58,4 +59,21 @@ test "opening a link again doesn't silently throw away what the visitor added" {
   tab.visit("/?house=k1Al")
   tab.reload()
   expect tab.count(css(".room")) == 3
+}
+
+test "a link asks first exactly when the last friend's house would lose something" {
+  tab = open_tab("/?house=k1Al-p1Bl-x1A")
+  (plan, would_lose) = each(
+    ("k1Al-p1Bl-x1A", false),
+    ("k1Al-p1Bl-x1A-b2Al", false),
+    ("k1Al-p1Bl", true),
+    ("k1Ar-p1Bl-x1A-b2Al", true),
+    ("", true),
+  )
+  tab.visit("/?house={plan}")
+  expect tab.is_visible("Replace it") == would_lose
+  answer = if would_lose { each("Replace it", "Cancel") } else { "" }
+  if would_lose { tab.click(answer) }
+  kept = if answer == "Cancel" { "k1Al-p1Bl-x1A" } else { plan }
+  expect saved_in(tab).plans.get("visit") == kept
 }

@@ -1,5 +1,7 @@
 // Things that a player does, for the page tests to share.
+import json
 import test_tabs { BrowserTab, css, open_tab }
+import ./saved { Saved }
 
 pub fn open_empty_site() -> BrowserTab {
   tab = open_tab("/")
@@ -11,6 +13,10 @@ pub fn open_empty_site() -> BrowserTab {
 pub fn build(tab: BrowserTab, kind: Str, plots: Str) {
   tab.click(kind)
   for plot in plots.words() { tab.click("Build on {plot}") }
+}
+
+pub fn saved_in(tab: BrowserTab) -> Saved {
+  json.decode<Saved>(tab.stored(:local, "dollhouse") else "")
 }
 
 pub fn drawn_pipes(tab: BrowserTab) -> List<Text> {
