@@ -92,3 +92,19 @@ test "a plot shows its preview while it has the keyboard's focus" {
   tab.press("tab")
   expect tab.is_visible(preview) and tab.bounding_box(preview).width > 0.0
 }
+
+test "a room that mends one drain and strands another is quoted as doing both" {
+  tab = open_tab("/?house=p1Al-p1Bl-p1Cl-p1Dl-p1El-p2Cl-k3Cl")
+  expect tab.texts(css("[data-plot='2B'] .price-tag")) == ["1 won't drain", "Mends 1 for 87¢"]
+  tab.click("Build on 2B")
+  expect tab.texts(css(".figures dd"))[..2] == ["87¢", "3 of 4"]
+  expect tab.texts(css(".cross q")) == ["My bath won't drain! Brick up a doorway below."]
+}
+
+test "a room that only partly drains still shows its price" {
+  tab = open_tab("/?house=p1Al-p1Bl-p1Cl-p1Dl")
+  expect tab.texts(css("[data-plot='2B'] .price-tag")) == ["1 won't drain", "59¢"]
+  expect tab.attribute("Build on 2B", "aria-description") == "1 won't drain, 59¢"
+  tab.click("Build on 2B")
+  expect tab.texts(css(".figures dd"))[..2] == ["59¢", "2 of 3"]
+}
