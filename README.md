@@ -11,7 +11,7 @@ It's a page of HTML and SVG, written in Stet. Stet's pages are experimental, and
 
 ## How to play
 
-- **Pick a room, then a plot.** Each plot shows the plumber's price, and pointing at it shows his route. **Flip** mirrors the room, which moves its bed or its drains.
+- **Pick a room, then a plot.** Each plot shows the plumber's price and warns of any fixture that won't drain, and pointing at it shows his route. **Flip** mirrors the room, which moves its bed or its drains.
 - **Mind the doorways.** Neighboring rooms get one, unless a pipe was in that wall first. Pipes always slope, so a floor carries one for just a room and a half. A fixture that can't reach a solid wall is out of order until you **Brick up** a way down for it.
 - **Listen to the dolls.** They hear a pipe behind the headboard or under an upstairs bed. Those in parlors dislike bricked-up doorways, and a second downpipe. (Downpipes are the pipes in walls, counted on the storey that has most.) Everyone admires a house with two sinks or more, one downpipe at most, and no complaints.
 - **Lose a ring,** with the button or by picking a working sink, and open the trap to give it back. Building waits until you have.

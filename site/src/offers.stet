@@ -60,13 +60,13 @@ view RoomOffer(room: Room) {
     </g>
     <Hotspot
       label="Build on {room.plot.name()}"
-      aria-description={words_for(@quote)}
+      aria-description={@quote.words()}
       transform={corner_of(room.plot).translation()}
       on.press={game.make(:add(room))}
     >
       <EmptyPlot plot={room.plot}/>
-      <path class="plus" d="M112-104v28M98-90h28"/>
-      <PriceTag quote={@quote} x={112} y={-52}/>
+      if @quote.phrases().size == 1 { <path class="plus" d="M112-104v28M98-90h28"/> }
+      <PriceTags quote={@quote} x={112} y={-52}/>
     </Hotspot>
   </g>
 }
@@ -78,12 +78,13 @@ view BrickOffer(plot: Plot) {
     <g class="preview"><PlannedPipes quote={@quote}/></g>
     <Hotspot
       label="Brick up the doorway right of {plot.name()}"
+      aria-description={@quote.words()}
       transform={corner_of(plot).plus(F64(room_width), 0.0).translation()}
       on.press={game.make(:brick_up(plot))}
     >
       <rect class="door-outline" x="-34" y="-108" width="68" height="114" rx="12"/>
       <path class="preview" d="M-13 0v-80a13 13 0 0 1 26 0V0z" fill="url(#bricks)"/>
-      if @quote.stranded < 0 { <PriceTag quote={@quote} x={0} y={-114}/> }
+      if @quote.mended > 0 { <PriceTags quote={@quote} x={0} y={-114}/> }
     </Hotspot>
   </g>
 }
@@ -93,17 +94,19 @@ view PlannedPipes(quote: Quote) {
   <path class="planned" d={path_of(quote.new_pipes)}/>
 }
 
-view PriceTag(quote: Quote, x: Int, y: Int) {
-  live width = 22 + 9 * words_for(quote).char_count()
+// The last tag is at (x, y), and a warning goes above it.
+view PriceTags(quote: Quote, x: Int, y: Int) {
+  live phrases = quote.phrases()
 
-  <g class="price-tag" class.stranding={quote.stranded > 0} transform="translate({x} {y})">
-    <rect x={-@width / 2} y="-14" width={@width} height="28" rx="14"/>
-    <text y="6">{words_for(quote)}</text>
-  </g>
-}
-
-fn words_for(quote: Quote) -> Text {
-  if quote.stranded > 0 { return "{quote.stranded} won't drain" }
-  if quote.stranded < 0 { return "Mends {-quote.stranded} for {quote.price}¢" }
-  if quote.price == 0 { "No pipes" } else { "{quote.price}¢" }
+  for i, phrase in @phrases key i {
+    width = 22 + 9 * phrase.char_count()
+    <g
+      class="price-tag"
+      class.stranding={i == 0 and quote.stranded > 0}
+      transform="translate({x} {y - 38 * (@phrases.size - 1 - i)})"
+    >
+      <rect x={-width / 2} y="-14" width={width} height="28" rx="14"/>
+      <text y="6">{phrase}</text>
+    </g>
+  }
 }

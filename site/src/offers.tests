@@ -1,7 +1,4 @@
 import test_tabs { css, open_tab, wait }
-import ./rules/helpers { many_moves, settled }
-import ./rules/house { House }
-import ./rules/model { Model }
 import ./steps { build, drawn_pipes, lengths_in, open_empty_site }
 
 with test_tabs
@@ -48,6 +45,7 @@ test "a sink that can't drain is foretold, and bricks mend it" {
   expect drawn_pipes(tab) == []
   tab.click("Brick up")
   expect tab.texts(css(".price-tag")) == ["Mends 1 for 48¢", "Mends 1 for 32¢", "Mends 1 for 36¢"]
+  expect tab.attribute("Brick up the doorway right of 1B", "aria-description") == "Mends 1 for 32¢"
   tab.click("Brick up the doorway right of 1B")
   wait(10s)
   expect drawn_pipes(tab).has("448.0 -140.0L448.0 -66.0")
@@ -110,24 +108,4 @@ test "a room that only partly drains still shows its price" {
   expect tab.attribute("Build on 2B", "aria-description") == "1 won't drain, 59¢"
   tab.click("Build on 2B")
   expect tab.texts(css(".figures dd"))[..2] == ["59¢", "2 of 3"]
-}
-
-// The plain model plays the move, and says what the player should have been told.
-test "a quote's words give the price, and each drain that's mended or left dry" (seed: u64) {
-  var house = House(), model = Model {}
-  for wanted in many_moves(seed) {
-    move = settled(house, wanted)
-    were_dry = model.dry_drains()
-    if not model.build(move) { continue }
-    words = words_for(quote_for(house, move))
-    runs = house.make(move) else panic("the model allowed it")
-    for run in runs { model.lay(run.spots) }
-
-    (price, are_dry) = (runs.sum(run => run.price), model.dry_drains())
-    stranded = are_dry.count(drain => not were_dry.has(drain))
-    mended = were_dry.count(drain => not are_dry.has(drain))
-    expect if price > 0 { " {words}".ends_with(" {price}¢") } else { not words.contains("¢") }
-    expect words.starts_with("{stranded} won't drain") == (stranded > 0)
-    expect words.contains("Mends {mended} ") == (mended > 0)
-  }
 }

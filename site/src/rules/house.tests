@@ -75,7 +75,7 @@ fn check_against_model(moves: [Move]) {
 
     // The move did just what its quote said.
     expect quoted.price == runs.sum(run => run.price)
-    expect quoted.stranded == model.dry_drains().size - were_dry
+    expect quoted.stranded - quoted.mended == model.dry_drains().size - were_dry
     expect quoted.new_pipes.size == model.pipes.size - old_pipes.size
     for from, to in quoted.new_pipes {
       expect not old_pipes.has(cell(from)) and model.pipes.get(cell(from)) == cell(to)

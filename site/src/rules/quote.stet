@@ -2,17 +2,35 @@
 import ./house { House, Move }
 import ./plumber { Pipes }
 
-// `stranded` is how many more fixtures would be out of order. It's negative for a repair.
-pub data Quote { new_pipes: Pipes, price: Int, stranded: Int }
+// `stranded` counts the new fixtures that wouldn't drain, and `mended` the old ones that would
+// start to. One room can do both.
+pub data Quote { new_pipes: Pipes, price: Int, stranded: Size, mended: Size }
 
 pub fn quote_for(house: House, move: Move) -> Quote {
   var after = copy house
   _ = after.make(move)
   var new_pipes = copy after.pipes
   new_pipes.retain((spot, _) => not house.pipes.has(spot))
+  (were_dry, are_dry) = (house.out_of_order(), after.out_of_order())
   Quote {
     new_pipes,
     price: after.bill() - house.bill(),
-    stranded: after.out_of_order().size - house.out_of_order().size,
+    stranded: are_dry.count(fixture => not were_dry.has(fixture)),
+    mended: were_dry.count(fixture => not are_dry.has(fixture)),
   }
 }
+
+// Any warning comes first, and then the price.
+pub fn Quote.phrases(self) -> List<Text> {
+  var phrases = List<Text>()
+  if @stranded > 0 { phrases.push("{@stranded} won't drain") }
+  if @mended > 0 {
+    phrases.push("Mends {@mended} for {@price}¢")
+  } else if @price > 0 {
+    phrases.push("{@price}¢")
+  }
+
+  if phrases.is_empty() { ["No pipes"] } else { phrases }
+}
+
+pub fn Quote.words(self) -> Text { @phrases().join(", ") }
