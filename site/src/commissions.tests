@@ -103,3 +103,13 @@ test "a save can't bring a commission rooms that are off its plots or out of sto
   tab.store(:local, "dollhouse", `{"job":"cottage","plans":{"cottage":"p1Al-k1Bl-k1Cl"}}`)
   expect tab.texts(css(".remarks small")) == ["Mabel, kitchen 1B"]
 }
+
+test "a job that's picked after the housewarming's ring has gone is refused with a reason" {
+  tab = open_cottage()
+  finish_cottage(tab)
+  tab.click("Jobs")
+  wait(30s)
+  tab.click("The Narrow Townhouse")
+  expect tab.texts(css(".brief h2")) == ["Honeymoon Cottage"]
+  expect tab.has_text(css(".toast"), "Give it back first")
+}
