@@ -74,10 +74,12 @@ test "an answer changes no house but the one that was asked about, as it stood t
   meddling = each(Meddling.all)
   meddle(other, meddling, asked)
   var expected = copy saved_in(asker).plans
-  if replacement is some(plan) and meddling is :look | :build_and_undo | :leave_and_return {
-    expected[asked.name] = plan
-  }
+  is_as_it_was = meddling is :look | :build_and_undo | :leave_and_return
+  if replacement is some(plan) and is_as_it_was { expected[asked.name] = plan }
 
   asker.click(answer)
   expect saved_in(asker).plans == expected
+
+  // A yes is either carried out or explained.
+  expect asker.is_visible(css(".toast")) == (replacement is not none and not is_as_it_was)
 }

@@ -102,6 +102,7 @@ test "a dialog that was already open can't take the house from around a lost rin
   second.click("Drop Mabel's ring")
   first.click(answer)
   expect first.count(css(".room")) == 5 and first.is_visible("Mabel's ring is safe in the trap.")
+  expect first.has_text(css(".toast"), "Give it back first")
 }
 
 type Step = build | undo | lose_ring | recover_ring | reload | follow_link | go_home
