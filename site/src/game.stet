@@ -52,7 +52,12 @@ tested claim @is_ring_lost == (@chase is not none)
 pub live can_take_back = not @moves.is_empty() and not @is_ring_lost
 
 pub fn open(chosen: Job) {
-  if not @is_ring_lost { switch_to(chosen) }
+  if @is_ring_lost { say_ring_comes_first() } else { switch_to(chosen) }
+}
+
+// A housewarming or another tab can lose a ring while a dialog is open.
+fn say_ring_comes_first() {
+  toasts.show("A ring has just been lost. Give it back first, and then try again.", kind: :warning)
 }
 
 fn switch_to(chosen: Job) {
@@ -91,13 +96,14 @@ pub action start_over() {
 fn ask_to_replace(take plan: List<Move>, question: Str, detail: Str, accept: Str) {
   asked_about = (@job, copy @moves)
   is_sure = await dialog.confirm(question, detail: detail, accept: accept, is_destructive: true)
-  if not is_sure or @is_ring_lost { return }
+  if not is_sure { return }
   if (@job, @moves) != asked_about {
     toasts.show("The house changed in another tab, so nothing was taken down.", kind: :warning)
-    return
+  } else if @is_ring_lost {
+    say_ring_comes_first()
+  } else {
+    replace_house(plan)
   }
-
-  replace_house(plan)
 }
 
 fn replace_house(take plan: List<Move>) {
