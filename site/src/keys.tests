@@ -1,4 +1,4 @@
-import test_tabs { css }
+import test_tabs { css, open_tab }
 import ./steps { open_empty_site }
 
 with test_tabs
@@ -38,4 +38,12 @@ test "the handbook gives the prices and the keys" {
     and tab.count(css("kbd.shortcut")) == 8
   tab.click("Close")
   expect tab.count(css("dialog")) == 0
+}
+
+test "the key for a room that has run out leaves the choice alone" {
+  tab = open_tab("/")
+  tab.store(:local, "dollhouse", `{"job":"cottage","plans":{"cottage":"w1Bl"}}`)
+  tab.press("4")
+  tab.press("1")
+  expect tab.attribute("bedroom", "aria-pressed") == "true"
 }
