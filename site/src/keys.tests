@@ -47,3 +47,26 @@ test "the key for a room that has run out leaves the choice alone" {
   tab.press("1")
   expect tab.attribute("bedroom", "aria-pressed") == "true"
 }
+
+test "each key does what its button does, and nothing while that's disabled" {
+  plan = each("", "w1Bl", "k1Bl-p1Cl", "b1Bl-w1Cl", "w1Bl-k1Cl-p2Bl-b2Cl")
+  (typist, clicker) = (open_tab("/"), open_tab("/", browser: "other"))
+  for tab in [typist, clicker] {
+    tab.store(:local, "dollhouse", `{"job":"cottage","plans":{"cottage":"` + plan + `"}}`)
+  }
+
+  controls = [
+    ("b", "Brick up"), ("4", "bedroom"), ("3", "parlor"), ("2", "kitchen"), ("1", "bathroom"),
+    ("f", "Flip"), ("ctrl+z", "Undo"), ("r", "Lose a ring"),
+  ]
+
+  // The second time round, a ring may be lost.
+  for _ in 0..2 {
+    for (key, button) in controls {
+      typist.press(key)
+      if not clicker.is_disabled(button) { clicker.click(button) }
+      expect typist.screen() == clicker.screen()
+      expect typist.count(css(".flipped")) == clicker.count(css(".flipped"))
+    }
+  }
+}
