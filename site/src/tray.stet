@@ -18,7 +18,11 @@ pub live tool: Tool? = match @chosen {
   else => @chosen
 }
 
-pub fn choose(choice: Tool) { @chosen = choice }
+pub fn choose(choice: Tool) {
+  if choice is :room(kind) and not @in_stock.has(kind) { return }
+  @chosen = choice
+}
+
 pub fn flip() { @side = @side.opposite() }
 
 pub view Tray() {
