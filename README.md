@@ -9,15 +9,25 @@ It's a page of HTML and SVG, written in Stet. Stet's pages are experimental, and
     stet test           # a few of the tests need Chromium
     stet release        # writes the site to site/dist
 
+## Open questions
+
+The spec is silent on these. Each says what the page does today.
+
+- **Should each tab keep its own job?** All tabs show the one that was opened last, so a link in a new tab takes the others to the friend's house too. A second tab also shows a ring in the trap while the first is still following it.
+- **Should a link notice that it's incomplete?** One that's cut off in the middle of a move is refused. One that's cut off between moves, or has rooms that can't stand, opens as a smaller house with no warning. Noticing a cut would take a new kind of link.
+- **Should a house that's gone be recoverable?** Nothing brings back what Undo, Start over or a link took down, and only one friend's house is kept. A saved house with one unreadable move opens as an empty site, and the next move saves over it.
+- **Is a pipe in a wall a "bricked-up doorway"?** If the pipe was there before the neighbor, the wall is drawn in brick, and parlors and clients object, though the player never used Brick up.
+- **Does a race between tabs matter?** If two save within a few milliseconds, one's move is lost, and both then show the other's.
+
 ## How to play
 
 - **Pick a room, then a plot.** Each plot shows the plumber's price and warns of any fixture that won't drain, and pointing at it shows his route. **Flip** mirrors the room, which moves its bed or its drains.
 - **Mind the doorways.** Neighboring rooms get one, unless a pipe was in that wall first. Pipes always slope, so a floor carries one for just a room and a half. A fixture that can't reach a solid wall is out of order until you **Brick up** a way down for it.
 - **Listen to the dolls.** They hear a pipe behind the headboard or under an upstairs bed. Those in parlors dislike bricked-up doorways, and a second downpipe. (Downpipes are the pipes in walls, counted on the storey that has most.) Everyone admires a house with two sinks or more, one downpipe at most, and no complaints.
-- **Lose a ring,** with the button or by picking a working sink, and open the trap to give it back. Building waits until you have.
+- **Lose a ring,** with the button or by picking a working sink, and open the trap to give it back. Building and changing jobs wait until you have. If your device asks for less motion, the view stays on the whole house.
 - **Take a job.** Six commissions fix the shape, the rooms and the client's wishes. Somebody loses a ring at each housewarming.
 
-**Help** has the prices and the keys. Houses are kept in the browser, and **Share** copies a link to one. A ring that's in the pipes at a reload is found in the trap, and that's also where a second tab shows it. A link replaces the last friend's house that you visited, and asks first unless it has all of that house's rooms and bricks, in the same order. If a ring is lost there, give it back and open the link again.
+**Help** has the prices and the keys. Houses are kept in the browser, and **Share** copies a link to one. A ring that's in the pipes at a reload is found in the trap, and that's also where a second tab shows it. A link replaces the last friend's house that you visited, and asks first unless it has all of that house's rooms and bricks, in the same order. If a ring is lost there, give it back and open the link again. If another tab changes the house while Start over or a link is asking, a yes takes nothing down, and a notice says so.
 
 ## The rules that it keeps
 
@@ -35,6 +45,7 @@ These are proved, for every house that can be built. The files are in site/src/r
 | A doll whose fixture doesn't drain complains of it. One complains of gurgling exactly when there's a pipe in the wall behind her bed, or at any depth in the floor under an upstairs bed. Nobody admires a house with either fault. | opinions.stet |
 | A commission is finished exactly when it has enough rooms and breaks no wish. Then every fixture drains, and if the client wished for quiet, no bed has a pipe by it. | jobs.stet, `progress` |
 | Saving a house, a bill or the choice of job keeps every lost ring, and the house that it's in. No handler strikes a ring from the save unless it has opened the trap, or found that the save names no working sink. | site/src/saved.stet and site/src/app.stet |
+| A house is rebuilt only to undo a move, to load the save, or after the player has said yes to a question. | site/src/app.stet |
 
 It's also proved that a lower level is drawn lower (site/src/picture/layout.stet), and that saving never raises a best bill.
 
@@ -43,16 +54,16 @@ It's also proved that a lower level is drawn lower (site/src/picture/layout.stet
 ### Where the proofs stop
 
 - **They take the measurements as given:** where the walls and floors are and leave room for a pipe, where a toilet and a bath drain, and what each length costs.
-- **They follow one house from move to move.** A reload, Undo, Start over, a link, a change of job or another tab's save builds a new one, in site/src/game.stet. It's only tested that this has the right rooms, pipes and lost ring.
-- **The save's proof is about its methods, and when a ring is struck out.** It's only tested that the page saves each dropped ring, names the right job, tells a damaged save from a sound one, and never replaces the save as a whole. The claim about handlers rests on Stet's experimental model of a page.
+- **They follow one house from move to move.** A reload, Undo, Start over, a link, a change of job or another tab's save builds a new one, in site/src/game.stet. It's only tested that this has the right rooms, pipes and lost ring, that a yes goes to the house that was asked about, and that rooms vanish in no other way.
+- **The save's proof is about its methods, and when a ring is struck out.** It's only tested that the page saves each dropped ring, names the right job, tells a damaged save from a sound one, and never replaces the save as a whole. The claims about handlers rest on Stet's experimental model of a page.
 - **They're about calls that return.** Nothing claims that the page never panics, and a range or an index that the compiler can't prove is checked at run time. So is "building waits for a lost ring", by game.stet on each move.
 
 ### What's only tested
 
-- A separate, plain model (model.tests) works out its own rooms, doorways, drains and prices from the moves, on generated houses of every height. It checks the measurements, the order of the runs, the bill, the quotes, the count of downpipes, and every doll's opinion.
+- A separate, plain model (model.tests) works out its own rooms, doorways, drains and prices from the moves, on generated houses of every height. It checks the measurements, the order of the runs, the bill, the quotes and their words, the count of downpipes, and every doll's opinion.
 - What the clients' other wishes mean, that a commission keeps to its plots and its stock, and that every commission can be finished.
 - That a ring is drawn in the pipe that it's in, on every frame, from each sink of generated houses.
-- That two tabs, links and reloads keep each house and its ring. Two `tested claim`s in game.stet also check, after every event of every page test, that the page and the save agree on the lost ring, and that it's being followed. If two tabs save within a few milliseconds, the browser can still lose one's change.
+- That two tabs, links and reloads keep each house and its ring. Two `tested claim`s in game.stet also check, after every event of every page test, that the page and the save agree on the lost ring, and that it's being followed.
 - All else that the page shows and does: the figures and remarks, that the pipes and doorways drawn are those built, that a ring is drawn once with the camera following, Undo, saving, links and keys.
 
 ## The code
