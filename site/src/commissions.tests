@@ -104,12 +104,31 @@ test "a save can't bring a commission rooms that are off its plots or out of sto
   expect tab.texts(css(".remarks small")) == ["Mabel, kitchen 1B"]
 }
 
-test "a job that's picked after the housewarming's ring has gone is refused with a reason" {
+test "picking another job calls off the housewarming, and keeps the bill" {
   tab = open_cottage()
   finish_cottage(tab)
   tab.click("Jobs")
   wait(30s)
   tab.click("The Narrow Townhouse")
-  expect tab.texts(css(".brief h2")) == ["Honeymoon Cottage"]
-  expect tab.has_text(css(".toast"), "Give it back first")
+  expect tab.texts(css(".brief h2")) == ["The Narrow Townhouse"]
+  expect tab.count(css(".toast")) == 0
+  wait(10s)
+  expect tab.count(css(".lost")) == 0
+  tab.click("Jobs")
+  expect tab.texts(css(".badge")) == ["Done for 43¢"]
+}
+
+test "the housewarming waits for Help to close, and then the view follows Clara's ring" {
+  tab = open_cottage()
+  finish_cottage(tab)
+  tab.click("Help")
+  wait(30s)
+  expect tab.count(css(".lost")) == 0
+  tab.click("Close")
+  wait(3.4s)
+  expect tab.count(css(".lost")) == 0
+  wait(200ms)
+  expect tab.texts(css(".banner p")) == ["Clara's ring is slipping down the plughole."]
+  wait(3s)
+  expect (tab.attribute(css(".picture"), "viewBox") else "").ends_with(" 380.0 300.0")
 }
