@@ -25,7 +25,7 @@ The spec is silent on these. Each says what the page does today.
 - **Mind the doorways.** Neighboring rooms get one, unless a pipe was in that wall first. Pipes always slope, so a floor carries one for just a room and a half. A fixture that can't reach a solid wall is out of order until you **Brick up** a way down for it.
 - **Listen to the dolls.** They hear a pipe behind the headboard or under an upstairs bed. Those in parlors dislike bricked-up doorways, and a second downpipe. (Downpipes are the pipes in walls, counted on the storey that has most.) Everyone admires a house with two sinks or more, one downpipe at most, and no complaints.
 - **Lose a ring,** with the button or by picking a working sink, and open the trap to give it back. Building and changing jobs wait until you have. If your device asks for less motion, the view stays on the whole house.
-- **Take a job.** Six commissions fix the shape, the rooms and the client's wishes. Somebody loses a ring at each housewarming.
+- **Take a job.** Six commissions fix the shape, the rooms and the client's wishes. Somebody loses a ring at each housewarming. That waits while this tab has a dialog open, and starts afresh when it closes. Undo, another job or a yes to Start over calls it off, and the best bill is kept. A chase that has begun goes on behind a dialog.
 
 **Help** has the prices and the keys. Houses are kept in the browser, and **Share** copies a link to one. A ring that's in the pipes at a reload is found in the trap, and that's also where a second tab shows it. A link replaces the last friend's house that you visited, and asks first unless it has all of that house's rooms and bricks, in the same order. If a ring is lost there, give it back and open the link again. If another tab changes the house while Start over or a link is asking, a yes takes nothing down, and a notice says so.
 

@@ -94,7 +94,7 @@ pub view Verdict() {
       <p role="status">"That's every job in the book. The plumber puts the kettle on."</p>
     }
   </div>
-  if game.is_housewarming { <Confetti/> }
+  if game.is_party_on { <Confetti/> }
 }
 
 view Confetti() {

@@ -1,4 +1,5 @@
 // The state of the page: the job, its house, and whatever is playing out in it.
+import page
 import router
 import storage
 import widgets/dialog
@@ -32,6 +33,19 @@ pub var reunion: Room? = none
 // A commission has just been finished, and somebody is about to be careless.
 pub var is_housewarming = false
 
+// This asks the page itself, so that no dialog can be left out.
+var is_dialog_open = false
+
+task watch_for_dialogs {
+  loop {
+    @is_dialog_open = page.exists("dialog")
+    await Window.wait_for_match("dialog")
+  }
+}
+
+// A housewarming waits until the plumber is done and there's nothing in front of the house.
+pub live is_party_on = @is_housewarming and not @shift.has_work() and not @is_dialog_open
+
 pub live house = @household.house
 pub live progress = @job.progress(@house)
 pub live free_plots = @job.plots().filter(plot => @house.shell.can_build_on(plot))
@@ -52,10 +66,14 @@ tested claim @is_ring_lost == (@chase is not none)
 pub live can_take_back = not @moves.is_empty() and not @is_ring_lost
 
 pub fn open(chosen: Job) {
-  if @is_ring_lost { say_ring_comes_first() } else { switch_to(chosen) }
+  if @is_ring_lost {
+    say_ring_comes_first()
+  } else if chosen != @job {
+    switch_to(chosen)
+  }
 }
 
-// A housewarming or another tab can lose a ring while a dialog is open.
+// Another tab can lose a ring while a dialog is open.
 fn say_ring_comes_first() {
   toasts.show("A ring has just been lost. Give it back first, and then try again.", kind: :warning)
 }
@@ -153,7 +171,7 @@ pub fn drop_highest_ring() {
 }
 
 task spoil_housewarming {
-  run while @is_housewarming and not @shift.has_work()
+  run while @is_party_on
 
   await sleep(3.5s)
   drop_highest_ring()
