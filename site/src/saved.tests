@@ -1,5 +1,5 @@
 import random
-import test_tabs { BrowserTab, css, open_tab, wait }
+import test_tabs { BrowserTab, css, open_blank_tab, open_tab, wait }
 import ./steps { build, drawn_pipes, open_empty_site }
 
 with test_tabs
@@ -169,4 +169,27 @@ fn expect_tower(tab: BrowserTab, tower: Tower) {
     owner = ["Agnes", "Imani", "Nell", "Tilly"][tower.kitchens - 1]
     expect tab.attribute(css(".lost .ring"), "data-owner") == owner
   }
+}
+
+const damage_notice = "Part of the house couldn't be restored."
+
+fn open_saved(job: Str, plan: Str) -> BrowserTab {
+  tab = open_blank_tab()
+  tab.store(:local, "dollhouse", `{"job":"` + job + `","plans":{"` + job + `":"` + plan + `"}}`)
+  tab.visit("/")
+  tab
+}
+
+test "an unreadable move costs only itself, and there's a notice" {
+  tab = open_saved("own_house", "k1Bl-p1Cl-zzz-b1Dr")
+  expect tab.count(css(".room")) == 3 and tab.texts(css(".figures dd"))[0] == "20¢"
+  expect tab.has_text(css(".toast"), damage_notice)
+  build(tab, "parlor", "1A")
+  tab.reload()
+  expect tab.count(css(".room")) == 4 and tab.count(css(".toast")) == 0
+}
+
+test "a saved move that can't be made gets the notice too" {
+  tab = open_saved("own_house", "k1Al-k1Al-w3Al")
+  expect tab.count(css(".room")) == 1 and tab.has_text(css(".toast"), damage_notice)
 }
