@@ -102,6 +102,7 @@ test "a save can't bring a commission rooms that are off its plots or out of sto
   tab = open_tab("/")
   tab.store(:local, "dollhouse", `{"job":"cottage","plans":{"cottage":"p1Al-k1Bl-k1Cl"}}`)
   expect tab.texts(css(".remarks small")) == ["Mabel, kitchen 1B"]
+  expect tab.has_text(css(".toast"), "couldn't be restored")
 }
 
 test "picking another job calls off the housewarming, and keeps the bill" {

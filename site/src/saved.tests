@@ -1,6 +1,7 @@
 import random
 import test_tabs { BrowserTab, css, open_blank_tab, open_tab, wait }
-import ./steps { build, drawn_pipes, open_empty_site }
+import ./rules/drafts { Draft, draft }
+import ./steps { build, drawn_pipes, open_empty_site, shown_plan }
 
 with test_tabs
 
@@ -192,4 +193,48 @@ test "an unreadable move costs only itself, and there's a notice" {
 test "a saved move that can't be made gets the notice too" {
   tab = open_saved("own_house", "k1Al-k1Al-w3Al")
   expect tab.count(css(".room")) == 1 and tab.has_text(css(".toast"), damage_notice)
+}
+
+type Arrival = on_load | by_jobs | from_another_tab
+
+test "a saved house keeps every sound move, and has a notice exactly when it lost one" {
+  set_time_limit(120s)
+  seed = each(0..12)
+  Draft { plan, sound } = draft(u64(seed), seed % 4)
+  arrival = each(Arrival.all)
+  tab = if arrival == :on_load { open_saved("visit", plan) } else { open_tab("/") }
+  if arrival != :on_load {
+    job = if arrival == :by_jobs { "own_house" } else { "visit" }
+    tab.store(:local, "dollhouse", `{"job":"` + job + `","plans":{"visit":"` + plan + `"}}`)
+  }
+
+  if arrival == :by_jobs {
+    tab.click("Jobs")
+    tab.click("A friend's dollhouse")
+  }
+
+  expect tab.count(css(".toast"), showing: damage_notice) == if plan == sound { 0 } else { 1 }
+  expect shown_plan(tab) == sound
+}
+
+test "the notice waits for a player who's away, and is given once" {
+  tab = open_saved("own_house", "k1Bl-zzz")
+  tab.hide()
+  wait(10m)
+  tab.show()
+  expect tab.count(css(".toast"), showing: damage_notice) == 1
+  for job in ["Honeymoon Cottage", "Your own dollhouse"] {
+    tab.click("Jobs")
+    tab.click(job)
+  }
+
+  expect tab.count(css(".toast"), showing: damage_notice) == 1
+}
+
+test "a save that can't be read at all has a notice, and an empty site has none" {
+  tab = open_saved("own_house", "")
+  expect tab.count(css(".room")) == 0 and tab.count(css(".toast")) == 0
+  tab.store(:local, "dollhouse", `{"plans":{"own_house":"k1Bl-p1`)
+  tab.reload()
+  expect tab.has_text(css(".toast"), "couldn't be restored")
 }

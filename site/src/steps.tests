@@ -32,3 +32,9 @@ pub fn lengths_in(path: Text?) -> List<Text> {
 
   lengths.sorted()
 }
+
+// The moves of the house that's open, as Share gives them.
+pub fn shown_plan(tab: BrowserTab) -> Text {
+  tab.click("Share")
+  (tab.copied() else "").cut('=').1 else ""
+}
