@@ -10,7 +10,7 @@ import ./residents { residents_of }
 import ./rules/house { Move }
 import ./rules/household { Household }
 import ./rules/jobs { Job }
-import ./rules/plans { read_plan, write_plan }
+import ./rules/plans { read_plan, readable_moves, write_plan }
 import ./rules/rooms { Room }
 import ./saved { nothing_saved }
 
@@ -222,7 +222,13 @@ fn save() {
 fn restore() {
   @job = Job.from_name(@slot.value.job) else :own_house
   first_plan = if @job == :own_house { show_home } else { "" }
-  rebuild(read_plan(@slot.value.plans.get(@job.name) else first_plan) else [])
+  plan = copy @slot.value.plans.get(@job.name) else first_plan
+  rebuild(readable_moves(plan))
+  if @slot.is_unreadable {
+    report_loss("Your saved houses couldn't be restored.")
+  } else if write_plan(@moves) != plan {
+    report_loss("Part of the house couldn't be restored.")
+  }
 
   // A ring that was left in the pipes has had time to reach the trap.
   owner = @slot.value.lost_rings.get(@job.name) else return
@@ -232,6 +238,13 @@ fn restore() {
   } else {
     forget_ring()
   }
+}
+
+// The next move saves over what was left out, so this stays until the player has seen it.
+action report_loss(words: Text) {
+  skip if running
+
+  _ = await toasts.show_with_button(words, "OK", kind: :warning, duration: 0s)
 }
 
 // For a saved ring's owner, this is none only if the save is damaged.

@@ -23,10 +23,18 @@ fn write_move(move: Move) -> Text {
 
 // Returns none if any part isn't a move. Whether the moves are allowed is for the house to say.
 pub fn read_plan(plan: Str) -> List<Move>? {
+  moves = readable_moves(plan)
+  if write_plan(moves) == plan { moves } else { none }
+}
+
+// Skips each part that isn't a move.
+pub fn readable_moves(plan: Str) -> List<Move> {
   var moves = List<Move>()
-  if plan.is_empty() { return moves }
   known = Map.of(all_plots().flat_map(moves_on), move => (write_move(move), move))
-  for word in plan.split('-') { moves.push(try known.get(word)) }
+  for word in plan.split('-') {
+    if known.get(word) is some(move) { moves.push(move) }
+  }
+
   moves
 }
 
