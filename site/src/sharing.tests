@@ -1,4 +1,4 @@
-import test_tabs { css, open_tab, wait }
+import test_tabs { BrowserTab, css, open_tab, wait }
 import ./steps { build, drawn_pipes, saved_in }
 
 with test_tabs
@@ -76,4 +76,25 @@ test "a link asks first exactly when the last friend's house would lose somethin
   if would_lose { tab.click(answer) }
   kept = if answer == "Cancel" { "k1Al-p1Bl-x1A" } else { plan }
   expect saved_in(tab).plans.get("visit") == kept
+}
+
+const refusal = "The house in that link couldn't be read."
+
+fn go_home(tab: BrowserTab) {
+  tab.click("Jobs")
+  tab.click("Your own dollhouse")
+}
+
+test "a link that's empty, or has a move that can't be made, is refused" {
+  tab = open_tab("/?house=k1Bl-p1Cl")
+  go_home(tab)
+  for plan in ["k1Bl-w3Bl-p1Cl", "k1Bl-x1B", ""] {
+    tab.visit("/?house={plan}")
+    expect tab.count(css(".toast"), showing: refusal) == 1 and tab.count(css("dialog")) == 0
+    expect tab.texts(css(".brief h2")) == ["Your own dollhouse"] and tab.count(css(".room")) == 5
+  }
+
+  tab.click("Jobs")
+  tab.click("A friend's dollhouse")
+  expect tab.count(css(".room")) == 2
 }
