@@ -1,5 +1,6 @@
 import test_tabs { BrowserTab, css, open_tab, wait }
-import ./steps { build, drawn_pipes, saved_in }
+import ./rules/drafts { Draft, draft }
+import ./steps { build, drawn_pipes, saved_in, shown_plan }
 
 with test_tabs
 
@@ -97,4 +98,49 @@ test "a link that's empty, or has a move that can't be made, is refused" {
   tab.click("Jobs")
   tab.click("A friend's dollhouse")
   expect tab.count(css(".room")) == 2
+}
+
+type Before = newcomer | back_from_a_visit | ring_lost_at_home | ring_lost_on_a_visit
+
+fn open_after(before: Before) -> BrowserTab {
+  if before == :newcomer { return open_tab("/") }
+
+  // No draft begins with these moves, so a sound link has to ask.
+  tab = open_tab("/?house=k1Al-k2Al-k3Al")
+  if before != :ring_lost_on_a_visit { go_home(tab) }
+  if before != :back_from_a_visit { tab.click("Lose a ring") }
+  tab.reload()
+  tab
+}
+
+test "a link opens exactly the house that it describes, or changes nothing" {
+  set_time_limit(120s)
+  seed = each(0..8)
+  Draft { plan, sound } = draft(u64(seed), seed % 2)
+  before = each(Before.all)
+  tab = open_after(before)
+  (was_saved, was_shown) = (tab.stored(:local, "dollhouse"), tab.texts(css(".notebook")))
+  tab.visit("/?house={plan}")
+  expect tab.count(css(".toast"), showing: refusal) == if plan == sound { 0 } else { 1 }
+
+  can_open = plan == sound and before != :ring_lost_on_a_visit
+  asks = can_open and before != :newcomer
+  expect tab.is_visible("Replace it") == asks
+  answer = if asks { each("Replace it", "Cancel", "reload") } else { "" }
+  if answer == "reload" { tab.reload() } else if asks { tab.click(answer) }
+  if can_open and answer is "" | "Replace it" {
+    expect shown_plan(tab) == plan and saved_in(tab).job == "visit"
+  } else {
+    expect tab.stored(:local, "dollhouse") == was_saved and tab.texts(css(".notebook")) == was_shown
+  }
+}
+
+test "a link that's cut off opens only if it ends with a whole move" {
+  plan = "k1Bl-p1Cl-x1B"[..each(0..=13)]
+  tab = open_tab("/?house={plan}")
+  if plan is "k1Bl" | "k1Bl-p1Cl" | "k1Bl-p1Cl-x1B" {
+    expect tab.count(css(".toast")) == 0 and shown_plan(tab) == plan
+  } else {
+    expect tab.has_text(css(".toast"), refusal) and tab.count(css(".room")) == 5
+  }
 }
