@@ -10,14 +10,15 @@ import ./residents { residents_of }
 import ./rules/house { Move }
 import ./rules/household { Household }
 import ./rules/jobs { Job }
-import ./rules/plans { read_plan, readable_moves, write_plan }
+import ./rules/plans { read_link, readable_moves, write_plan }
 import ./rules/rooms { Room }
 import ./saved { nothing_saved }
 
 // The house that a newcomer finds.
 const show_home = "k1Bl-p1Cl-b1Dr-b2Bl-w2Cr"
 
-live slot = storage.slot("dollhouse", nothing_saved, on.outside_change: restore())
+live slot = storage.slot("dollhouse", nothing_saved, on.outside_change: restore(@saved_job))
+live saved_job: Job = Job.from_name(@slot.value.job) else :own_house
 
 pub var job = Job.own_house
 
@@ -69,18 +70,14 @@ pub fn open(chosen: Job) {
   if @is_ring_lost {
     say_ring_comes_first()
   } else if chosen != @job {
-    switch_to(chosen)
+    @slot.change(it => it.open(chosen.name))
+    restore(chosen)
   }
 }
 
 // Another tab can lose a ring while a dialog is open.
 fn say_ring_comes_first() {
   toasts.show("A ring has just been lost. Give it back first, and then try again.", kind: :warning)
-}
-
-fn switch_to(chosen: Job) {
-  @slot.change(it => it.open(chosen.name))
-  restore()
 }
 
 pub fn make(move: Move) {
@@ -219,8 +216,8 @@ fn save() {
   })
 }
 
-fn restore() {
-  @job = Job.from_name(@slot.value.job) else :own_house
+fn restore(chosen: Job) {
+  @job = chosen
   first_plan = if @job == :own_house { show_home } else { "" }
   plan = copy @slot.value.plans.get(@job.name) else first_plan
   rebuild(readable_moves(plan))
@@ -253,14 +250,14 @@ fn sink_named(plot_name: Str) -> Room? {
 }
 
 task load {
-  restore()
-  plan = router.query("house") else return
+  link = router.query("house") else return restore(@saved_job)
 
   // The link is used up, so that a reload doesn't undo what the visitor adds.
   router.replace("/")
-  if read_plan(plan) is some(shared) {
-    await visit(shared)
+  if read_link(link) is some(plan) {
+    await visit(plan)
   } else {
+    restore(@saved_job)
     toasts.show("The house in that link couldn't be read.", kind: :warning)
   }
 }
@@ -269,7 +266,8 @@ task load {
 // the link lacks any of the last one's moves, they may be the visitor's own, so the visitor
 // decides.
 fn visit(take plan: List<Move>) {
-  switch_to(:visit)
+  // The last house is shown in this tab alone, and the open job is saved only with the link's.
+  restore(:visit)
   if @is_ring_lost {
     toasts.show(
       "A ring is still lost in the last house you visited. Give it back, and open the link again.",
@@ -287,4 +285,6 @@ fn visit(take plan: List<Move>) {
       "Replace it",
     )
   }
+
+  if @job != @saved_job { restore(@saved_job) }
 }

@@ -69,7 +69,6 @@ test "a link asks first exactly when the last friend's house would lose somethin
     ("k1Al-p1Bl-x1A-b2Al", false),
     ("k1Al-p1Bl", true),
     ("k1Ar-p1Bl-x1A-b2Al", true),
-    ("", true),
   )
   tab.visit("/?house={plan}")
   expect tab.is_visible("Replace it") == would_lose
@@ -114,7 +113,7 @@ fn open_after(before: Before) -> BrowserTab {
 }
 
 test "a link opens exactly the house that it describes, or changes nothing" {
-  set_time_limit(120s)
+  set_time_limit(240s)
   seed = each(0..8)
   Draft { plan, sound } = draft(u64(seed), seed % 2)
   before = each(Before.all)

@@ -2,7 +2,7 @@
 //
 // "k1Bl-p1Cr-x1B" builds a kitchen on 1B and a flipped parlor on 1C, and bricks up their doorway.
 import ./grid { Plot, Side, all_plots }
-import ./house { Move }
+import ./house { House, Move }
 import ./rooms { Kind, Room }
 
 table letter_for(kind: Kind) -> Str {
@@ -25,6 +25,17 @@ fn write_move(move: Move) -> Text {
 pub fn read_plan(plan: Str) -> List<Move>? {
   moves = readable_moves(plan)
   if write_plan(moves) == plan { moves } else { none }
+}
+
+// Returns none unless the link has some moves, and each can be made in its turn on an empty site.
+pub fn read_link(link: Str) -> List<Move>? {
+  // Nothing in a link is skipped or read as something else.
+  claim if result is some(moves) { write_plan(moves) == link and not moves.is_empty() }
+
+  moves = try read_plan(link)
+  var house = House()
+  for move in moves { _ = try house.make(move) }
+  if moves.is_empty() { none } else { moves }
 }
 
 // Skips each part that isn't a move.
