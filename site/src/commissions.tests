@@ -185,3 +185,16 @@ test "a housewarming doesn't wait for another tab's dialog, and a chase waits fo
   tab.click("Close")
   expect tab.is_visible("Clara's ring is safe in the trap.")
 }
+
+test "a wall that a pipe took first breaks a wish that doesn't blame the player" {
+  tab = open_tab("/")
+  tab.click("Jobs")
+  tab.click("The Narrow Townhouse")
+  build(tab, "parlor", "1E")
+  build(tab, "bathroom", "2E")
+  build(tab, "kitchen", "1D")
+  expect tab.texts(css(".figures dd"))[0] == "59¢"
+  expect tab.texts(css(".broken span")) == ["A doorway between all neighbors"]
+  expect tab.texts(css(".cross small")) == ["Hattie, parlor 1E"]
+  expect tab.texts(css(".cross q")) == ["Bricks, where a doorway ought to be!"]
+}
