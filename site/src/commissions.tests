@@ -198,3 +198,21 @@ test "a wall that a pipe took first breaks a wish that doesn't blame the player"
   expect tab.texts(css(".cross small")) == ["Hattie, parlor 1E"]
   expect tab.texts(css(".cross q")) == ["Bricks, where a doorway ought to be!"]
 }
+
+test "every client who wants doorways judges either cause alike, as Help says" {
+  job = each(Job.all.filter(job => job.wishes().has(:all_doorways)))
+  (left, right) = if job == :townhouse { ("D", "E") } else { ("B", "C") }
+  (plan, has_doorway) = each(
+    ("p1{right}l-b1{left}l", true),
+    ("p1{right}l-b1{left}l-x1{left}", false),
+    ("p1{right}l-k2{right}l-b1{left}l", false),
+  )
+  tab = open_tab("/")
+  plans = `{"` + job.name + `":"` + plan + `"}`
+  tab.store(:local, "dollhouse", `{"job":"` + job.name + `","plans":` + plans + "}")
+  expect tab.count(css(".doorway")) == if has_doorway { 1 } else { 0 }
+  expect tab.texts(css(".broken span")).has("A doorway between all neighbors") == not has_doorway
+  expect tab.texts(css(".cross small")).any(doll => doll.contains("parlor")) == not has_doorway
+  tab.click("Help")
+  expect tab.has_text(css("dialog"), "whether a pipe or your bricks kept it out")
+}
