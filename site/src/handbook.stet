@@ -29,7 +29,8 @@ view Handbook() {
   <p>
     <strong>"No pipe crosses a doorway. "</strong>
     "Neighboring rooms get one, unless a pipe was in that wall first. If a drain is stranded, "
-    "brick up a doorway below it."
+    "brick up a doorway below it. Dolls in parlors, and some clients, want a doorway between all "
+    "neighbors. They mind a missing one, whether a pipe or your bricks kept it out."
   </p>
   <p>
     <strong>"I lay the cheapest run, and never move an old one. "</strong>

@@ -31,7 +31,7 @@ pub fn Wish.words(self) -> Text {
     :room_on(kind, plot) => "A {kind.name} on {plot.name()}"
     :upstairs(kind) => "No {kind.name} on the ground floor"
     :quiet => "No gurgling near a bed"
-    :all_doorways => "No bricked-up doorways"
+    :all_doorways => "A doorway between all neighbors"
     :one_downpipe => "Just one downpipe"
     :budget(cents) => "A bill of {cents}¢ or less"
   }
