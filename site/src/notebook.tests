@@ -54,3 +54,15 @@ test "a fixture that can't drain is counted, marked and complained of" {
   expect tab.attribute(css(".out-of-order"), "transform") == "translate(392.0 -210.0)"
   expect tab.texts(css(".cross q"))[0] == "My bath won't drain! Brick up a doorway below."
 }
+
+test "Clara is overheard crying for her ring, until she has it back" {
+  tab = open_tab("/")
+  before = tab.texts(css(".remarks li"))
+  tab.click("Lose a ring")
+  expect tab.texts(css(".remarks q"))[0] == "Oh no, oh no, no! My wedding ring!"
+  expect tab.texts(css(".remarks small"))[0] == "Clara, bathroom 2C"
+  tab.click("Skip to the trap")
+  tab.click("Open the trap")
+  wait(3s)
+  expect tab.texts(css(".remarks li")) == before
+}
