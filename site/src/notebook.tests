@@ -1,4 +1,4 @@
-import test_tabs { css, open_tab, wait }
+import test_tabs { BrowserTab, css, open_tab, wait }
 import ./steps { build, open_empty_site }
 
 with test_tabs
@@ -64,5 +64,32 @@ test "Clara is overheard crying for her ring, until she has it back" {
   tab.click("Skip to the trap")
   tab.click("Open the trap")
   wait(3s)
+  expect tab.texts(css(".remarks li")) == before
+}
+
+// Who is cross, and who admires the plumbing.
+fn opinions_in(tab: BrowserTab) -> (List<Text>, List<Text>) {
+  (tab.texts(css(".cross small")).sorted(), tab.texts(css(".admiring small")).sorted())
+}
+
+test "whoever loses a ring heads the list with her bubble's line, and nothing else changes" {
+  // Mabel is content, Clara and Edith admire their house, and Winnie's bath won't drain.
+  (plan, doll) = each(
+    ("k1Bl-p1Cl-b1Dr-b2Bl-w2Cr", "Mabel"),
+    ("p1Cl-k2Cl-k3Cl", "Clara"),
+    ("p1Cl-k2Cl-k3Cl", "Edith"),
+    ("b1Al-b1Bl-b1Cl-b1Dl-w2Bl-b2Ar", "Winnie"),
+  )
+  tab = open_tab("/?house={plan}")
+  (before, opinions) = (tab.texts(css(".remarks li")), opinions_in(tab))
+  tab.click("Drop {doll}'s ring")
+  if each(false, true) { tab.reload() }
+  expect tab.texts(css(".remarks q"))[0] == tab.texts(css(".speech text")).join(" ")
+  expect tab.texts(css(".remarks small"))[0].starts_with(doll)
+  expect tab.texts(css(".remarks li"))[1..] == before.filter(row => not row.contains(doll))
+  expect opinions_in(tab) == opinions
+
+  if tab.is_visible("Skip to the trap") { tab.click("Skip to the trap") }
+  tab.click("Open the trap")
   expect tab.texts(css(".remarks li")) == before
 }
