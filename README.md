@@ -24,7 +24,7 @@ The spec is silent on these. Each says what the page does today.
 - **Pick a room, then a plot.** Each plot shows the plumber's price and warns of any fixture that won't drain, and pointing at it shows his route. **Flip** mirrors the room, which moves its bed or its drains.
 - **Mind the doorways.** Neighboring rooms get one, unless a pipe was in that wall first. Pipes always slope, so a floor carries one for just a room and a half. A fixture that can't reach a solid wall is out of order until you **Brick up** a way down for it. Parlors, and clients who wish for "A doorway between all neighbors", mind a missing one whether a pipe took the wall first or you bricked it up.
 - **Listen to the dolls.** They hear a pipe behind the headboard or under an upstairs bed. Those in parlors dislike a missing doorway, and a second downpipe. (Downpipes are the pipes in walls, counted on the storey that has most.) Everyone admires a house with two sinks or more, one downpipe at most, and no complaints.
-- **Lose a ring,** with the button or by picking a working sink, and open the trap to give it back. Building and changing jobs wait until you have. If your device asks for less motion, the view stays on the whole house.
+- **Lose a ring,** with the button or by picking a working sink, and open the trap to give it back. Building and changing jobs wait until you have. Meanwhile her cry comes first in Overheard, though her opinion of the plumbing stays as it was. If your device asks for less motion, the view stays on the whole house.
 - **Take a job.** Six commissions fix the shape, the rooms and the client's wishes. Somebody loses a ring at each housewarming. That waits while this tab has a dialog open, and starts afresh when it closes. Undo, another job or a yes to Start over calls it off, and the best bill is kept. A chase that has begun goes on behind a dialog.
 
 **Help** has the prices and the keys. Houses are kept in the browser, and **Share** copies a link to one. If a saved move can't be read or can't be made, it's skipped and the rest are made in order. A notice says so, and stays until it's dismissed, since the next move saves the house as it's shown. A save that can't be read at all gets a notice too. A ring that's in the pipes at a reload is found in the trap, and that's also where a second tab shows it.

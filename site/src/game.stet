@@ -53,8 +53,12 @@ pub live free_plots = @job.plots().filter(plot => @house.shell.can_build_on(plot
 pub live best_bills = @slot.value.best_bills
 pub live jobs = Job.all.filter(job => job != :visit or @slot.value.plans.has(job.name))
 
-// Those with a complaint come first, and then the newest arrivals.
-pub live dolls = residents_of(@house).reversed().sorted_by(doll => not doll.is_cross())
+live ring_loser = @household.lost?.owner
+
+// A doll who has lost her ring comes first, then those with a complaint, and then the newest.
+pub live dolls = residents_of(@house, @ring_loser)
+  .reversed()
+  .sorted_by(doll => (not doll.has_lost_ring, not doll.is_cross()))
 
 pub live working_sinks = @house.rooms().filter(room => @household.plughole(room.plot) is not none)
 pub live is_ring_lost = @household.lost is not none

@@ -11,10 +11,14 @@ const names: List<Text> = [
   "Tilly", "Vera", "Yuki", "Bea", "Zelda",
 ]
 
-pub data Resident { room: Room, opinion: Opinion }
+pub data Resident { room: Room, opinion: Opinion, has_lost_ring: Bool }
 
-pub fn residents_of(house: House) -> List<Resident> {
-  house.rooms().map(room => Resident { room, opinion: opinion_in(house, room) })
+pub fn residents_of(house: House, ring_loser: Plot?) -> List<Resident> {
+  house.rooms().map(room => Resident {
+    room,
+    opinion: opinion_in(house, room),
+    has_lost_ring: ring_loser == room.plot,
+  })
 }
 
 // The doll's name, her looks and her turn of phrase all go by this number.
@@ -25,6 +29,7 @@ pub fn doll_name(plot: Plot) -> Text { names[doll_number(plot)] }
 pub fn Resident.is_cross(self) -> Bool { @opinion is :complains(_) }
 
 pub fn Resident.remark(self) -> Text {
+  if @has_lost_ring { return "Oh no, oh no, no! My wedding ring!" }
   lines = lines_for(@opinion, @room.kind)
   lines[doll_number(@room.plot) % lines.size]
 }

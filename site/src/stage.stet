@@ -37,7 +37,7 @@ pub view Stage() {
     <Pipework pipes={game.shift.laid_part(game.house.pipes)}/>
     <Trap/>
     for doll in game.dolls key doll.room.plot {
-      <Occupant resident={doll} has_lost_ring={game.household.lost?.owner == doll.room.plot}/>
+      <Occupant resident={doll}/>
     }
     for fixture in game.house.out_of_order() key fixture.drain {
       <OutOfOrderSign fixture={fixture}/>
@@ -53,8 +53,8 @@ pub view Stage() {
 }
 
 view Speech() {
-  if game.household.lost is some(ring) and game.house.shell.rooms.get(ring.owner) is some(room) {
-    <SpeechBubble room={room} words="Oh no, oh no, no! My wedding ring!"/>
+  if game.dolls.first_where(doll => doll.has_lost_ring) is some(doll) {
+    <SpeechBubble room={doll.room} words={doll.remark()}/>
   } else if game.reunion is some(room) {
     <SpeechBubble room={room} words="My ring! Oh, thank you, you clever little man!"/>
   } else if not game.shift.has_work() {

@@ -12,8 +12,8 @@ table distance_from_wall(kind: Kind) -> Int {
   :parlor               => 127
 }
 
-pub view Occupant(resident: Resident, has_lost_ring: Bool) {
-  live face = if has_lost_ring { Face.aghast } else { face_for(resident.opinion) }
+pub view Occupant(resident: Resident) {
+  live face = if resident.has_lost_ring { Face.aghast } else { face_for(resident.opinion) }
   live number = doll_number(resident.room.plot)
   live x = distance_from_wall(resident.room.kind)
 
