@@ -1,5 +1,5 @@
-import test_tabs { css, wait }
-import ./steps { build, drawn_pipes, open_empty_site }
+import test_tabs { BoundingBox, BrowserTab, css, open_tab, wait }
+import ./steps { build, drawn_pipes, full_house, is_within, open_empty_site }
 
 with test_tabs
 
@@ -43,4 +43,25 @@ test "the camera draws back as the house grows" {
   build(tab, "parlor", "1A 2A 3A 4A")
   wait(3s)
   expect tab.attribute(css(".picture"), "viewBox") == "-70.0 -806.0 1260.0 1032.0"
+}
+
+fn expect_banner_covers_nothing(tab: BrowserTab) {
+  banner = tab.bounding_box(css(".banner"))
+  expect is_within(banner, tab.bounding_box(css(".stage")))
+  for part in tab.bounding_boxes(css(".room, .pipes, .trap, .plumber, .sewer")) {
+    expect not banner.overlaps(part)
+  }
+}
+
+test "Brick up's hint leaves a full house and its plumbing in full view" {
+  tab = open_tab("/?house={full_house}")
+  width = each(1280, 390)
+  tab.resize(width, 800)
+  tab.click("Brick up")
+  wait(3s)
+  expect_banner_covers_nothing(tab)
+  stage = tab.bounding_box(css(".stage"))
+  expect is_within(stage, BoundingBox { x: 0.0, y: 0.0, width: F64(width), height: 800.0 })
+  expect tab.bounding_boxes(css(".room, .trap, .plumber, .sewer"))
+    .all(part => is_within(part, stage))
 }

@@ -1,7 +1,10 @@
 // Things that a player does, for the page tests to share.
 import json
-import test_tabs { BrowserTab, css, open_tab }
+import test_tabs { BoundingBox, BrowserTab, css, open_tab }
 import ./saved { Saved }
+
+pub const full_house = "p1Al-b1Bl-k1Cl-w1Dr-b1Er-w2Al-b2Br-w2Cl-p2Dl-k2Er-"
+  + "b3Al-k3Bl-b3Cl-w3Dl-p3El-w4Al-w4Br-k4Cl-b4Dl-w4El"
 
 pub fn open_empty_site() -> BrowserTab {
   tab = open_tab("/")
@@ -37,4 +40,11 @@ pub fn lengths_in(path: Text?) -> List<Text> {
 pub fn shown_plan(tab: BrowserTab) -> Text {
   tab.click("Share")
   (tab.copied() else "").cut('=').1 else ""
+}
+
+pub fn is_within(inner: BoundingBox, outer: BoundingBox) -> Bool {
+  inner.x >= outer.x
+    and inner.y >= outer.y
+    and inner.x + inner.width <= outer.x + outer.width
+    and inner.y + inner.height <= outer.y + outer.height
 }

@@ -45,12 +45,12 @@ pub view Copper(path: Str) {
 // The trap is a glass jar with a sieve in it, which holds a ring and lets the water fall through.
 pub view Trap() {
   <g class="inked">
-    <rect x="-48" y="160" width={site_width + 96} height="26" fill="#66767a"/>
+    <rect class="sewer" x="-48" y="160" width={site_width + 96} height="26" fill="#66767a"/>
     <rect x="-47" y="165" width={site_width + 94} height="3" fill="#8b9b9d" stroke="none"/>
     for x in 0..=site_width by 160 {
       <rect x={x - 5} y="157" width="10" height="32" rx="2" fill="#77888b"/>
     }
-    <g transform={point_of(trap).translation()}>
+    <g class="trap" transform={point_of(trap).translation()}>
       <rect x="-6" y="44" width="12" height="19" fill="#77888b"/>
       <rect x="-19" y="8" width="38" height="38" rx="8" fill="#7cbfc966" stroke="#cdeef0"/>
       <path d="M-13 16v14" stroke="#fffa" stroke-width="2.5"/>
