@@ -1,4 +1,5 @@
-import test_tabs { BoundingBox, BrowserTab, css, open_tab, wait }
+import test_tabs { BoundingBox, BrowserTab, css, open_blank_tab, open_tab, wait }
+import ./rules/jobs { Job }
 import ./steps { build, drawn_pipes, full_house, is_within, open_empty_site }
 
 with test_tabs
@@ -64,4 +65,50 @@ test "Brick up's hint leaves a full house and its plumbing in full view" {
   expect is_within(stage, BoundingBox { x: 0.0, y: 0.0, width: F64(width), height: 800.0 })
   expect tab.bounding_boxes(css(".room, .trap, .plumber, .sewer"))
     .all(part => is_within(part, stage))
+}
+
+type Banner = hint | unsatisfied | housewarming | done | chase
+
+// The hotel is as tall and as wide as a house gets, and the townhouse fills a picture's height.
+table nearly_finished(job: Job) -> (Str, Str, Str) {
+  :hotel => ("p1Cr-p2Cl-b1Dl-w2Dr-b3Cl-k4Cr-w3Dr-b1Bl-k1El-p2Br-w2El-b3Bl-b1Ar", "2A", "1A")
+  else   => ("k1Dl-w2Dr-p1El-w3Dr-b2Er", "3E", "1D")
+}
+
+fn bring_up(tab: BrowserTab, banner: Banner, job: Job) {
+  (plan, last_plot, doorway) = nearly_finished(job)
+  spoiled = if banner == :unsatisfied { "{plan}-x{doorway}" } else { plan }
+  plans = `{"` + job.name + `":"` + spoiled + `"}`
+  tab.store(:local, "dollhouse", `{"job":"` + job.name + `","plans":` + plans + "}")
+  if banner == :hint { return tab.click("Brick up") }
+  if banner != :unsatisfied { tab.click("Flip") }
+  tab.click("Build on {last_plot}")
+  if banner == :done { tab.reload() }
+  if banner == :chase { tab.click("Lose a ring") }
+}
+
+test "no banner covers the house or its plumbing, on any screen" {
+  set_time_limit(120s)
+
+  // With less motion, the whole house stays in view during a chase too.
+  tab = open_blank_tab()
+  tab.set_reduced_motion(true)
+  tab.visit("/")
+  banner = each(Banner.all)
+  bring_up(tab, banner, each(Job.hotel, Job.townhouse))
+  wait(500ms)
+  expect tab.has_text(css(".banner"), match banner {
+    :hint => "Pick a doorway"
+    :unsatisfied => "not met"
+    :housewarming => "housewarming"
+    :done => "done for"
+    :chase => "ring is"
+  })
+
+  for (width, height) in [
+    (1280, 800), (1920, 700), (900, 500), (800, 390), (390, 800), (320, 568),
+  ] {
+    tab.resize(width, height)
+    expect_banner_covers_nothing(tab)
+  }
 }
