@@ -76,29 +76,33 @@ dialog {
   margin: 0;
 }
 
+/* A banner has a row of its own, under the camera's shot. Only the scenery runs on behind it. */
 .stage {
   grid-area: stage;
   position: relative;
-  overflow: hidden;
+  display: grid;
+  grid-template: "picture" minmax(0, 1fr) "banner" auto / minmax(0, 1fr);
+  overflow: clip;
   border-right: 2px solid var(--card-edge);
 }
 
 .picture {
-  position: absolute;
+  grid-area: picture;
   width: 100%;
   height: 100%;
+  overflow: visible;
   user-select: none;
 }
 
 .banner {
-  position: absolute;
-  inset: auto 0.75rem 0.75rem;
+  grid-area: banner;
+  position: relative;
   display: flex;
   align-items: center;
   justify-content: space-between;
   gap: 1rem;
-  max-width: 42rem;
-  margin-inline: auto;
+  width: min(42rem, 100% - 1.5rem);
+  margin: auto auto 0.75rem;
   padding: 0.6rem 0.7rem 0.6rem 1.1rem;
   border: 2px solid var(--brass);
   border-radius: 14px;
@@ -111,13 +115,15 @@ dialog {
 
 @media (max-width: 56rem) {
   .workshop {
-    grid-template: "masthead" auto "stage" min(92vw, 68dvh) "tray" auto "notebook" 1fr / minmax(0, 1fr);
+    grid-template: "masthead" auto "stage" auto "tray" auto "notebook" 1fr / minmax(0, 1fr);
     height: auto;
   }
 
   .masthead { padding: 0.75rem }
-  .stage { border-right: none }
-  .banner { inset: auto 0.4rem 0.4rem; padding: 0.3rem 0.4rem 0.3rem 0.7rem }
+
+  /* The banner's row is kept open, so that the tray doesn't move under a finger. */
+  .stage { grid-template-rows: min(84vw, 68dvh) minmax(3.75rem, auto); border-right: none }
+  .banner { width: min(42rem, 100% - 0.8rem); margin-bottom: 0.4rem; padding: 0.3rem 0.4rem 0.3rem 0.7rem }
   .banner p { font-size: 0.95rem }
 }
 

@@ -71,17 +71,19 @@ type Banner = hint | unsatisfied | housewarming | done | chase
 
 // The hotel is as tall and as wide as a house gets, and the townhouse fills a picture's height.
 table nearly_finished(job: Job) -> (Str, Str, Str) {
-  :hotel => ("p1Cr-p2Cl-b1Dl-w2Dr-b3Cl-k4Cr-w3Dr-b1Bl-k1El-p2Br-w2El-b3Bl-b1Ar", "2A", "1A")
-  else   => ("k1Dl-w2Dr-p1El-w3Dr-b2Er", "3E", "1D")
+  :hotel => ("p1Cr-p2Cl-b1Dl-w2Dr-b3Cl-k4Cr-w3Dr-b1Bl-k1El-p2Br-w2El-b3Bl-b1Ar", "2A", "2E")
+  else   => ("k1Dl-w2Dr-p1El-w3Dr-b2Er", "3E", "2D")
 }
 
 fn bring_up(tab: BrowserTab, banner: Banner, job: Job) {
-  (plan, last_plot, doorway) = nearly_finished(job)
-  spoiled = if banner == :unsatisfied { "{plan}-x{doorway}" } else { plan }
-  plans = `{"` + job.name + `":"` + spoiled + `"}`
+  (plan, last_plot, bathroom) = nearly_finished(job)
+
+  // Neither client wants that bathroom to change places with the kitchen below it.
+  spoiled = plan.replace("k1", "w1").replace("w{bathroom}", "k{bathroom}")
+  plans = `{"` + job.name + `":"` + (if banner == :unsatisfied { spoiled } else { plan }) + `"}`
   tab.store(:local, "dollhouse", `{"job":"` + job.name + `","plans":` + plans + "}")
   if banner == :hint { return tab.click("Brick up") }
-  if banner != :unsatisfied { tab.click("Flip") }
+  tab.click("Flip")
   tab.click("Build on {last_plot}")
   if banner == :done { tab.reload() }
   if banner == :chase { tab.click("Lose a ring") }
