@@ -1,5 +1,6 @@
 // The picture's words, as they measure on a phone.
 import test_tabs { BrowserTab, css, open_blank_tab, wait }
+import ./rules/drafts { draft }
 import ./steps { full_house, is_within }
 
 with test_tabs
@@ -33,7 +34,7 @@ fn expect_legible(tab: BrowserTab) {
 test "a newcomer can read the five prices, and each doll in her turn" {
   tab = open_phone("/")
   for remark in tab.texts(css(".remarks q")) {
-    expect tab.texts(css(".price-tag")) == ["15¢", "36¢", "32¢", "11¢", "12¢"]
+    expect tab.texts(css(".price-tag")) == ["15¢", "12¢", "11¢", "36¢", "32¢"]
     expect_legible(tab)
     expect tab.texts(css(".speech text, .speech q")).join(" ") == remark
     wait(5s)
@@ -49,4 +50,56 @@ test "the doorways' quotes in a full house are clear of each other" {
     tags = tab.bounding_boxes(css(".price-tag"))
     expect tags.size == 6 and tags.all(tag => tags.count(other => other.overlaps(tag)) == 1)
   }
+}
+
+fn expect_legible_with_each_tool(tab: BrowserTab) {
+  for key in ["1", "f", "2", "f", "3", "b"] {
+    tab.press(key)
+    expect_legible(tab)
+  }
+}
+
+test "every quote is legible, in houses of all shapes" {
+  set_time_limit(240s)
+  drafts = List.filled_by(6, seed => draft(u64(seed), 0).plan)
+  plan = each(
+    drafts + [
+      // The longest quotes: a warning over a mend, warnings side by side, and nine drains mended.
+      "p1Al-p1Bl-p1Cl-p1Dl-p1El-p2Cl-k3Cl",
+      "p1Al-p1Bl-p1Cl-p1Dl-p1El-p2Al-p2Bl-p2Cl-p2Dl-p2El-p3Al-p3Bl-p3Cl-p3Dl-p3El",
+      "p1Al-p1Bl-p1Cl-p1Dl-p1El-w2Cl-w3Cl-w4Cl",
+    ]
+  )
+  expect_legible_with_each_tool(open_phone("/?house={plan}"))
+}
+
+test "a quote is clear of the room that a client wants on its plot" {
+  set_time_limit(120s)
+  (job, plan) = each(
+    ("cottage", "p1Cl"),
+    ("bakery", "p1Al-p1Bl-p1Cl-b1Dl-b1El"),
+    ("lodgings", "b1Al-b1Bl-b1Cl-b2Al-b2Bl-p2Cl"),
+    ("hotel", "b1Al-b1Bl-b1Cl-b1Dl-b1El-p2Bl-p2Cl-p2Dl-b3Cl"),
+  )
+  tab = open_phone("/")
+  tab.store(:local, "dollhouse", `{"job":"` + job + `","plans":{"` + job + `":"` + plan + `"}}`)
+  wait(3s)
+  expect_legible_with_each_tool(tab)
+}
+
+test "a lost ring's cry and the thanks are legible, with or without a close-up" {
+  tab = open_blank_tab()
+  tab.resize(390, 800)
+  tab.set_reduced_motion(each(true, false))
+  tab.visit("/")
+  tab.click("Lose a ring")
+  wait(1.5s)
+  expect tab.has_text(css(".speech"), "My wedding ring!")
+  expect_legible(tab)
+  tab.click("Skip to the trap")
+  tab.click("Open the trap")
+  wait(2s)
+  expect tab.has_text(css(".speech"), "My ring!")
+  speech = tab.bounding_box(css(".speech"))
+  expect speech.height >= least_line_height and is_within(speech, tab.bounding_box(css(".stage")))
 }
