@@ -27,7 +27,7 @@ The spec is silent on these. Each says what the page does today.
 - **Lose a ring,** with the button or by picking a working sink, and open the trap to give it back. Building and changing jobs wait until you have. Meanwhile her cry comes first in Overheard, though her opinion of the plumbing stays as it was. If your device asks for less motion, the view stays on the whole house.
 - **Take a job.** Six commissions fix the shape, the rooms and the client's wishes. Somebody loses a ring at each housewarming. That waits while this tab has a dialog open, and starts afresh when it closes. Undo, another job or a yes to Start over calls it off, and the best bill is kept. A chase that has begun goes on behind a dialog.
 
-With the whole house in view, no banner covers a room, a pipe, the trap, the plumber or the sewer.
+With the whole house in view, no banner covers a room, a pipe, the trap, the plumber or the sewer. On a phone, quotes are then drawn larger, on two lines if need be, and a doll's words go in a caption above the picture while a small bubble marks her. At 390 by 800, speech, prices and warnings are 11 pixels or more, whole, and clear of each other.
 
 **Help** has the prices and the keys. Houses are kept in the browser, and **Share** copies a link to one. If a saved move can't be read or can't be made, it's skipped and the rest are made in order. A notice says so, and stays until it's dismissed, since the next move saves the house as it's shown. A save that can't be read at all gets a notice too. A ring that's in the pipes at a reload is found in the trap, and that's also where a second tab shows it.
 

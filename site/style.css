@@ -81,7 +81,7 @@ dialog {
   grid-area: stage;
   position: relative;
   display: grid;
-  grid-template: "picture" minmax(0, 1fr) "banner" auto / minmax(0, 1fr);
+  grid-template: "caption" auto "picture" minmax(0, 1fr) "banner" auto / minmax(0, 1fr);
   overflow: clip;
   border-right: 2px solid var(--card-edge);
 }
@@ -122,9 +122,18 @@ dialog {
   .masthead { padding: 0.75rem }
 
   /* The banner's row is kept open, so that the tray doesn't move under a finger. */
-  .stage { grid-template-rows: min(84vw, 68dvh) minmax(3.75rem, auto); border-right: none }
+  .stage {
+    grid-template-rows: minmax(var(--caption-height, 0px), auto) min(84vw, 68dvh) minmax(3.75rem, auto);
+    border-right: none;
+  }
+
   .banner { width: min(42rem, 100% - 0.8rem); margin-bottom: 0.4rem; padding: 0.3rem 0.4rem 0.3rem 0.7rem }
   .banner p { font-size: 0.95rem }
+}
+
+/* So is the caption's, on a phone. camera.stet has the same width. */
+@media (max-width: 36rem) {
+  .stage { --caption-height: 2.75rem }
 }
 
 /* What all the drawings share. */

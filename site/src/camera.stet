@@ -9,6 +9,18 @@ const eagerness = 5.0
 // For someone who has asked for less motion, it keeps the whole house in view and never glides.
 var is_calm = Window.matches_media("(prefers-reduced-motion: reduce)")
 
+// style.css has the same width.
+const phone_screen = "(max-width: 36rem)"
+
+var is_on_phone = Window.matches_media(phone_screen)
+
+task watch_screen {
+  loop {
+    await Window.wait_for(["resize"])
+    @is_on_phone = Window.matches_media(phone_screen)
+  }
+}
+
 // A commission's shape is known from the start, but any other house is followed as it grows.
 live whole_house = if game.job.commission() is none {
   wide_shot(game.house.shell.rooms.keys() + game.free_plots)
@@ -23,6 +35,9 @@ live subject = if game.reunion is some(room) {
 }
 
 live goal = if not @is_calm and @subject is some(point) { close_up(point) } else { @whole_house }
+
+// The whole house on a phone is too small for the picture's usual lettering.
+pub live is_far_off = @is_on_phone and @goal == @whole_house
 
 pub var shot: Shot = @goal
 pub live is_still = @shot == @goal

@@ -26,6 +26,9 @@
 
 .price-tag rect { fill: var(--paper); stroke: #55847e }
 .price-tag text { fill: var(--ink); font: 700 17px var(--font-heading) }
+
+/* This is 11.8 pixels when the widest shot, of 1,260, is on a screen that's 390 wide. */
+.large text { font-size: 38px }
 .stranding rect { fill: var(--berry); stroke: none }
 .stranding text { fill: white }
 
@@ -54,6 +57,5 @@
 
 /* The picture is small on a phone, so its words are drawn larger. */
 @media (max-width: 36rem) {
-  .price-tag > * { scale: 1.5 }
   .plot-name { font-size: 22px }
 }

@@ -1,8 +1,10 @@
 // The places where the chosen tool can be used, each with the plumber's quote.
+import ./camera
 import ./game
 import ./picture/hotspot { Hotspot }
 import ./picture/interiors { Interior }
 import ./picture/layout { corner_of, placement_of, room_height, room_width }
+import ./picture/occupant { in_two_lines }
 import ./picture/pipework { path_of }
 import ./rules/grid { Plot }
 import ./rules/quote { Quote, quote_for }
@@ -45,7 +47,9 @@ view EmptyPlot(plot: Plot) {
   <text class="plot-name" x="38" y="-109">{plot.name()}</text>
   for i, wish in game.job.wishes() key i {
     if wish is :room_on(kind, wanted) and wanted == plot {
-      <text class="plot-name" x="112" y="-20">"{kind.name} wanted"</text>
+      // Large tags fill the plot, so this goes above it.
+      y = if camera.is_far_off { -138 } else { -20 }
+      <text class="plot-name" x="112" y={y}>"{kind.name} wanted"</text>
     }
   }
 }
@@ -65,10 +69,20 @@ view RoomOffer(room: Room) {
       on.press={game.make(:add(room))}
     >
       <EmptyPlot plot={room.plot}/>
-      if @quote.phrases().size == 1 { <path class="plus" d="M112-104v28M98-90h28"/> }
-      <PriceTags quote={@quote} x={112} y={-52}/>
+      if camera.is_far_off {
+        is_short = @quote.phrases().flat_map(lines_of).size == 1
+        if is_short { <Plus/> }
+        <LargeTags quote={@quote} x={112} top={if is_short { -68 } else { -98 }}/>
+      } else {
+        if @quote.phrases().size == 1 { <Plus/> }
+        <PriceTags quote={@quote} x={112} y={-52}/>
+      }
     </Hotspot>
   </g>
+}
+
+view Plus() {
+  <path class="plus" d="M112-104v28M98-90h28"/>
 }
 
 view BrickOffer(plot: Plot) {
@@ -84,7 +98,11 @@ view BrickOffer(plot: Plot) {
     >
       <rect class="door-outline" x="-34" y="-108" width="68" height="114" rx="12"/>
       <path class="preview" d="M-13 0v-80a13 13 0 0 1 26 0V0z" fill="url(#bricks)"/>
-      if @quote.mended > 0 { <PriceTags quote={@quote} x={0} y={-114}/> }
+      if @quote.mended > 0 and camera.is_far_off {
+        <LargeTags quote={@quote} x={0} top={-160}/>
+      } else if @quote.mended > 0 {
+        <PriceTags quote={@quote} x={0} y={-114}/>
+      }
     </Hotspot>
   </g>
 }
@@ -107,6 +125,33 @@ view PriceTags(quote: Quote, x: Int, y: Int) {
     >
       <rect x={-width / 2} y="-14" width={width} height="28" rx="14"/>
       <text y="6">{phrase}</text>
+    </g>
+  }
+}
+
+const large_line_height = 44
+
+// This keeps a large tag narrower than a room, and so clear of its neighbors.
+fn lines_of(phrase: Text) -> List<Text> {
+  if phrase.char_count() <= 8 { return [phrase] }
+  (upper, lower) = in_two_lines(phrase)
+  [upper, lower]
+}
+
+// The same tags for a house that's far off. They hang down from (x, top).
+view LargeTags(quote: Quote, x: Int, top: Int) {
+  live tags = quote.phrases().map(lines_of)
+
+  for i, lines in @tags key i {
+    width = 24 + 23 * (lines.map(line => line.char_count()).max() else 0)
+    y = top + @tags[..i].sum(above => above.size * large_line_height + 14)
+    <g
+      class="price-tag large"
+      class.stranding={i == 0 and quote.stranded > 0}
+      transform="translate({x} {y})"
+    >
+      <rect x={-width / 2} width={width} height={lines.size * large_line_height + 8} rx="24"/>
+      for row, line in lines key row { <text y={38 + row * large_line_height}>{line}</text> }
     </g>
   }
 }

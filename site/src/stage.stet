@@ -4,12 +4,13 @@ import ./game
 import ./offers { Offers }
 import ./picture/interiors { Interior, Wallpapers }
 import ./picture/layout { placement_of }
-import ./picture/occupant { Occupant, OutOfOrderSign, SpeechBubble }
+import ./picture/occupant { Occupant, OutOfOrderSign }
 import ./picture/pipework { Pipework, Trap }
 import ./picture/scenery { Scenery }
 import ./picture/tradesman { Tradesman }
 import ./picture/woodwork { Woodwork }
 import ./rings { Rings, Sinks }
+import ./speech
 
 task animate {
   run while not (game.is_still and camera.is_still)
@@ -43,41 +44,13 @@ pub view Stage() {
       <OutOfOrderSign fixture={fixture}/>
     }
     <Rings/>
+    <speech.Mark/>
     if not game.is_ring_lost {
       <Sinks/>
       <Offers/>
     }
-    <Speech/>
+    <speech.Bubble/>
     <Tradesman shift={game.shift}/>
   </svg>
-}
-
-view Speech() {
-  if game.dolls.first_where(doll => doll.has_lost_ring) is some(doll) {
-    <SpeechBubble room={doll.room} words={doll.remark()}/>
-  } else if game.reunion is some(room) {
-    <SpeechBubble room={room} words="My ring! Oh, thank you, you clever little man!"/>
-  } else if not game.shift.has_work() {
-    <Chatter/>
-  }
-}
-
-// The dolls take turns to speak, starting again whenever the house changes.
-view Chatter() {
-  var turn = 0
-
-  task take_turns {
-    restart on game.moves
-
-    @turn = 0
-    loop {
-      await sleep(5s)
-      @turn += 1
-    }
-  }
-
-  if not game.dolls.is_empty() {
-    speaker = game.dolls[@turn % game.dolls.size]
-    <SpeechBubble key={@turn} room={speaker.room} words={speaker.remark()}/>
-  }
+  <speech.Caption/>
 }

@@ -1,4 +1,5 @@
-.speech {
+.speech,
+.speaking {
   animation: appear 0.3s;
   pointer-events: none;
 }

@@ -12,8 +12,12 @@ table distance_from_wall(kind: Kind) -> Int {
   :parlor               => 127
 }
 
+pub fn face_of(resident: Resident) -> Face {
+  if resident.has_lost_ring { :aghast } else { face_for(resident.opinion) }
+}
+
 pub view Occupant(resident: Resident) {
-  live face = if resident.has_lost_ring { Face.aghast } else { face_for(resident.opinion) }
+  live face = face_of(resident)
   live number = doll_number(resident.room.plot)
   live x = distance_from_wall(resident.room.kind)
 
@@ -76,8 +80,18 @@ pub view SpeechBubble(room: Room, words: Str) {
   </g>
 }
 
+// A small bubble with no words in it.
+pub view SpeechMark(room: Room) {
+  <g class="speaking inked" transform={placement_of(room)}>
+    <g transform="translate({distance_from_wall(room.kind)} -66)">
+      <path d="M2 0l6-16a23 23 0 0 1 10-45h48a23 23 0 0 1 0 46H26z" fill="#fff" stroke-width="3"/>
+      <path d="M22-38h.1M42-38h.1M62-38h.1" stroke-width="10"/>
+    </g>
+  </g>
+}
+
 // Breaks the text at the space that's nearest its middle.
-fn in_two_lines(text: Str) -> (Text, Text) {
+pub fn in_two_lines(text: Str) -> (Text, Text) {
   spaces = List.filled_by(text.size, i => i).filter(i => text[i] == ' ')
   at = spaces.min_by(i => (2 * i - text.size).abs()) else return (text, "")
   (text[..at], text[at + 1..])

@@ -1,0 +1,58 @@
+// Who is speaking, and where her words are shown.
+import ./camera
+import ./game
+import ./picture/doll { Head }
+import ./picture/occupant { SpeechBubble, SpeechMark, face_of }
+import ./residents { Resident, doll_number }
+
+data Line { speaker: Resident, words: Text }
+
+var turn = 0
+
+live is_chatting = not game.is_ring_lost and game.reunion is none and not game.shift.has_work()
+
+// The dolls take turns to speak, starting again whenever the house changes.
+task take_turns {
+  run while @is_chatting
+  restart on game.moves
+
+  @turn = 0
+  loop {
+    await sleep(5s)
+    @turn += 1
+  }
+}
+
+live line: Line? = if game.dolls.first_where(doll => doll.has_lost_ring) is some(speaker) {
+  Line { speaker, words: speaker.remark() }
+} else if game.dolls.first_where(doll => doll.room == game.reunion) is some(speaker) {
+  Line { speaker, words: "My ring! Oh, thank you, you clever little man!" }
+} else if @is_chatting and not game.dolls.is_empty() {
+  speaker = game.dolls[@turn % game.dolls.size]
+  Line { speaker, words: speaker.remark() }
+} else {
+  none
+}
+
+pub view Bubble() {
+  if not camera.is_far_off and @line is some(line) {
+    <SpeechBubble key={line.speaker.room.plot} room={line.speaker.room} words={line.words}/>
+  }
+}
+
+// From far off, a bubble that could be read would hide two rooms and their quotes. So the speaker
+// gets a mark, and her words go in a caption over the picture.
+pub view Mark() {
+  if camera.is_far_off and @line is some(line) { <SpeechMark room={line.speaker.room}/> }
+}
+
+pub view Caption() {
+  if camera.is_far_off and @line is some(line) {
+    <p class="speech" key={line.speaker.room.plot}>
+      <svg class="inked" viewBox="-19 -21 38 38" aria-hidden="true">
+        <Head number={doll_number(line.speaker.room.plot)} face={face_of(line.speaker)}/>
+      </svg>
+      <q>{line.words}</q>
+    </p>
+  }
+}
