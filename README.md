@@ -9,16 +9,6 @@ It's a page of HTML and SVG, written in Stet. Stet's pages are experimental, and
     stet test           # a few of the tests need Chromium
     stet release        # writes the site to site/dist
 
-## Open questions
-
-The spec is silent on these. Each says what the page does today.
-
-- **Should each tab keep its own job?** All tabs show the one that was opened last, so a link in a new tab takes the others to the friend's house too. A second tab also shows a ring in the trap while the first is still following it.
-- **Should a link notice that it's incomplete?** One that's cut off in the middle of a move is refused. One that's cut off between moves, or has rooms that can't stand, opens as a smaller house with no warning. Noticing a cut would take a new kind of link.
-- **Should a house that's gone be recoverable?** Nothing brings back what Undo, Start over or a link took down, and only one friend's house is kept. A saved house with one unreadable move opens as an empty site, and the next move saves over it.
-- **Is a pipe in a wall a "bricked-up doorway"?** If the pipe was there before the neighbor, the wall is drawn in brick, and parlors and clients object, though the player never used Brick up.
-- **Does a race between tabs matter?** If two save within a few milliseconds, one's move is lost, and both then show the other's.
-
 ## How to play
 
 - **Pick a room, then a plot.** Each plot shows the plumber's price and warns of any fixture that won't drain, and pointing at it shows his route. **Flip** mirrors the room, which moves its bed or its drains.
@@ -29,9 +19,19 @@ The spec is silent on these. Each says what the page does today.
 
 With the whole house in view, no banner covers a room, a pipe, the trap, the plumber or the sewer. On a phone, quotes are then drawn larger, on two lines if need be, and a doll's words go in a caption above the picture while a small bubble marks her. At 390 by 800, speech, prices and warnings are 11 pixels or more, whole, and clear of each other.
 
-**Help** has the prices and the keys. Houses are kept in the browser, and **Share** copies a link to one. If a saved move can't be read or can't be made, it's skipped and the rest are made in order. A notice says so, and stays until it's dismissed, since the next move saves the house as it's shown. A save that can't be read at all gets a notice too. A ring that's in the pipes at a reload is found in the trap, and that's also where a second tab shows it.
+**Help** has the prices and the keys. Houses are kept in the browser, and **Share** copies a link to one. If a saved move can't be read or can't be made, it's skipped and the rest are made in order. A notice says so, and stays until it's dismissed, since the next move saves the house as it's shown. A save that can't be read at all gets a notice too. A ring that's in the pipes at a reload is found in the trap.
 
 A link opens exactly the house that it describes, or changes nothing. One that's empty, or has a move that can't be read or made, is refused with a notice. Any other replaces the last friend's house that you visited, and asks first unless it has all of that house's rooms and bricks, in the same order. A no takes you back to the job that was open. If a ring is lost there, give it back and open the link again. If another tab changes the house while Start over or a link is asking, a yes takes nothing down, and a notice says so.
+
+## Limits
+
+- **Tabs share one open job,** so a link that opens in a new tab takes the others to the friend's house too.
+- **A second tab shows a lost ring in the trap,** while the first is still following it.
+- **Two saves at the same instant may lose a move.** Both tabs then show the other's.
+- **There's no redo.** Nothing brings back what Undo, Start over or a link took down.
+- **One friend's house is kept.**
+- **A link that's cut off between moves opens as a smaller house,** with no warning, since it's a sound one. One that ends in part of a move, or in a dash, is refused.
+- **The picture's words shrink with it.** The larger lettering is for screens up to 576 pixels wide, and leaves out the plots' names and the signs.
 
 ## The rules that it keeps
 
@@ -51,7 +51,7 @@ These are proved, for every house that can be built. The files are in site/src/r
 | Saving a house, a bill or the choice of job keeps every lost ring, and the house that it's in. No handler strikes a ring from the save unless it has opened the trap, or found that the save names no working sink. | site/src/saved.stet and site/src/app.stet |
 | A house is rebuilt only to undo a move, to load the save, or after the player has said yes to a question. | site/src/app.stet |
 
-It's also proved that a lower level is drawn lower (site/src/picture/layout.stet), and that saving never raises a best bill.
+It's also proved that a lower level is drawn lower (site/src/picture/layout.stet), that saving never raises a best bill, and that a link is accepted only if it has some moves and they spell out its whole text (plans.stet).
 
 "Cheapest" is about one run, and not the whole house. The plumber takes a room's fixtures in turn, dearest first, and shares a pipe when that's the cheapest way. Undo is the player's: it rebuilds the house without its last move, and so without that move's pipes.
 
@@ -67,6 +67,9 @@ It's also proved that a lower level is drawn lower (site/src/picture/layout.stet
 - A separate, plain model (model.tests) works out its own rooms, doorways, drains and prices from the moves, on generated houses of every height. It checks the measurements, the order of the runs, the bill, the quotes and their words, the count of downpipes, and every doll's opinion.
 - What the clients' other wishes mean, that a commission keeps to its plots and its stock, and that every commission can be finished.
 - That a ring is drawn in the pipe that it's in, on every frame, from each sink of generated houses.
+- That a housewarming never loses its ring while a dialog is open in that tab, for each dialog and at three moments.
+- That a link opens exactly the house that it describes or changes nothing, and that no move is left out of a saved house without a notice. The plain model says which moves of a spoiled plan can be made.
+- In Chromium, with the fonts that it has: that the picture's words are large enough and clear of each other at 390 by 800, and that no banner covers the house or its plumbing on six sizes of screen.
 - That two tabs, links and reloads keep each house and its ring. Two `tested claim`s in game.stet also check, after every event of every page test, that the page and the save agree on the lost ring, and that it's being followed.
 - All else that the page shows and does: the figures and remarks, that the pipes and doorways drawn are those built, that a ring is drawn once with the camera following, Undo, saving, links and keys.
 
