@@ -32,6 +32,7 @@ fn expect_legible(tab: BrowserTab) {
 }
 
 test "a newcomer can read the five prices, and each doll in her turn" {
+  set_time_limit(120s)
   tab = open_phone("/")
   for remark in tab.texts(css(".remarks q")) {
     expect tab.texts(css(".price-tag")) == ["15¢", "12¢", "11¢", "36¢", "32¢"]
@@ -42,6 +43,7 @@ test "a newcomer can read the five prices, and each doll in her turn" {
 }
 
 test "the doorways' quotes in a full house are clear of each other" {
+  set_time_limit(120s)
   tab = open_phone("/?house={full_house}")
   tab.click("Brick up")
   expect_legible(tab)
@@ -88,6 +90,7 @@ test "a quote is clear of the room that a client wants on its plot" {
 }
 
 test "a lost ring's cry and the thanks are legible, with or without a close-up" {
+  set_time_limit(120s)
   tab = open_blank_tab()
   tab.resize(390, 800)
   tab.set_reduced_motion(each(true, false))

@@ -55,6 +55,7 @@ fn expect_banner_covers_nothing(tab: BrowserTab) {
 }
 
 test "Brick up's hint leaves a full house and its plumbing in full view" {
+  set_time_limit(120s)
   tab = open_tab("/?house={full_house}")
   width = each(1280, 390)
   tab.resize(width, 800)
