@@ -47,7 +47,7 @@ fn check_against_model(moves: [Move]) {
   for wanted in moves {
     move = settled(house, wanted)
     quoted = quote_for(house, move)
-    (old_pipes, were_dry) = (copy model.pipes, model.dry_drains().size)
+    (old_pipes, were_stranded) = (copy model.pipes, model.stranded_drains().size)
     expect house.allows(move) == model.build(move)
     runs = house.make(move) else continue
     expect house.rooms() == model.rooms
@@ -59,7 +59,7 @@ fn check_against_model(moves: [Move]) {
 
     for run in runs {
       drain = cell(run.spots[0])
-      expect model.dry_drains().has(drain) and model.price_from(drain) == run.price
+      expect model.stranded_drains().has(drain) and model.price_from(drain) == run.price
       model.lay(run.spots)
       total += run.price
     }
@@ -68,14 +68,14 @@ fn check_against_model(moves: [Move]) {
     expect house.pipes.all((from, to) => model.pipes.get(cell(from)) == cell(to))
     hollows = model.hollows()
     expect model.pipes.all((from, to) => hollows.has(from) and hollows.has(to))
-    expect house.out_of_order().map(fixture => cell(fixture.drain)) == model.dry_drains()
+    expect house.out_of_order().map(fixture => cell(fixture.drain)) == model.stranded_drains()
     for fixture in house.shell.fixtures() {
       expect house.is_working(fixture) == (model.price_from(cell(fixture.drain)) is not none)
     }
 
     // The move did just what its quote said.
     expect quoted.price == runs.sum(run => run.price)
-    expect quoted.stranded - quoted.mended == model.dry_drains().size - were_dry
+    expect quoted.stranded - quoted.mended == model.stranded_drains().size - were_stranded
     expect quoted.new_pipes.size == model.pipes.size - old_pipes.size
     for from, to in quoted.new_pipes {
       expect not old_pipes.has(cell(from)) and model.pipes.get(cell(from)) == cell(to)

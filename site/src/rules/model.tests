@@ -60,7 +60,7 @@ pub fn Model.party_walls(self, room: Room) -> List<Cell> {
   )
 }
 
-pub fn Model.dry_drains(self) -> List<Cell> {
+pub fn Model.stranded_drains(self) -> List<Cell> {
   @rooms.flat_map(drains_of).filter(drain => not @pipes.has(drain))
 }
 

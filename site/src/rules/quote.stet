@@ -11,12 +11,12 @@ pub fn quote_for(house: House, move: Move) -> Quote {
   _ = after.make(move)
   var new_pipes = copy after.pipes
   new_pipes.retain((spot, _) => not house.pipes.has(spot))
-  (were_dry, are_dry) = (house.out_of_order(), after.out_of_order())
+  (were_stranded, are_stranded) = (house.out_of_order(), after.out_of_order())
   Quote {
     new_pipes,
     price: after.bill() - house.bill(),
-    stranded: are_dry.count(fixture => not were_dry.has(fixture)),
-    mended: were_dry.count(fixture => not are_dry.has(fixture)),
+    stranded: are_stranded.count(fixture => not were_stranded.has(fixture)),
+    mended: were_stranded.count(fixture => not are_stranded.has(fixture)),
   }
 }
 
