@@ -105,6 +105,14 @@ test "a save can't bring a commission rooms that are off its plots or out of sto
   expect tab.has_text(css(".toast"), "couldn't be restored")
 }
 
+test "a save can't refit a room as one that's out of stock" {
+  tab = open_tab("/")
+  tab.store(:local, "dollhouse", `{"job":"cottage","plans":{"cottage":"k1Bl-p1Cl-rk1Cl-rb1Cl"}}`)
+  expect tab.texts(css(".remarks small")) == ["Ottilie, bedroom 1C", "Mabel, kitchen 1B"]
+  expect tab.texts(css(".figures dd"))[0] == "25¢"
+  expect tab.has_text(css(".toast"), "couldn't be restored")
+}
+
 test "picking another job calls off the housewarming, and keeps the bill" {
   tab = open_cottage()
   finish_cottage(tab)

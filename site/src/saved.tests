@@ -195,6 +195,13 @@ test "a saved move that can't be made gets the notice too" {
   expect tab.count(css(".room")) == 1 and tab.has_text(css(".toast"), damage_notice)
 }
 
+test "a saved refit of an empty plot is skipped, and the next is made" {
+  tab = open_saved("own_house", "k1Bl-rp1Cl-rb1Br")
+  expect tab.texts(css(".remarks small")) == ["Mabel, bedroom 1B"]
+  expect tab.attribute(css(".room"), "transform") == "translate(448.0 0.0) scale(-1 1)"
+  expect tab.texts(css(".figures dd"))[0] == "25¢" and tab.has_text(css(".toast"), damage_notice)
+}
+
 type Arrival = on_load | by_jobs | from_another_tab
 
 test "a saved house keeps every sound move, and has a notice exactly when it lost one" {

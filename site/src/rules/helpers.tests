@@ -8,14 +8,26 @@ pub fn add(kind: Kind, column: Int, storey: Int, side: Side = :left) -> Move {
   :add(Room { plot: Plot { column, storey }, kind, side })
 }
 
+pub fn refit(kind: Kind, column: Int, storey: Int, side: Side = :left) -> Move {
+  :refit(Room { plot: Plot { column, storey }, kind, side })
+}
+
 pub fn house_of(moves: [Move]) -> House {
   var house = House()
   for move in moves { _ = house.make(move) else panic("the move isn't allowed") }
   house
 }
 
-// Generated moves seldom fit, so this lets each room fall to the lowest free plot in its column.
+// Generated moves seldom fit, so this lets each room fall to the lowest free plot in its column,
+// and each refit to a room that's built.
 pub fn settled(house: House, move: Move) -> Move {
+  if move is :refit(wanted) {
+    built = house.rooms()
+      .filter(room => room.plot.column == wanted.plot.column)
+      .min_by(room => (room.plot.storey - wanted.plot.storey).abs())
+    return :refit(Room { ..wanted, plot: built?.plot else wanted.plot })
+  }
+
   :add(room) = move else return move
   free = all_plots()
     .first_where(plot => plot.column == room.plot.column and house.shell.can_build_on(plot))
@@ -23,13 +35,19 @@ pub fn settled(house: House, move: Move) -> Move {
 }
 
 // Once they're settled, these fill most of a house. A generated list seldom gets to the top storey.
+// A third of the seeds give no refits.
 pub fn many_moves(seed: u64) -> List<Move> {
-  var dice = random.new(seed), moves = List<Move>()
+  var dice = random.new(seed), refit_dice = random.new(~seed), moves = List<Move>()
   for _ in 0..36 {
-    plot = all_plots()[dice.below(20)]
-    room = Room { plot, kind: Kind.all[dice.below(4)], side: Side.all[dice.below(2)] }
-    moves.push(if dice.below(3) == 0 { :brick_up(plot) } else { :add(room) })
+    room = any_room(edit dice)
+    moves.push(if dice.below(3) == 0 { :brick_up(room.plot) } else { :add(room) })
+    if refit_dice.below(3) < Int(seed % 3) { moves.push(:refit(any_room(edit refit_dice))) }
   }
 
   moves
+}
+
+fn any_room(edit dice: random.Rng) -> Room {
+  plot = all_plots()[dice.below(20)]
+  Room { plot, kind: Kind.all[dice.below(4)], side: Side.all[dice.below(2)] }
 }

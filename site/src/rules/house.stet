@@ -4,10 +4,17 @@ import ./plumber { Pipes, Run, cheapest_run, is_cheapest, is_cut_off, is_drained
 import ./rooms { Fixture, Room }
 import ./shell { Shell }
 
-// What a player can do. `brick_up` closes the doorway in a plot's right-hand wall.
-pub type Move = add(Room) | brick_up(Plot)
+// What a player can do. `brick_up` closes the doorway in a plot's right-hand wall, and `refit` has
+// a built room as it's to become.
+pub type Move = add(Room) | brick_up(Plot) | refit(Room)
 
-pub type House { pub readonly shell: Shell = Shell {}, pub readonly pipes: Pipes = Map() }
+pub const price_of_refit = 5
+
+pub type House {
+  pub readonly shell: Shell = Shell {},
+  pub readonly pipes: Pipes = Map(),
+  refits: Int = 0,
+}
   // Every pipe empties into another pipe, or into the trap.
   claim every _, to in @pipes { is_drained(@pipes, to) }
   // Every pipe is one that the building allows.
@@ -45,9 +52,9 @@ pub fn House.out_of_order(self) -> List<Fixture> {
   @shell.fixtures().filter(fixture => not @is_working(fixture))
 }
 
-// What all the pipes cost, in cents.
+// What all the pipes and refits cost, in cents.
 pub fn House.bill(self) -> Int {
-  var cents = 0
+  var cents = @refits * price_of_refit
   for from, to in @pipes { cents += plumber.price_of_length(from, to) }
   cents
 }
@@ -76,6 +83,7 @@ pub fn House.allows(self, move: Move) -> Bool {
   match move {
     :add(room) => @shell.can_build_on(room.plot)
     :brick_up(plot) => @shell.doorways.has(plot.wall(:right))
+    :refit(room) => @shell.rooms.get(room.plot) is some(built) and built != room
   }
 }
 
@@ -94,6 +102,9 @@ pub spec fn is_carpentry(was: House, move: Move, now: Shell) -> Bool {
     }
     :brick_up(plot) => identical(now.rooms, was.shell.rooms) and every spot: Spot {
       now.doorways.has(spot) == (was.shell.doorways.has(spot) and spot != plot.wall(:right))
+    }
+    :refit(room) => identical(now.doorways, was.shell.doorways) and every plot: Plot {
+      now.rooms.get(plot) == if plot == room.plot { room } else { was.shell.rooms.get(plot) }
     }
   }
 }
@@ -153,6 +164,7 @@ pub fn House.make(edit self, move: Move) -> List<Run>? {
   match move {
     :add(room) => @add_room(room)
     :brick_up(plot) => _ = @shell.doorways.swap_remove(plot.wall(:right))
+    :refit(room) => @refit_room(room)
   }
 
   @plumb_all(@waiting_fixtures())
@@ -171,6 +183,15 @@ fn House.add_room(edit self, room: Room) {
       @shell.doorways.add(wall)
     }
   }
+}
+
+fn House.refit_room(edit self, room: Room) {
+  proved require @shell.rooms.has(room.plot)
+  claim identical(@pipes, old @pipes)
+  claim is_carpentry(old self, :refit(room), @shell)
+
+  @shell.rooms[room.plot] = room
+  @refits += 1
 }
 
 // The dearest run comes first, so that the others can fall into it on its way.

@@ -1,5 +1,5 @@
 import ./grid { all_plots }
-import ./helpers { add, house_of, many_moves, settled }
+import ./helpers { add, house_of, many_moves, refit, settled }
 import ./model { Model, cell }
 import ./quote { quote_for }
 
@@ -42,12 +42,27 @@ test "bricking up a doorway lets the plumber reach a stranded sink" {
   expect house.is_working(sink)
 }
 
+test "a refit needs a built room, and has to change it" {
+  var house = house_of([add(:kitchen, 1, 0)])
+  expect house.make(each(refit(:kitchen, 1, 0), refit(:parlor, 2, 0), refit(:parlor, 1, 1))) is none
+  expect house.bill() == 20
+}
+
+test "a refit costs 5¢ and its new pipe, and an open top is used for nothing" {
+  var house = house_of([add(:kitchen, 0, 0)])
+  expect prices(house.make(refit(:parlor, 0, 0))) == [] and house.bill() == 28 + 5
+
+  // The sink stands where the kitchen's did, and the bath and the toilet fall into its run.
+  expect prices(house.make(refit(:bathroom, 0, 0))) == [3, 2]
+  expect house.bill() == 28 + 5 + 5 + 5 and house.out_of_order().is_empty()
+}
+
 fn check_against_model(moves: [Move]) {
   var house = House(), model = Model {}, total = 0
   for wanted in moves {
     move = settled(house, wanted)
     quoted = quote_for(house, move)
-    (old_pipes, were_stranded) = (copy model.pipes, model.stranded_drains().size)
+    (old_pipes, old_fees, were_stranded) = (copy model.pipes, model.fees, model.stranded_drains())
     expect house.allows(move) == model.build(move)
     runs = house.make(move) else continue
     expect house.rooms() == model.rooms
@@ -64,7 +79,7 @@ fn check_against_model(moves: [Move]) {
       total += run.price
     }
 
-    expect house.bill() == total and house.pipes.size == model.pipes.size
+    expect house.bill() == total + model.fees and house.pipes.size == model.pipes.size
     expect house.pipes.all((from, to) => model.pipes.get(cell(from)) == cell(to))
     hollows = model.hollows()
     expect model.pipes.all((from, to) => hollows.has(from) and hollows.has(to))
@@ -74,8 +89,13 @@ fn check_against_model(moves: [Move]) {
     }
 
     // The move did just what its quote said.
-    expect quoted.price == runs.sum(run => run.price)
-    expect quoted.stranded - quoted.mended == model.stranded_drains().size - were_stranded
+    expect quoted.price == runs.sum(run => run.price) + model.fees - old_fees
+    expect quoted.stranded == model.stranded_by(move)
+    expect quoted.mended == were_stranded.count(drain => model.pipes.has(drain))
+    if move is not :refit(_) {
+      expect quoted.stranded - quoted.mended == model.stranded_drains().size - were_stranded.size
+    }
+
     expect quoted.new_pipes.size == model.pipes.size - old_pipes.size
     for from, to in quoted.new_pipes {
       expect not old_pipes.has(cell(from)) and model.pipes.get(cell(from)) == cell(to)

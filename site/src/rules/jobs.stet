@@ -90,8 +90,14 @@ pub fn Job.rooms_left(self, house: House, kind: Kind) -> Int? {
 }
 
 pub fn Job.allows(self, house: House, move: Move) -> Bool {
-  :add(room) = move else return true
-  @plots().has(room.plot) and @rooms_left(house, room.kind) != 0
+  match move {
+    :add(room) => @plots().has(room.plot) and @rooms_left(house, room.kind) != 0
+    :brick_up(_) => true
+
+    // Mirroring a room takes nothing from the stock.
+    :refit(room) =>
+      house.shell.rooms.get(room.plot)?.kind == room.kind or @rooms_left(house, room.kind) != 0
+  }
 }
 
 pub type Progress = building | unsatisfied | finished

@@ -1,4 +1,4 @@
-import ./helpers { add, house_of }
+import ./helpers { add, house_of, refit }
 import ./plans { read_plan }
 
 table solution(job: Job) -> Str {
@@ -38,6 +38,16 @@ test "any job lets a doorway be bricked up" {
   expect each(Job.all).allows(planned("k1Bl-p1Cl"), :brick_up(Plot { column: 1, storey: 0 }))
 }
 
+test "a refit takes a room from the stock and puts one back, and mirroring needs none" {
+  house = planned("k1Bl-p1Cl")
+  expect not Job.cottage.allows(house, refit(:kitchen, 2, 0))
+  expect Job.own_house.allows(house, refit(:kitchen, 2, 0))
+  expect Job.cottage.allows(house, refit(:kitchen, 1, 0, side: :right))
+  expect Job.cottage.allows(house, refit(:bedroom, 2, 0))
+  expect Kind.all.map(kind => Job.cottage.rooms_left(planned("k1Bl-p1Cl-rb1Cl"), kind) else -1)
+    == [1, 0, 1, 0]
+}
+
 fn tells_apart(wish: Wish, kept: Str, broken: Str) -> Bool {
   not wish.is_broken_by(planned(kept)) and wish.is_broken_by(planned(broken))
 }
@@ -50,6 +60,7 @@ test "each wish tells a house that keeps it from one that nearly does" {
   expect tells_apart(:all_doorways, "b1Al-b1Bl", "b1Al-b1Bl-x1A")
   expect tells_apart(:one_downpipe, "p1Al-k2Al-k3Al", "p1Al-k2Al-p1El-k2El")
   expect tells_apart(:budget(12), "k1Cl", "k1Dl")
+  expect tells_apart(:budget(16), "k1Cl", "k1Cl-rp1Cl")
 }
 
 test "a wish about where a room goes is judged on every plot" {

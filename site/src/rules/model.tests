@@ -13,6 +13,7 @@ pub data Model {
   rooms: List<Room> = [],
   doorways: Set<Cell> = Set(),
   pipes: Map<Cell, Cell> = Map(),
+  fees: Int = 0,
 }
 
 pub fn left_wall(room: Room) -> Cell { (room.plot.column * 4, room.plot.storey * 8 + 11) }
@@ -47,6 +48,13 @@ pub fn Model.build(edit self, move: Move) -> Bool {
 
       true
     }
+    :refit(room) => {
+      at = @rooms.find_where(other => other.plot == room.plot) else return false
+      if @rooms[at].kind == room.kind and @rooms[at].side == room.side { return false }
+      @rooms[at] = room
+      @fees += 5
+      true
+    }
   }
 }
 
@@ -62,6 +70,14 @@ pub fn Model.party_walls(self, room: Room) -> List<Cell> {
 
 pub fn Model.stranded_drains(self) -> List<Cell> {
   @rooms.flat_map(drains_of).filter(drain => not @pipes.has(drain))
+}
+
+// Once a move is made, these are the drains that it has fitted and left without a pipe.
+pub fn Model.stranded_by(self, move: Move) -> Int {
+  match move {
+    :add(room) | :refit(room) => drains_of(room).count(drain => not @pipes.has(drain))
+    :brick_up(_) => 0
+  }
 }
 
 // Where pipes fit.

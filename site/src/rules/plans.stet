@@ -1,6 +1,7 @@
 // A list of moves as a short line of text, to keep in the browser or to send in a link.
 //
 // "k1Bl-p1Cr-x1B" builds a kitchen on 1B and a flipped parlor on 1C, and bricks up their doorway.
+// An "r" before a room makes it a refit.
 import ./grid { Plot, Side, all_plots }
 import ./house { House, Move }
 import ./rooms { Kind, Room }
@@ -16,9 +17,14 @@ pub fn write_plan(moves: [Move]) -> Text { moves.map(write_move).join("-") }
 
 fn write_move(move: Move) -> Text {
   match move {
-    :add(room) => "{letter_for(room.kind)}{room.plot.name()}{room.side.name[..1]}"
+    :add(room) => write_room(room)
     :brick_up(plot) => "x{plot.name()}"
+    :refit(room) => "r{write_room(room)}"
   }
+}
+
+fn write_room(room: Room) -> Text {
+  "{letter_for(room.kind)}{room.plot.name()}{room.side.name[..1]}"
 }
 
 // Returns none if any part isn't a move. Whether the moves are allowed is for the house to say.
@@ -52,7 +58,11 @@ pub fn readable_moves(plan: Str) -> List<Move> {
 fn moves_on(plot: Plot) -> List<Move> {
   var moves: List<Move> = [:brick_up(plot)]
   for kind in Kind.all {
-    for side in Side.all { moves.push(:add(Room { plot, kind, side })) }
+    for side in Side.all {
+      room = Room { plot, kind, side }
+      moves.push(:add(room))
+      moves.push(:refit(room))
+    }
   }
 
   moves
@@ -66,6 +76,8 @@ test "a plan's words mean what saved plans rely on" {
   (b1, c2) = (Plot { column: 1, storey: 0 }, Plot { column: 2, storey: 1 })
   moves: List<Move> = [:add(Room { plot: c2, kind: :bathroom, side: :right }), :brick_up(b1)]
   expect read_plan("w2Cr-x1B") == moves
+  expect read_plan("rk2Cr") == [Move.refit(Room { plot: c2, kind: :kitchen, side: :right })]
 }
 
 expect read_plan(each("k1B", "k5Al", "k1Fl", "k1Bl-", "é", "k1Bl-nonsense")) is none
+expect read_plan(each("r", "r1Bl", "rk1B", "rx1B", "rrk1Bl")) is none

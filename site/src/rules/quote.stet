@@ -2,8 +2,8 @@
 import ./house { House, Move }
 import ./plumber { Pipes }
 
-// `stranded` counts the new fixtures that wouldn't drain, and `mended` the old ones that would
-// start to. One room can do both.
+// `stranded` counts the fixtures of the new or refitted room that wouldn't drain, and `mended` the
+// old ones that would start to. One room can do both.
 pub data Quote { new_pipes: Pipes, price: Int, stranded: Size, mended: Size }
 
 pub fn quote_for(house: House, move: Move) -> Quote {
@@ -11,12 +11,12 @@ pub fn quote_for(house: House, move: Move) -> Quote {
   _ = after.make(move)
   var new_pipes = copy after.pipes
   new_pipes.retain((spot, _) => not house.pipes.has(spot))
-  (were_stranded, are_stranded) = (house.out_of_order(), after.out_of_order())
+  fitted = if move is :add(room) | :refit(room) { room.fixtures() } else { [] }
   Quote {
     new_pipes,
     price: after.bill() - house.bill(),
-    stranded: are_stranded.count(fixture => not were_stranded.has(fixture)),
-    mended: were_stranded.count(fixture => not are_stranded.has(fixture)),
+    stranded: fitted.count(fixture => not after.is_working(fixture)),
+    mended: house.out_of_order().count(fixture => after.is_working(fixture)),
   }
 }
 
