@@ -79,6 +79,22 @@ pub fn House.way_down(self, start: Spot) -> List<Spot> {
   [start] + @way_down(next)
 }
 
+// Some fixture drains through the length of pipe that starts at this spot.
+pub spec fn is_wet(house: House, spot: Spot) -> Bool {
+  house.pipes.has(spot)
+    and any fixture in house.shell.fixtures() { house.way_down(fixture.drain).has(spot) }
+}
+
+pub fn House.wet_pipes(self) -> Pipes {
+  claim every spot: Spot { result.has(spot) == is_wet(self, spot) }
+  claim every from, to in result { @pipes.get(from) == to }
+
+  reached = Set.of(@shell.fixtures().flat_map(fixture => @way_down(fixture.drain)))
+  var wet = copy @pipes
+  wet.retain((spot, _) => reached.has(spot))
+  wet
+}
+
 pub fn House.allows(self, move: Move) -> Bool {
   match move {
     :add(room) => @shell.can_build_on(room.plot)

@@ -57,6 +57,12 @@ test "a refit costs 5¢ and its new pipe, and an open top is used for nothing" {
   expect house.bill() == 28 + 5 + 5 + 5 and house.out_of_order().is_empty()
 }
 
+test "a dry pipe keeps a doorway out of its wall" {
+  house =
+    house_of([add(:parlor, 1, 0), add(:kitchen, 1, 1), refit(:parlor, 1, 1), add(:parlor, 2, 0)])
+  expect house.wet_pipes().is_empty() and house.shell.doorways.is_empty()
+}
+
 fn check_against_model(moves: [Move]) {
   var house = House(), model = Model {}, total = 0
   for wanted in moves {
@@ -81,6 +87,9 @@ fn check_against_model(moves: [Move]) {
 
     expect house.bill() == total + model.fees and house.pipes.size == model.pipes.size
     expect house.pipes.all((from, to) => model.pipes.get(cell(from)) == cell(to))
+    wet = house.wet_pipes()
+    expect Set.of(wet.keys().map(cell)) == model.wet_pipes()
+    if model.fees == 0 { expect wet == house.pipes }
     hollows = model.hollows()
     expect model.pipes.all((from, to) => hollows.has(from) and hollows.has(to))
     expect house.out_of_order().map(fixture => cell(fixture.drain)) == model.stranded_drains()

@@ -1,6 +1,6 @@
 // A house, and the wedding rings of the dolls who live in it. A doll is known by her room's plot.
 import ./grid { Plot, Spot, trap }
-import ./house { House, Move, is_carpentry, is_plumbing }
+import ./house { House, Move, is_carpentry, is_plumbing, is_wet }
 import ./plumber { Run, is_cut_off, is_drained }
 import ./rooms { Fixture }
 
@@ -12,6 +12,8 @@ pub data LostRing { owner: Plot, spot: Spot }
 pub type Household { pub readonly house: House, pub readonly lost: LostRing? = none }
   // A lost ring is always inside the plumbing.
   claim if @lost is some(ring) { is_drained(@house.pipes, ring.spot) }
+  // It's never in a dry pipe.
+  claim if @lost is some(ring) { ring.spot == trap or is_wet(@house, ring.spot) }
   // Only a move changes the house. Dropping, rolling or recovering a ring leaves it as it was.
   claim every method except [make] { identical(@house, old @house) }
   // No method, even one that's added later, lets a ring jump.
@@ -37,10 +39,12 @@ pub fn Household.place_of_ring(self, owner: Plot) -> Place {
   if ring.spot == trap { :in_trap } else { :in_pipe(ring.spot) }
 }
 
+// A refit waits for a lost ring, since it could leave that in a dry pipe, or take its sink away.
 pub fn Household.make(edit self, move: Move) -> List<Run>? {
-  claim (result is not none) == (old @house).allows(move)
+  spec has_to_wait = move is :refit(_) and old @lost is not none
+  claim (result is not none) == ((old @house).allows(move) and not has_to_wait)
 
-  // The room or the bricks go in, and so do the cheapest runs, for every fixture that can drain.
+  // The carpentry is done, and the cheapest runs go in, for every fixture that can drain.
   claim if result is some(runs) {
     is_carpentry(old @house, move, @house.shell)
       and is_plumbing(@house.shell, old @house.pipes, runs, @house.pipes)
@@ -57,6 +61,7 @@ pub fn Household.make(edit self, move: Move) -> List<Run>? {
   // Building never moves a ring.
   claim every owner: Plot { @place_of_ring(owner) == (old self).place_of_ring(owner) }
 
+  if move is :refit(_) and @lost is not none { return none }
   @house.make(move)
 }
 

@@ -1,5 +1,5 @@
 import ./grid { Side }
-import ./helpers { add }
+import ./helpers { add, refit }
 
 const kitchen = Plot { column: 2, storey: 0 }
 const bathroom = Plot { column: 3, storey: 0 }
@@ -48,4 +48,18 @@ test "a bathroom's ring goes down the sink, whichever way the room faces" {
   _ = household.make(add(:bathroom, 3, 0, side: side))
   expect household.drop_ring(bathroom)
   expect household.place_of_ring(bathroom) == :in_pipe(Spot { across, level: 10 })
+}
+
+test "a refit waits until the trap is opened, and the ring then goes down the sink where it stands" {
+  var household = two_sinks()
+  mirror = refit(:kitchen, 2, 0, side: :right)
+  expect household.drop_ring(kitchen)
+  for _ in 0..=10 {
+    expect household.make(mirror) is none
+    household.roll_ring()
+  }
+
+  expect household.open_trap() == kitchen and household.make(mirror) is not none
+  expect household.drop_ring(kitchen)
+  expect household.place_of_ring(kitchen) == :in_pipe(Spot { across: 11, level: 10 })
 }

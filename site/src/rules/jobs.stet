@@ -1,7 +1,7 @@
 // The houses that there are to build. A commission fixes the shape, the rooms and some wishes.
 import ./grid { Plot, all_plots, columns }
 import ./house { House, Move }
-import ./opinions { has_pipe_by_bed }
+import ./opinions { has_wet_pipe_by_bed }
 import ./rooms { Kind }
 import ./wishes { Wish }
 
@@ -115,7 +115,7 @@ pub fn Job.progress(self, house: House) -> Progress {
   }
 
   claim if result == :finished and @wishes().has(:quiet) {
-    every room in house.rooms() { not has_pipe_by_bed(house, room) }
+    every room in house.rooms() { not has_wet_pipe_by_bed(house, room) }
   }
 
   if @commission() is none or house.rooms().size < @plots().size { return :building }

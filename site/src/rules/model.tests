@@ -80,6 +80,18 @@ pub fn Model.stranded_by(self, move: Move) -> Int {
   }
 }
 
+// A pipe is wet if it's a fixture's drain, or a wet pipe on the level above empties into it.
+pub fn Model.wet_pipes(self) -> Set<Cell> {
+  var wet = Set.of(@rooms.flat_map(drains_of).filter(drain => @pipes.has(drain)))
+  for y in reverse 2..=42 {
+    for x in 0..=20 {
+      if wet.has((x, y)) and @pipes.get((x, y)) is some(below) { wet.add(below) }
+    }
+  }
+
+  wet
+}
+
 // Where pipes fit.
 pub fn Model.hollows(self) -> Set<Cell> {
   var hollows = Set<Cell>()

@@ -1,6 +1,6 @@
-import ./helpers { add, house_of, many_moves, settled }
+import ./helpers { add, house_of, many_moves, refit, settled }
 import ./house { Move }
-import ./model { Model, drains_of, left_wall, right_wall }
+import ./model { Cell, Model, drains_of, left_wall, right_wall }
 import ./plans { read_plan }
 import ./wishes { Wish }
 
@@ -48,7 +48,7 @@ test "everyone admires one shared downpipe, and the parlors object to two" {
 
 test "two downpipes aren't tidy, even with no parlor to object" {
   apart = [add(:kitchen, 0, 0), add(:kitchen, 0, 1), add(:kitchen, 4, 0), add(:kitchen, 4, 1)]
-  expect not is_tidy(house_of(apart)) and not is_tidy(House())
+  for house in [house_of(apart), House()] { expect not is_tidy(house, house.wet_pipes()) }
 }
 
 test "nobody admires a house that keeps a doll awake" {
@@ -58,30 +58,38 @@ test "nobody admires a house that keeps a doll awake" {
   expect opinions(noisy) == [:complains(:gurgling_behind_bed), :content, :content]
 }
 
-fn model_downpipes(model: Model) -> Int {
-  [11, 19, 27, 35].map(level => model.pipes.count((at, _) => at.1 == level)).max() else 0
+test "a dry pipe isn't heard or counted, until a fixture drains through it again" {
+  dry = [add(:bedroom, 2, 0), add(:kitchen, 2, 1), refit(:parlor, 2, 1)]
+  expect opinions(dry) == [:content, :content] and downpipes(house_of(dry)) == 0
+  wet = dry[..] + [refit(:kitchen, 2, 1)]
+  expect opinions(wet) == [:complains(:gurgling_behind_bed), :content]
+  expect downpipes(house_of(wet)) == 1
+}
+
+fn model_downpipes(wet: Set<Cell>) -> Int {
+  [11, 19, 27, 35].map(level => wet.count(at => at.1 == level)).max() else 0
 }
 
 fn has_bricks(model: Model, room: Room) -> Bool {
   model.party_walls(room).any(wall => not model.doorways.has(wall))
 }
 
-fn model_complaint(model: Model, room: Room) -> Complaint? {
+fn model_complaint(model: Model, wet: Set<Cell>, room: Room) -> Complaint? {
   for i, drain in drains_of(room) {
     if not model.pipes.has(drain) { return :out_of_order([Appliance.sink, :toilet, :bath][i]) }
   }
 
   if room.kind == :bedroom {
     (x, y) = if room.side == :left { left_wall(room) } else { right_wall(room) }
-    if model.pipes.has((x, y)) { return :gurgling_behind_bed }
+    if wet.has((x, y)) { return :gurgling_behind_bed }
     bed = if room.side == :left { x + 1 } else { x - 1 }
     for depth in 1..=7 {
-      if y > 11 and model.pipes.has((bed, y - depth)) { return :gurgling_under_bed }
+      if y > 11 and wet.has((bed, y - depth)) { return :gurgling_under_bed }
     }
   }
 
   if room.kind == :parlor and has_bricks(model, room) { return :no_doorway }
-  if room.kind == :parlor and model_downpipes(model) > 1 { return :too_many_downpipes }
+  if room.kind == :parlor and model_downpipes(wet) > 1 { return :too_many_downpipes }
   none
 }
 
@@ -93,18 +101,19 @@ test "the dolls and the clients judge a growing house as a plain model does" (se
     expect model.build(move)
     for run in runs { model.lay(run.spots) }
 
-    cross = model.rooms.filter(room => model_complaint(model, room) is not none)
+    wet = model.wet_pipes()
+    cross = model.rooms.filter(room => model_complaint(model, wet, room) is not none)
     sinks = model.rooms.count(room => not drains_of(room).is_empty())
-    is_admired = cross.is_empty() and sinks >= 2 and model_downpipes(model) <= 1
+    is_admired = cross.is_empty() and sinks >= 2 and model_downpipes(wet) <= 1
     for room in model.rooms {
-      expect opinion_in(house, room) == match model_complaint(model, room) {
+      expect opinion_in(house, room) == match model_complaint(model, wet, room) {
         some(complaint) => :complains(complaint)
         none => if is_admired { :admires } else { :content }
       }
     }
 
-    expect downpipes(house) == model_downpipes(model)
-    expect Wish.one_downpipe.is_broken_by(house) == (model_downpipes(model) > 1)
+    expect downpipes(house) == model_downpipes(wet)
+    expect Wish.one_downpipe.is_broken_by(house) == (model_downpipes(wet) > 1)
     expect Wish.quiet.is_broken_by(house) == cross.any(room => room.kind == :bedroom)
     expect Wish.all_doorways.is_broken_by(house) == model.rooms.any(room => has_bricks(model, room))
   }
