@@ -48,6 +48,7 @@ task watch_for_dialogs {
 pub live is_party_on = @is_housewarming and not @shift.has_work() and not @is_dialog_open
 
 pub live house = @household.house
+pub live wet_pipes = @house.wet_pipes()
 pub live progress = @job.progress(@house)
 pub live free_plots = @job.plots().filter(plot => @house.shell.can_build_on(plot))
 pub live best_bills = @slot.value.best_bills

@@ -1,7 +1,7 @@
 import random
 import test_tabs { BrowserTab, css, open_blank_tab, open_tab, wait }
 import ./rules/drafts { Draft, draft }
-import ./steps { build, drawn_pipes, open_empty_site, shown_plan }
+import ./steps { build, drawn_pipes, dull_pipes, open_empty_site, shown_plan }
 
 with test_tabs
 
@@ -199,6 +199,7 @@ test "a saved refit of an empty plot is skipped, and the next is made" {
   tab = open_saved("own_house", "k1Bl-rp1Cl-rb1Br")
   expect tab.texts(css(".remarks small")) == ["Mabel, bedroom 1B"]
   expect tab.attribute(css(".room"), "transform") == "translate(448.0 0.0) scale(-1 1)"
+  expect drawn_pipes(tab) == [] and dull_pipes(tab).size == 10 and tab.count(css(".cap")) == 1
   expect tab.texts(css(".figures dd"))[0] == "25¢" and tab.has_text(css(".toast"), damage_notice)
 }
 

@@ -35,7 +35,7 @@ pub view Stage() {
       <g class="room" transform={placement_of(room)}><Interior kind={room.kind}/></g>
     }
     <Woodwork house={game.house}/>
-    <Pipework pipes={game.shift.laid_part(game.house.pipes)}/>
+    <Pipework pipes={game.shift.laid_part(game.house.pipes)} wet_pipes={game.wet_pipes}/>
     <Trap/>
     for doll in game.dolls key doll.room.plot {
       <Occupant resident={doll}/>

@@ -1,6 +1,6 @@
 import test_tabs { BoundingBox, BrowserTab, css, open_blank_tab, open_tab, wait }
 import ./rules/jobs { Job }
-import ./steps { build, drawn_pipes, full_house, is_within, open_empty_site }
+import ./steps { build, drawn_pipes, dull_pipes, full_house, is_within, open_empty_site }
 
 with test_tabs
 
@@ -35,6 +35,29 @@ test "Undo while he works leaves no pipe behind" {
   tab.click("Undo")
   wait(5s)
   expect drawn_pipes(tab) == [] and tab.attribute(css(".plumber"), "transform") == at_home
+}
+
+test "dry pipe is drawn dull as far as its joint, with a cap on each unused top" {
+  tab = open_tab("/")
+  pipes = drawn_pipes(tab)
+  expect dull_pipes(tab) == [] and tab.count(css(".cap")) == 0
+
+  // Clara's bathroom becomes a kitchen, whose sink keeps its place.
+  tab.visit("/?house=k1Bl-p1Cl-b1Dr-b2Bl-w2Cr-rk2Cr")
+  expect (drawn_pipes(tab) + dull_pipes(tab)).sorted() == pipes
+
+  // The bath's run goes down the left wall to Mabel's drain, and the toilet's one length to
+  // Clara's.
+  baths = [
+    "504.0 -176.0", "504.0 -170.0", "448.0 -164.0", "392.0 -158.0", "336.0 -152.0", "280.0 -146.0",
+    "224.0 -140.0", "224.0 -66.0", "224.0 8.0", "280.0 17.0",
+  ]
+  dry = List.filled_by(9, i => "{baths[i]}L{baths[i + 1]}") + ["560.0 -176.0L616.0 -170.0"]
+  expect dull_pipes(tab) == dry.sorted()
+  expect tab.count(css(".cap")) == 2
+  for x in [504, 560] {
+    expect tab.count(css(".cap[transform='translate({x}.0 -176.0)']")) == 1
+  }
 }
 
 test "the camera draws back as the house grows" {

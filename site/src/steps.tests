@@ -22,8 +22,13 @@ pub fn saved_in(tab: BrowserTab) -> Saved {
   json.decode<Saved>(tab.stored(:local, "dollhouse") else "")
 }
 
+// The lengths that are drawn bright.
 pub fn drawn_pipes(tab: BrowserTab) -> List<Text> {
   lengths_in(tab.attribute(css(".pipes .copper"), "d"))
+}
+
+pub fn dull_pipes(tab: BrowserTab) -> List<Text> {
+  lengths_in(tab.attribute(css(".pipes .tarnished"), "d"))
 }
 
 // Each length of pipe in an SVG path, such as "56.0 8.0L112.0 17.0".

@@ -17,21 +17,60 @@ fn junctions(pipes: Pipes) -> List<Spot> {
   inlets.keys()
 }
 
-// A pipe that no other feeds is a fixture's drain, so it gets a stub up through the floorboards.
-fn stubs(pipes: Pipes) -> Text {
+// A pipe that no other feeds was laid for a fixture's drain.
+fn tops(pipes: Pipes) -> List<Spot> {
   fed = Set.of(pipes.values())
-  drains = pipes.keys().filter(spot => not fed.has(spot)).map(point_of)
-  drains.map(drain => line_between(drain.plus(0.0, -6.0), drain)).join("")
+  pipes.keys().filter(spot => not fed.has(spot))
 }
 
-pub view Pipework(pipes: Pipes) {
-  <Copper path={stubs(pipes)}/>
+// Each top gets a stub up through the floorboards.
+fn stubs(pipes: Pipes) -> Text {
+  tops(pipes).map(point_of).map(top => line_between(top.plus(0.0, -6.0), top)).join("")
+}
+
+fn only(pipes: Pipes, is_wanted: fn(Spot) -> Bool) -> Pipes {
+  var wanted = copy pipes
+  wanted.retain((spot, _) => is_wanted(spot))
+  wanted
+}
+
+// `pipes` are those that have been laid so far, and `wet_pipes` may have more.
+pub view Pipework(pipes: Pipes, wet_pipes: Pipes) {
+  live wet = only(pipes, spot => wet_pipes.has(spot))
+  live dry = only(pipes, spot => not wet_pipes.has(spot))
+
+  <Tarnished path={stubs(@dry)}/>
+  <Copper path={stubs(@wet)}/>
   <g class="pipes">
-    <Copper path={path_of(pipes)}/>
+    <Tarnished path={path_of(@dry)}/>
+    for spot in tops(@dry) key spot { <Cap spot={spot}/> }
+    <Copper path={path_of(@wet)}/>
     for spot in junctions(pipes) key spot {
-      <circle class="inked" r="5.5" fill="#f0c05a" transform={point_of(spot).translation()}/>
+      is_dry = if spot == trap { wet_pipes.is_empty() } else { not wet_pipes.has(spot) }
+      <circle
+        class="inked"
+        r="5.5"
+        fill={if is_dry { "#8f8b84" } else { "#f0c05a" }}
+        transform={point_of(spot).translation()}
+      />
     }
   </g>
+}
+
+view Tarnished(path: Str) {
+  <g fill="none" stroke-linecap="round">
+    <path d={path} stroke="#2b1a14" stroke-width="9"/>
+    <path class="tarnished" d={path} stroke="#7d7a73" stroke-width="6.5"/>
+  </g>
+}
+
+view Cap(spot: Spot) {
+  <path
+    class="cap inked"
+    d="M-10-2v-6q0-5 5-5h10q5 0 5 5v6z"
+    fill="#b4b8b6"
+    transform={point_of(spot).translation()}
+  />
 }
 
 pub view Copper(path: Str) {
