@@ -5,6 +5,7 @@ import ./game
 import ./picture/doll { Head, face_for }
 import ./residents { Resident, doll_name, doll_number }
 import ./rules/opinions { downpipes }
+import ./tray
 
 pub view Notebook() {
   <aside class="notebook">
@@ -47,7 +48,7 @@ view Mischief() {
     <small>
       if game.working_sinks.is_empty() {
         "That takes a working sink."
-      } else {
+      } else if not tray.is_refitting {
         "Or pick any working sink."
       }
     </small>

@@ -6,12 +6,15 @@
   stroke-width: 2;
 }
 
-.door-outline {
+.door-outline,
+.room-outline {
   fill: #ffd93d22;
   stroke: var(--berry);
   stroke-dasharray: 8 6;
   stroke-width: 3;
 }
+
+.room-outline { fill: transparent }
 
 .plus {
   stroke: #55847e;

@@ -8,7 +8,7 @@ import ./picture/occupant { in_two_lines }
 import ./picture/pipework { path_of }
 import ./rules/grid { Plot }
 import ./rules/quote { Quote, quote_for }
-import ./rules/rooms { Room }
+import ./rules/rooms { Kind, Room }
 import ./tray
 
 pub view Offers() {
@@ -20,6 +20,10 @@ pub view Offers() {
     // The key keeps the focus in its column, so that Enter goes on stacking rooms.
     :room(kind) => for plot in game.free_plots key plot.column {
       <RoomOffer room={Room { plot, kind, side: tray.side }}/>
+    }
+    :refit(kind) => for built in game.house.rooms() key built.plot {
+      room = refitted(built, kind)
+      if game.job.allows(game.house, :refit(room)) { <RefitOffer room={room}/> }
     }
     :bricks => for plot in game.house.shell.rooms.keys() key plot {
       if game.house.allows(:brick_up(plot)) { <BrickOffer plot={plot}/> }
@@ -83,6 +87,40 @@ view RoomOffer(room: Room) {
 
 view Plus() {
   <path class="plus" d="M112-104v28M98-90h28"/>
+}
+
+// A room that's already of the chosen kind is mirrored, whatever Flip says.
+fn refitted(built: Room, kind: Kind) -> Room {
+  Room { ..built, kind, side: if built.kind == kind { built.side.opposite() } else { tray.side } }
+}
+
+view RefitOffer(room: Room) {
+  live quote = quote_for(game.house, :refit(room))
+
+  <g class="offer" data-plot={room.plot.name()}>
+    <Hotspot
+      label="Refit {room.plot.name()}"
+      aria-description={@quote.words()}
+      transform={corner_of(room.plot).translation()}
+      on.press={game.make(:refit(room))}
+    >
+      <rect
+        class="room-outline"
+        x="14"
+        y={3 - room_height}
+        width={room_width - 28}
+        height={room_height - 6}
+        rx="10"
+      />
+
+      // The tags keep low, under the doll's bubble.
+      if camera.is_far_off {
+        <LargeTags quote={@quote} x={112} top={if @quote.stranded > 0 { -146 } else { -48 }}/>
+      } else {
+        <PriceTags quote={@quote} x={112} y={-16}/>
+      }
+    </Hotspot>
+  </g>
 }
 
 view BrickOffer(plot: Plot) {

@@ -11,6 +11,7 @@ import ./picture/tradesman { Tradesman }
 import ./picture/woodwork { Woodwork }
 import ./rings { Rings, Sinks }
 import ./speech
+import ./tray
 
 task animate {
   run while not (game.is_still and camera.is_still)
@@ -46,7 +47,7 @@ pub view Stage() {
     <Rings/>
     <speech.Mark/>
     if not game.is_ring_lost {
-      <Sinks/>
+      if not tray.is_refitting { <Sinks/> }
       <Offers/>
     }
     <speech.Bubble/>

@@ -51,9 +51,13 @@
 
 .tools {
   display: grid;
-  grid-template-columns: 1fr 1fr;
+  grid-template-columns: repeat(6, auto);
   gap: 0.5rem;
 }
+
+/* Three tools go over Undo and Start over. */
+.tools button { grid-column: span 2 }
+.tools button:nth-child(n + 4) { grid-column: span 3 }
 
 button[aria-pressed="true"] {
   border-color: var(--berry);

@@ -5,22 +5,46 @@ import ./picture/interiors { Interior }
 import ./rules/grid { Side }
 import ./rules/rooms { Kind }
 
-pub type Tool = room(Kind) | bricks
+pub type Tool = room(Kind) | refit(Kind) | bricks
 
-var chosen: Tool = :room(:bathroom)
+type Mode = building | refitting | bricking
+
+var mode = Mode.building
+var chosen = Kind.bathroom
 pub var side = Side.left
 
-live in_stock = Kind.all.filter(kind => game.job.rooms_left(game.house, kind) != 0)
+pub live is_refitting = @mode == :refitting
+
+// Mirroring needs no stock, so any kind can be chosen for a refit.
+live choices = Kind.all.filter(kind => @is_refitting or game.job.rooms_left(game.house, kind) != 0)
 
 // When the chosen kind of room runs out, the first that's left takes its place.
-pub live tool: Tool? = match @chosen {
-  :room(kind) if not @in_stock.has(kind) => @in_stock.first().map(other => Tool.room(other))
-  else => @chosen
+live kind_in_hand = if @choices.has(@chosen) { some(@chosen) } else { @choices.first() }
+
+pub live tool: Tool? = match @mode {
+  :building => @kind_in_hand.map(kind => Tool.room(kind))
+  :refitting => Tool.refit(@chosen)
+  :bricking => Tool.bricks
 }
 
-pub fn choose(choice: Tool) {
-  if choice is :room(kind) and not @in_stock.has(kind) { return }
-  @chosen = choice
+pub fn choose(kind: Kind) {
+  if not @choices.has(kind) { return }
+  @chosen = kind
+  if @mode == :bricking { @mode = :building }
+}
+
+pub fn choose_bricks() { @mode = :bricking }
+
+pub fn toggle_refit() {
+  // The card that's lit stays lit, even if it was standing in for one that had run out.
+  @chosen = @kind_in_hand else @chosen
+  @mode = if @is_refitting { :building } else { :refitting }
+}
+
+task end_refits_with_job {
+  restart on game.job
+
+  if @is_refitting { @mode = :building }
 }
 
 pub fn flip() { @side = @side.opposite() }
@@ -32,7 +56,10 @@ pub view Tray() {
     </div>
     <div class="tools" role="group" aria-label="Tools">
       <button on.click={flip()}><Icon name={icons.arrow_left_right}/>"Flip"</button>
-      <button aria-pressed={@tool == :bricks} on.click={choose(:bricks)}>
+      <button aria-pressed={@is_refitting} on.click={toggle_refit()}>
+        <Icon name={icons.paint_roller}/>"Refit"
+      </button>
+      <button aria-pressed={@tool == :bricks} on.click={choose_bricks()}>
         <Icon name={icons.brick_wall}/>"Brick up"
       </button>
       <button disabled={not game.can_take_back} on.click={game.take_back()}>
@@ -62,9 +89,9 @@ view RoomCard(kind: Kind) {
   <button
     class="room-card"
     aria-label={kind.name}
-    aria-pressed={@tool == :room(kind)}
-    disabled={not @in_stock.has(kind)}
-    on.click={choose(:room(kind))}
+    aria-pressed={@tool == :room(kind) or @tool == :refit(kind)}
+    disabled={not @choices.has(kind)}
+    on.click={choose(kind)}
   >
     <svg viewBox="8 -132 208 132" class.flipped={@side == :right} aria-hidden="true">
       <Interior kind={kind}/>

@@ -1,0 +1,75 @@
+import test_tabs { BrowserTab, css, open_tab }
+import ./steps { build }
+
+with test_tabs
+
+fn lit(tab: BrowserTab) -> List<Text> {
+  buttons: List<Text> = ["bathroom", "kitchen", "parlor", "bedroom", "Refit", "Brick up"]
+  buttons.filter(button => tab.attribute(button, "aria-pressed") == "true")
+}
+
+fn take_job(tab: BrowserTab, title: Str) {
+  tab.click("Jobs")
+  tab.click(title)
+}
+
+test "Refit offers rooms in place of plots and sinks, until it's pressed again" {
+  tab = open_tab("/")
+  tab.click("Refit")
+  expect tab.count(css(".hotspot")) == 5 and tab.is_visible("Refit 1B")
+  expect not tab.is_visible("Build on 1A") and not tab.is_visible("Or pick any working sink.")
+  for button in ["parlor", "Flip", "Refit 1D", "Undo"] { tab.click(button) }
+  expect lit(tab) == ["parlor", "Refit"]
+  tab.click("Refit")
+  expect lit(tab) == ["parlor"] and not tab.is_visible("Refit 1B")
+  expect tab.is_visible("Build on 1A") and tab.is_visible("Or pick any working sink.")
+}
+
+test "Refit and Brick up take each other's place, and the kind of room is remembered" {
+  tab = open_tab("/")
+  for button in ["bedroom", "Refit", "Brick up"] { tab.click(button) }
+  expect lit(tab) == ["Brick up"]
+  tab.click("Refit")
+  expect lit(tab) == ["bedroom", "Refit"]
+}
+
+test "Refit goes off when the job changes, in any tab, and not when it stays" {
+  (tab, other) = (open_tab("/"), open_tab("/"))
+  tab.click("Refit")
+  build(other, "parlor", "1A")
+  take_job(tab, "Your own dollhouse")
+  expect lit(tab) == ["bathroom", "Refit"] and tab.is_visible("Refit 1A")
+  take_job(each(tab, other), "Honeymoon Cottage")
+  expect lit(tab) == ["bathroom"]
+  take_job(tab, "Your own dollhouse")
+  expect lit(tab) == ["bathroom"]
+  tab.click("Brick up")
+  take_job(tab, "Honeymoon Cottage")
+  expect lit(tab) == ["Brick up"]
+}
+
+test "a kind that has run out can be chosen only while Refit is on" {
+  tab = open_tab("/")
+  take_job(tab, "Honeymoon Cottage")
+  build(tab, "bathroom", "1B")
+  tab.click("Refit")
+  expect lit(tab) == ["kitchen", "Refit"]
+  tab.click("bathroom")
+  expect lit(tab) == ["bathroom", "Refit"]
+  tab.click("Refit")
+  expect lit(tab) == ["kitchen"] and tab.is_disabled("bathroom")
+}
+
+test "two tabs refit the same house in turn, and each sees the other's work" {
+  (first, second) = (open_tab("/"), open_tab("/"))
+  for tab in [first, second] {
+    tab.click("bedroom")
+    tab.click("Refit")
+  }
+
+  first.click("Refit 1D")
+  second.click("Refit 1D")
+  expect first.texts(css(".figures dd"))[0] == "110¢" and first.count(css(".gurgle")) == 2
+  second.click("Lose a ring")
+  expect not first.is_visible("Refit 1D")
+}
