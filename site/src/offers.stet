@@ -91,18 +91,39 @@ view Plus() {
 
 // A room that's already of the chosen kind is mirrored, whatever Flip says.
 fn refitted(built: Room, kind: Kind) -> Room {
-  Room { ..built, kind, side: if built.kind == kind { built.side.opposite() } else { tray.side } }
+  if built.kind == kind { mirrored(built) } else { Room { ..built, kind, side: tray.side } }
 }
 
+fn mirrored(room: Room) -> Room { Room { ..room, side: room.side.opposite() } }
+
 view RefitOffer(room: Room) {
+  // A room that has just been picked is offered again, to be mirrored. That preview would hide what
+  // the pick did, so it waits until the pointer or the focus has been away.
+  var just_made: Room? = none
   live quote = quote_for(game.house, :refit(room))
 
   <g class="offer" data-plot={room.plot.name()}>
+    if @just_made != mirrored(room) {
+      <g class="preview">
+        // The walls are cut off, to leave their doorways and pipes in sight.
+        <g transform={placement_of(room)}>
+          <svg x="11" y="-132" width="202" height="132" viewBox="11 -132 202 132">
+            <Interior kind={room.kind}/>
+          </svg>
+        </g>
+        <PlannedPipes quote={@quote}/>
+      </g>
+    }
     <Hotspot
       label="Refit {room.plot.name()}"
       aria-description={@quote.words()}
       transform={corner_of(room.plot).translation()}
-      on.press={game.make(:refit(room))}
+      on.press={
+        @just_made = room
+        game.make(:refit(room))
+      }
+      on.pointerleave={@just_made = none}
+      on.blur={@just_made = none}
     >
       <rect
         class="room-outline"

@@ -1,6 +1,6 @@
 // Refits, played through on the page.
 import test_tabs { BrowserTab, css, open_tab, wait }
-import ./steps { build, drawn_pipes, dull_pipes, shown_plan }
+import ./steps { build, drawn_pipes, dull_pipes, lengths_in, shown_plan }
 
 with test_tabs
 
@@ -166,6 +166,44 @@ test "the keyboard refits a room, and keeps its place" {
   tab.press("e")
   tab.press("4")
   tab.focus("Refit 1C")
-  for key in ["tab", "enter", "space"] { tab.press(key) }
+  tab.press("tab")
+
+  // Measuring moves the test to Chromium, which has its own ideas of what Tab stops at.
+  preview = css("[data-plot='1D'] .wallpaper-bedroom")
+  expect tab.is_visible(preview) and tab.bounding_box(preview).width > 0.0
+  for key in ["enter", "space"] { tab.press(key) }
   expect tab.is_focused("Refit 1D") and shown_plan(tab).ends_with("-w2Cr-rb1Dl-rb1Dr")
+}
+
+test "pointing at a room shows it as it would be, with the pipes that are then laid" {
+  tab = open_tab("/")
+  pipes = drawn_pipes(tab)
+  click_all(tab, ["Refit", "Flip"])
+  preview =
+    css("[data-plot='1C'] [transform='translate(672.0 0.0) scale(-1 1)'] .wallpaper-bathroom")
+  expect not tab.is_visible(preview)
+  tab.hover("Refit 1C")
+  expect tab.is_visible(preview)
+  planned = lengths_in(tab.attribute(css("[data-plot='1C'] .planned"), "d"))
+  tab.click("Refit 1C")
+  wait(10s)
+  expect planned.size > 0 and drawn_pipes(tab) == (pipes + planned).sorted()
+  tab.click("Undo")
+  expect drawn_pipes(tab) == pipes and dull_pipes(tab) == [] and figures(tab)[0] == "100¢"
+}
+
+test "a room that has just been refitted isn't hidden by its next preview" {
+  tab = open_tab("/")
+  preview = css("[data-plot='1D'] .wallpaper")
+  click_all(tab, ["bedroom", "Refit", "Refit 1D"])
+  expect not tab.is_visible(preview)
+  tab.hover("Refit 1C")
+  tab.hover("Refit 1D")
+  expect tab.is_visible(preview)
+
+  // Another kind is previewed at once.
+  tab.click("Refit 1D")
+  expect not tab.is_visible(preview)
+  tab.press("2")
+  expect tab.is_visible(css("[data-plot='1D'] .wallpaper-kitchen"))
 }
