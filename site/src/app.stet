@@ -11,7 +11,7 @@ import ./rules/household { Household }
 import ./saved { Saved }
 import ./sharing { ShareButton }
 import ./stage { Stage }
-import ./tray { BrickHint, Tray }
+import ./tray { BrickHint, RefitHint, Tray }
 
 // No handler strikes a ring from the save until the trap has given it back, unless the save is
 // damaged, and names a sink that no ring could have gone down.
@@ -39,6 +39,7 @@ view Page() {
       <Commentary/>
       <Verdict/>
       <BrickHint/>
+      if game.progress == :building { <RefitHint/> }
     </div>
     <Notebook/>
     <dialog.ConfirmDialog/>

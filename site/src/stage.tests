@@ -77,12 +77,12 @@ fn expect_banner_covers_nothing(tab: BrowserTab) {
   }
 }
 
-test "Brick up's hint leaves a full house and its plumbing in full view" {
+test "a tool's hint leaves a full house and its plumbing in full view" {
   set_time_limit(120s)
   tab = open_tab("/?house={full_house}")
   width = each(1280, 390)
   tab.resize(width, 800)
-  tab.click("Brick up")
+  tab.click(each("Brick up", "Refit"))
   wait(3s)
   expect_banner_covers_nothing(tab)
   stage = tab.bounding_box(css(".stage"))
@@ -90,6 +90,8 @@ test "Brick up's hint leaves a full house and its plumbing in full view" {
   expect tab.bounding_boxes(css(".room, .trap, .plumber, .sewer"))
     .all(part => is_within(part, stage))
 }
+
+const screens = [(1280, 800), (1920, 700), (900, 500), (800, 390), (390, 800), (320, 568)]
 
 type Banner = hint | unsatisfied | housewarming | done | chase
 
@@ -131,10 +133,35 @@ test "no banner covers the house or its plumbing, on any screen" {
     :chase => "ring is"
   })
 
-  for (width, height) in [
-    (1280, 800), (1920, 700), (900, 500), (800, 390), (390, 800), (320, 568),
-  ] {
+  for (width, height) in screens {
     tab.resize(width, height)
     expect_banner_covers_nothing(tab)
   }
+}
+
+test "Refit's hint covers nothing and moves no button, with or without a verdict" {
+  set_time_limit(120s)
+  tab = open_blank_tab()
+  tab.set_reduced_motion(true)
+  tab.visit(each("/?house={full_house}", "/"))
+  has_verdict = tab.count(css(".room")) < 20
+  if has_verdict { bring_up(tab, :done, :hotel) }
+  for (width, height) in screens {
+    tab.resize(width, height)
+    expect_hint_covers_nothing(tab, if has_verdict { 2 } else { 1 })
+  }
+}
+
+fn expect_hint_covers_nothing(tab: BrowserTab, banner_count: Int) {
+  buttons = tab.bounding_boxes(css(".tray button"))
+  tab.press("e")
+  expect tab.bounding_boxes(css(".tray button")) == buttons
+  banners = tab.bounding_boxes(css(".banner"))
+  expect banners.size == banner_count and not tab.overflows_horizontally(css("html"))
+  parts = tab.bounding_boxes(css(".room, .pipes, .trap, .plumber, .sewer, .price-tag, .banner"))
+  for banner in banners {
+    expect (parts + buttons).count(part => part.overlaps(banner)) == 1
+  }
+
+  tab.press("e")
 }

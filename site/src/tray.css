@@ -59,6 +59,16 @@
 .tools button { grid-column: span 2 }
 .tools button:nth-child(n + 4) { grid-column: span 3 }
 
+/* A hint goes on the side that the tray grows toward, so that no button moves. */
+.tray .banner {
+  flex-basis: 100%;
+  order: -1;
+  justify-content: center;
+  margin: 0;
+  padding-block: 0.3rem;
+  box-shadow: none;
+}
+
 button[aria-pressed="true"] {
   border-color: var(--berry);
   background: var(--berry);
@@ -67,7 +77,13 @@ button[aria-pressed="true"] {
 
 @media (max-width: 56rem) {
   .tray { border-right: none }
+  .tray .banner { order: 0 }
   .room-card { font-size: 0.9rem }
   .tools { display: flex; flex-wrap: wrap; justify-content: center; gap: 0.3rem }
   .tools button { padding-inline: 0.5rem }
+}
+
+/* A phone has no room for five in a row. */
+@media (max-width: 36rem) {
+  .tools { display: grid }
 }

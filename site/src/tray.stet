@@ -69,6 +69,24 @@ pub view Tray() {
         <Icon name={icons.rotate_ccw}/>"Start over"
       </button>
     </div>
+
+    // Once a commission's rooms are all in, its verdict needs the row under the picture.
+    if game.progress != :building { <RefitHint/> }
+  </div>
+}
+
+pub view RefitHint() {
+  if not @is_refitting or game.is_ring_lost { return }
+  <div class="banner">
+    <p role="status">
+      if game.house.rooms().is_empty() {
+        "There's no room to refit. Turn Refit off to build one."
+      } else if game.job.rooms_left(game.house, @chosen) == 0 {
+        "There's no {@chosen.name} left to put in, but you can pick one to mirror it."
+      } else {
+        "Pick a room to refit it as a {@chosen.name}, or pick a {@chosen.name} to mirror it."
+      }
+    </p>
   </div>
 }
 

@@ -1,5 +1,5 @@
 import test_tabs { BrowserTab, css, open_tab }
-import ./steps { build }
+import ./steps { build, open_empty_site }
 
 with test_tabs
 
@@ -58,6 +58,27 @@ test "a kind that has run out can be chosen only while Refit is on" {
   expect lit(tab) == ["bathroom", "Refit"]
   tab.click("Refit")
   expect lit(tab) == ["kitchen"] and tab.is_disabled("bathroom")
+}
+
+test "Refit's hint names the chosen kind, and gives way only to a lost ring" {
+  tab = open_empty_site()
+  tab.click("Refit")
+  expect tab.texts(css(".banner p")) == ["There's no room to refit. Turn Refit off to build one."]
+
+  // This cottage is full, and its bed is on the wrong side.
+  tab.store(:local, "dollhouse", `{"job":"cottage","plans":{"cottage":"b1Cl-w2Cl-k1Br-p2Br"}}`)
+  tab.click("Refit")
+  tab.click("bedroom")
+  expect tab.texts(css(".banner p")) == [
+    "There's no bedroom left to put in, but you can pick one to mirror it.",
+    "The rooms are all in, with 1 wish not met.",
+  ]
+  tab.click("Undo")
+  tab.click("parlor")
+  expect tab.texts(css(".banner p"))
+    == ["Pick a room to refit it as a parlor, or pick a parlor to mirror it."]
+  tab.click("Lose a ring")
+  expect tab.texts(css(".banner p")) == ["Clara's ring is slipping down the plughole."]
 }
 
 test "two tabs refit the same house in turn, and each sees the other's work" {
