@@ -136,7 +136,7 @@ view RefitOffer(room: Room) {
 
       // The tags keep low, under the doll's bubble.
       if camera.is_far_off {
-        <LargeTags quote={@quote} x={112} top={if @quote.stranded > 0 { -146 } else { -48 }}/>
+        <LargeTags quote={@quote} x={112} top={if @quote.stranded > 0 { -154 } else { -52 }}/>
       } else {
         <PriceTags quote={@quote} x={112} y={-16}/>
       }

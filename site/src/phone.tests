@@ -1,7 +1,7 @@
 // The picture's words, as they measure on a phone.
 import test_tabs { BrowserTab, css, open_blank_tab, wait }
 import ./rules/drafts { draft }
-import ./steps { full_house, is_within }
+import ./steps { full_house, is_within, unplumbed_house }
 
 with test_tabs
 
@@ -55,7 +55,7 @@ test "the doorways' quotes in a full house are clear of each other" {
 }
 
 fn expect_legible_with_each_tool(tab: BrowserTab) {
-  for key in ["1", "f", "2", "f", "3", "b"] {
+  for key in ["1", "f", "2", "f", "3", "b", "e", "1", "2"] {
     tab.press(key)
     expect_legible(tab)
   }
@@ -73,6 +73,17 @@ test "every quote is legible, in houses of all shapes" {
     ]
   )
   expect_legible_with_each_tool(open_phone("/?house={plan}"))
+}
+
+test "all twenty rooms' quotes for a refit are legible, with or without warnings" {
+  set_time_limit(120s)
+  tab = open_phone("/?house={each(full_house, unplumbed_house)}")
+  tab.click("Refit")
+  for key in ["1", "f", "2"] {
+    tab.press(key)
+    expect tab.count(css(".price-tag:not(.stranding)")) == 20
+    expect_legible(tab)
+  }
 }
 
 test "a quote is clear of the room that a client wants on its plot" {
