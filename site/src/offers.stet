@@ -11,6 +11,9 @@ import ./rules/quote { Quote, quote_for }
 import ./rules/rooms { Kind, Room }
 import ./tray
 
+// A tag in a built room or a doorway goes this near the floor, to be clear of the dolls' bubbles.
+const low_tag = -16
+
 pub view Offers() {
   if game.job.commission() is not none { <Blueprint/> }
 
@@ -133,12 +136,10 @@ view RefitOffer(room: Room) {
         height={room_height - 6}
         rx="10"
       />
-
-      // The tags keep low, under the doll's bubble.
       if camera.is_far_off {
         <LargeTags quote={@quote} x={112} top={if @quote.stranded > 0 { -154 } else { -52 }}/>
       } else {
-        <PriceTags quote={@quote} x={112} y={-16}/>
+        <PriceTags quote={@quote} x={112} y={low_tag}/>
       }
     </Hotspot>
   </g>
@@ -160,7 +161,7 @@ view BrickOffer(plot: Plot) {
       if @quote.mended > 0 and camera.is_far_off {
         <LargeTags quote={@quote} x={0} top={-160}/>
       } else if @quote.mended > 0 {
-        <PriceTags quote={@quote} x={0} y={-114}/>
+        <PriceTags quote={@quote} x={0} y={low_tag}/>
       }
     </Hotspot>
   </g>

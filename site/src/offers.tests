@@ -1,5 +1,5 @@
 import test_tabs { css, open_tab, wait }
-import ./steps { build, drawn_pipes, lengths_in, open_empty_site }
+import ./steps { build, drawn_pipes, full_house, lengths_in, open_empty_site, unplumbed_house }
 
 with test_tabs
 
@@ -108,4 +108,24 @@ test "a room that only partly drains still shows its price" {
   expect tab.attribute("Build on 2B", "aria-description") == "1 won't drain, 59¢"
   tab.click("Build on 2B")
   expect tab.texts(css(".figures dd"))[..2] == ["59¢", "2 of 3"]
+}
+
+test "on a desktop, no doll's bubble covers a quote, whoever's turn it is" {
+  set_time_limit(120s)
+  (plan, tool) = each(
+    (full_house, "Brick up"),
+    (unplumbed_house, "Refit"),
+    ("p1Al-p1Bl-p1Cl-p1Dl-p1El-p2Cl-k3Cl", "bathroom"),
+  )
+  tab = open_tab("/?house={plan}")
+  tab.set_frame_rate(4)
+  tab.click(tool)
+  wait(3s)
+  tags = tab.bounding_boxes(css(".price-tag"))
+  expect tags.size >= 6
+  for _ in 0..tab.count(css(".room")) {
+    bubble = tab.bounding_box(css(".speech"))
+    expect not tags.any(tag => tag.overlaps(bubble))
+    wait(5s)
+  }
 }
