@@ -3,6 +3,7 @@ import icons { Icon }
 import widgets/dialog
 import widgets/shortcuts
 import ./keys
+import ./rules/house { price_of_refit }
 import ./rules/plumber { price_of_drop, price_of_half_wall, price_of_slope }
 
 pub view HandbookButton() {
@@ -41,6 +42,18 @@ view Handbook() {
     <strong>"Dolls have sharp ears. "</strong>
     "They hear a pipe behind the headboard, or under an upstairs bed. Give them two sinks or more, "
     "one downpipe at most and nothing to grumble at, and they'll call it tidy."
+  </p>
+  <p>
+    <strong>"I'll refit a room where it stands. "</strong>
+    "Press Refit, choose a kind, and pick the room. If it's that kind already, I mirror it. It's "
+    "{price_of_refit}¢ plus any new pipe, with no refunds, and every doorway and pipe stays put. On "
+    "a job, the new kind comes out of the stock and the old one goes back."
+  </p>
+  <p>
+    <strong>"A pipe that nothing drains through runs dry. "</strong>
+    "It goes dull, and I cap it. It doesn't gurgle or count as a downpipe, but it still keeps a "
+    "doorway out of its wall. A fixture over its cap uses it for nothing, and I'll join it like any "
+    "other. From there down it's wet again."
   </p>
   <shortcuts.Sheet commands={keys.commands}/>
 }

@@ -36,6 +36,8 @@ test "the handbook gives the prices and the keys" {
   tab.click("Help")
   expect tab.has_text(css("dialog"), "10¢ to go down a wall")
     and tab.count(css("kbd.shortcut")) == 9
+  expect tab.has_text(css("dialog"), "5¢ plus any new pipe")
+    and tab.has_text(css("dialog"), "runs dry")
   tab.click("Close")
   expect tab.count(css("dialog")) == 0
 }
