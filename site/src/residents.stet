@@ -14,9 +14,10 @@ const names: List<Text> = [
 pub data Resident { room: Room, opinion: Opinion, has_lost_ring: Bool }
 
 pub fn residents_of(house: House, ring_loser: Plot?) -> List<Resident> {
+  wet = house.wet_pipes()
   house.rooms().map(room => Resident {
     room,
-    opinion: opinion_in(house, room),
+    opinion: opinion_in(house, wet, room),
     has_lost_ring: ring_loser == room.plot,
   })
 }

@@ -6,7 +6,7 @@ import ./saved { Saved }
 pub const full_house = "p1Al-b1Bl-k1Cl-w1Dr-b1Er-w2Al-b2Br-w2Cl-p2Dl-k2Er-"
   + "b3Al-k3Bl-b3Cl-w3Dl-p3El-w4Al-w4Br-k4Cl-b4Dl-w4El"
 
-// It has every doorway, so most refits get a warning, and the outer ones cost over 99¢.
+// It has every doorway, so a bathroom upstairs gets a warning in each of the middle columns.
 pub const unplumbed_house = "p1Al-b1Br-p1Cr-b1Dl-p1El-b2Al-p2Bl-b2Cl-p2Dr-b2Er-"
   + "p3Ar-b3Br-p3Cl-b3Dl-p3El-b4Ar-p4Br-b4Cr-p4Dl-b4El"
 

@@ -28,7 +28,10 @@ pub spec fn has_wet_pipe_by_bed(house: House, room: Room) -> Bool {
   }
 }
 
-pub fn opinion_in(house: House, room: Room) -> Opinion {
+// The caller finds the wet pipes, once for all the dolls.
+pub fn opinion_in(house: House, wet: Pipes, room: Room) -> Opinion {
+  proved require every spot: Spot { wet.has(spot) == is_wet(house, spot) }
+
   // A doll whose fixture doesn't drain always says so.
   claim if any fixture in room.fixtures() { not house.is_working(fixture) } {
     result is :complains(:out_of_order(_))
@@ -50,7 +53,6 @@ pub fn opinion_in(house: House, room: Room) -> Opinion {
     }
   }
 
-  wet = house.wet_pipes()
   if complaint_in(house, wet, room) is some(complaint) { return :complains(complaint) }
   if is_tidy(house, wet) { :admires } else { :content }
 }

@@ -6,7 +6,7 @@ import ./wishes { Wish }
 
 fn opinions(moves: [Move]) -> List<Opinion> {
   house = house_of(moves)
-  house.rooms().map(room => opinion_in(house, room))
+  house.rooms().map(room => opinion_in(house, house.wet_pipes(), room))
 }
 
 test "a pipe in the wall disturbs only a bed that stands against that wall" {
@@ -106,7 +106,7 @@ test "the dolls and the clients judge a growing house as a plain model does" (se
     sinks = model.rooms.count(room => not drains_of(room).is_empty())
     is_admired = cross.is_empty() and sinks >= 2 and model_downpipes(wet) <= 1
     for room in model.rooms {
-      expect opinion_in(house, room) == match model_complaint(model, wet, room) {
+      expect opinion_in(house, house.wet_pipes(), room) == match model_complaint(model, wet, room) {
         some(complaint) => :complains(complaint)
         none => if is_admired { :admires } else { :content }
       }
