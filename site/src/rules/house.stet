@@ -89,10 +89,74 @@ pub fn House.wet_pipes(self) -> Pipes {
   claim every spot: Spot { result.has(spot) == is_wet(self, spot) }
   claim every from, to in result { @pipes.get(from) == to }
 
-  reached = Set.of(@shell.fixtures().flat_map(fixture => @way_down(fixture.drain)))
-  var wet = copy @pipes
-  wet.retain((spot, _) => reached.has(spot))
+  var wet: Pipes = Map()
+  fixtures = @shell.fixtures()
+  for i, fixture in fixtures {
+    invariant is_whole_part(wet, @pipes) and every from, _ in wet { is_wet(self, from) }
+    invariant every done in fixtures[..i] { wet.has(done.drain) == @pipes.has(done.drain) }
+
+    @soak(fixture.drain, edit wet)
+  }
+
+  prove every fixture in fixtures {
+    if wet.has(fixture.drain) {
+      every spot in @way_down(fixture.drain) { is_drained(wet, spot) }
+    }
+  } by {
+    stays_in(self, wet, fixture.drain)
+  }
+
   wet
+}
+
+// Follows the water from `start`, until it meets pipe that's known to be wet.
+fn House.soak(self, start: Spot, edit wet: Pipes) {
+  proved require is_whole_part(wet, @pipes) and every from, _ in wet { is_wet(self, from) }
+  proved require if @pipes.has(start) { is_wet(self, start) }
+  claim is_whole_part(wet, @pipes) and every from, _ in wet { is_wet(self, from) }
+  claim wet.has(start) == @pipes.has(start) and every from, _ in old wet { wet.has(from) }
+
+  if wet.has(start) { return }
+  next = @pipes.get(start) else return
+  @soak(next, edit wet)
+  wet[start] = next
+}
+
+// These are some of the pipes, and each comes with all those below it.
+spec fn is_whole_part(part: Pipes, pipes: Pipes) -> Bool {
+  every from, to in part { pipes.get(from) == to and is_drained(part, to) }
+}
+
+proof fn stays_in(house: House, part: Pipes, start: Spot) {
+  require is_whole_part(part, house.pipes)
+  decreases start.level
+  claim if is_drained(part, start) {
+    every spot in house.way_down(start) { is_drained(part, spot) }
+  }
+
+  if part.get(start) is some(next) { stays_in(house, part, next) }
+}
+
+// New pipes don't divert the water in old ones.
+proof fn keeps_its_way(was: House, now: House, start: Spot) {
+  require every from, to in was.pipes { now.pipes.get(from) == to }
+  decreases start.level
+  claim if is_drained(was.pipes, start) { now.way_down(start) == was.way_down(start) }
+
+  if was.pipes.get(start) is some(next) { keeps_its_way(was, now, next) }
+}
+
+// Only a refit can leave a pipe dry.
+pub proof fn stays_wet(was: House, now: House, spot: Spot) {
+  require every from, to in was.pipes { now.pipes.get(from) == to }
+  require every plot, room in was.shell.rooms { now.shell.rooms.get(plot) == room }
+  claim if is_wet(was, spot) { is_wet(now, spot) }
+
+  prove every fixture in was.shell.fixtures() {
+    if was.pipes.has(fixture.drain) { now.way_down(fixture.drain) == was.way_down(fixture.drain) }
+  } by {
+    keeps_its_way(was, now, fixture.drain)
+  }
 }
 
 pub fn House.allows(self, move: Move) -> Bool {

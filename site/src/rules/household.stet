@@ -1,6 +1,6 @@
 // A house, and the wedding rings of the dolls who live in it. A doll is known by her room's plot.
 import ./grid { Plot, Spot, trap }
-import ./house { House, Move, is_carpentry, is_plumbing, is_wet }
+import ./house { House, Move, is_carpentry, is_plumbing, is_wet, stays_wet }
 import ./plumber { Run, is_cut_off, is_drained }
 import ./rooms { Fixture }
 
@@ -62,7 +62,12 @@ pub fn Household.make(edit self, move: Move) -> List<Run>? {
   claim every owner: Plot { @place_of_ring(owner) == (old self).place_of_ring(owner) }
 
   if move is :refit(_) and @lost is not none { return none }
-  @house.make(move)
+  runs = @house.make(move)
+  if @lost is some(ring) {
+    proof stays_wet(old @house, @house, ring.spot)
+  }
+
+  runs
 }
 
 // The drain of the working sink on this plot.
