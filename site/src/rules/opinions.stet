@@ -28,6 +28,18 @@ pub spec fn has_wet_pipe_by_bed(house: House, room: Room) -> Bool {
   }
 }
 
+spec fn is_downpipe(house: House, spot: Spot) -> Bool {
+  spot.is_at_wall_height() and is_wet(house, spot)
+}
+
+spec fn has_second_downpipe(house: House) -> Bool {
+  any one: Spot {
+    is_downpipe(house, one) and any other: Spot {
+      is_downpipe(house, other) and other != one and other.level == one.level
+    }
+  }
+}
+
 // The caller finds the wet pipes, once for all the dolls.
 pub fn opinion_in(house: House, wet: Pipes, room: Room) -> Opinion {
   proved require every spot: Spot { wet.has(spot) == is_wet(house, spot) }
@@ -44,6 +56,9 @@ pub fn opinion_in(house: House, wet: Pipes, room: Room) -> Opinion {
   // No doll sleeps through a wet pipe behind or under her bed, and none imagines one.
   claim (result is :complains(:gurgling_behind_bed | :gurgling_under_bed))
     == has_wet_pipe_by_bed(house, room)
+
+  // No doll counts a dry pipe as a second downpipe.
+  claim if result == :complains(:too_many_downpipes) { has_second_downpipe(house) }
 
   // Nobody admires a house that keeps a doll awake, or has a fixture out of order.
   claim if result == :admires {
@@ -94,11 +109,30 @@ pub fn lacks_doorway(house: House, room: Room) -> Bool {
 }
 
 // The most wet pipes that come down through the walls of any one storey.
-pub fn downpipes(house: House) -> Int { most_in_walls(house.wet_pipes()) }
+pub fn downpipes(house: House) -> Int {
+  // Dry pipe is never counted, and wet pipe always is.
+  claim (result > 0) == any spot: Spot { is_downpipe(house, spot) }
+  claim (result > 1) == has_second_downpipe(house)
+
+  most_in_walls(house.wet_pipes())
+}
 
 fn most_in_walls(pipes: Pipes) -> Int {
+  claim (result > 0) == any spot, _ in pipes { spot.is_at_wall_height() }
+  claim (result > 1) == any one, _ in pipes {
+    one.is_at_wall_height() and any other, _ in pipes { other != one and other.level == one.level }
+  }
+
   in_walls = pipes.keys().filter(spot => spot.is_at_wall_height())
-  in_walls.map(spot => in_walls.count(other => other.level == spot.level)).max() else 0
+  in_walls.map(spot => count_level_with(in_walls, spot)).max() else 0
+}
+
+fn count_level_with(spots: [Spot], one: Spot) -> Int {
+  proved require spots.has(one) and spots.all_distinct(spot => spot)
+  claim result > 0
+  claim (result > 1) == any other in spots { other != one and other.level == one.level }
+
+  spots.count(other => other.level == one.level)
 }
 
 // A tidy house has drains enough to share, needs one downpipe at most, and bothers nobody.
