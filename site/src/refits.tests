@@ -85,7 +85,11 @@ test "a dry pipe is silent and keeps its wall, and is wet again below a new join
   tab.click("kitchen")
   expect quote_on(tab, "2B") == ["6¢"]
   tab.click("Build on 2B")
+
+  // Until the plumber gets there, the joint isn't mistaken for a drain.
+  expect lengths_in(tab.attribute(css(".stubs .copper"), "d")) == []
   wait(3s)
+  expect lengths_in(tab.attribute(css(".stubs .copper"), "d")) == ["392.0 -182.0L392.0 -176.0"]
   expect dull_pipes(tab) == ["504.0 -170.0L504.0 -164.0", "504.0 -176.0L504.0 -170.0"]
   expect figures(tab) == ["43¢", "1 of 1", "1"]
   expect cross_dolls(tab) == ["Mabel, bedroom 1B", "Ottilie, parlor 1C"]

@@ -24,8 +24,8 @@ fn tops(pipes: Pipes) -> List<Spot> {
 }
 
 // Each top gets a stub up through the floorboards.
-fn stubs(pipes: Pipes) -> Text {
-  tops(pipes).map(point_of).map(top => line_between(top.plus(0.0, -6.0), top)).join("")
+fn stubs(spots: [Spot]) -> Text {
+  spots.map(point_of).map(top => line_between(top.plus(0.0, -6.0), top)).join("")
 }
 
 fn only(pipes: Pipes, is_wanted: fn(Spot) -> Bool) -> Pipes {
@@ -38,12 +38,16 @@ fn only(pipes: Pipes, is_wanted: fn(Spot) -> Bool) -> Pipes {
 pub view Pipework(pipes: Pipes, wet_pipes: Pipes) {
   live wet = only(pipes, spot => wet_pipes.has(spot))
   live dry = only(pipes, spot => not wet_pipes.has(spot))
+  live drains = tops(pipes).filter(spot => wet_pipes.has(spot))
+  live unused_tops = tops(@dry)
 
-  <Tarnished path={stubs(@dry)}/>
-  <Copper path={stubs(@wet)}/>
+  <g class="stubs">
+    <Tarnished path={stubs(@unused_tops)}/>
+    <Copper path={stubs(@drains)}/>
+  </g>
   <g class="pipes">
     <Tarnished path={path_of(@dry)}/>
-    for spot in tops(@dry) key spot { <Cap spot={spot}/> }
+    for spot in @unused_tops key spot { <Cap spot={spot}/> }
     <Copper path={path_of(@wet)}/>
     for spot in junctions(pipes) key spot {
       is_dry = if spot == trap { wet_pipes.is_empty() } else { not wet_pipes.has(spot) }
