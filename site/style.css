@@ -64,6 +64,11 @@ dialog {
   color: var(--ink);
 }
 
+dialog:has(.handbook) {
+  width: 42rem;
+  max-width: calc(100% - 2rem);
+}
+
 .handbook {
   display: grid;
   gap: 0.7rem;
