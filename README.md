@@ -13,13 +13,13 @@ It's a page of HTML and SVG, written in Stet. Stet's pages are experimental, and
 
 - **Pick a room, then a plot.** Each plot shows the plumber's price and warns of any fixture that won't drain, and pointing at it shows his route. **Flip** mirrors the room, which moves its bed or its drains.
 - **Mind the doorways.** Neighboring rooms get one, unless a pipe was in that wall first. Pipes always slope, so a floor carries one for just a room and a half. A fixture that can't reach a solid wall is out of order until you **Brick up** a way down for it. Parlors, and clients who wish for "A doorway between all neighbors", mind a missing one whether a pipe took the wall first or you bricked it up.
-- **Listen to the dolls.** They hear a pipe behind the headboard or under an upstairs bed. Those in parlors dislike a missing doorway, and a second downpipe. (Downpipes are the pipes in walls, counted on the storey that has most.) Everyone admires a house with two sinks or more, one downpipe at most, and no complaints.
-- **Refit a room** to answer a complaint. While **Refit** is on, built rooms are offered in place of plots, and picking one makes it the chosen kind, facing as Flip says. One that's already of that kind is mirrored instead. Its doll stays, and so does every doorway, brick and pipe. A new fixture uses any open pipe top that it stands over, and the plumber connects the others as he would in a new room. Each refit costs 5¢ plus any new pipe, and nothing is refunded, except by Undo. A room's quote gives that whole price, and how many of its fixtures then wouldn't drain. Refit stays on until you press it again, pick Brick up or change jobs. Until then, picking a sink refits its room and loses no ring.
+- **Listen to the dolls.** They hear a wet pipe behind the headboard or under an upstairs bed. Those in parlors dislike a missing doorway, and a second downpipe. (Downpipes are the wet pipes in walls, counted on the storey that has most.) Everyone admires a house with two sinks or more, one downpipe at most, and no complaints.
+- **Refit a room** to answer a complaint. While **Refit** is on, built rooms are offered in place of plots, and picking one makes it the chosen kind, facing as Flip says. One that's already of that kind is mirrored instead. Its doll stays, and so does every doorway, brick and pipe. A new fixture uses any open pipe top that it stands over, and the plumber connects the others as he would in a new room. Each refit costs 5¢ plus any new pipe, and nothing is refunded, except by Undo. A room's quote gives that whole price, and how many of its fixtures then wouldn't drain. Pointing at it shows the room as it would be, and any new route. (After a pick, the preview of mirroring it waits until you point at it afresh.) Refit stays on until you press it again, pick Brick up or change jobs. Until then, picking a sink refits its room and loses no ring.
 - **Old pipe runs dry** when no fixture drains through it. It's drawn dull, with a cap on each unused top. It doesn't gurgle, isn't counted as a downpipe and never takes a ring, but it still keeps a doorway out of its wall. The plumber joins it as he would any pipe, and from that joint down it's wet again.
 - **Lose a ring,** with the button or by picking a working sink, and open the trap to give it back. Building, refits and changing jobs wait until you have. Meanwhile its doll's cry comes first in Overheard, though her opinion of the plumbing stays as it was. If your device asks for less motion, the view stays on the whole house.
 - **Take a job.** Six commissions fix the shape, the rooms and the client's wishes. A refit to another kind takes a room from the stock and puts the old one back, while mirroring needs none. Its fee counts toward the budget and the best bill, and it can finish a commission or spoil it. Somebody loses a ring at each housewarming. That waits while this tab has a dialog open, and starts afresh when it closes. Undo, another job or a yes to Start over calls it off, and the best bill is kept. A chase that has begun goes on behind a dialog.
 
-With the whole house in view, no banner covers a room, a pipe, the trap, the plumber or the sewer. On a phone, quotes are then drawn larger, on two lines if need be, and a doll's words go in a caption above the picture while a small bubble marks her. At 390 by 800, speech, prices and warnings are 11 pixels or more, whole, and clear of each other. On a desktop, no doll's bubble covers a quote.
+With the whole house in view, no banner covers a room, a pipe, the trap, the plumber or the sewer. On a phone, quotes are then drawn larger, on two lines if need be, and a doll's words go in a caption above the picture while a small bubble marks her. At 390 by 800, speech, prices and warnings are 11 pixels or more, whole, and clear of each other. On a desktop, no doll's bubble covers a quote. Refit's hint is a banner too, but goes in the tray once a commission's rooms are all in, to leave room for the verdict.
 
 **Help** has the prices and the keys. Houses are kept in the browser, and **Share** copies a link to one. If a saved move can't be read or can't be made, it's skipped and the rest are made in order. A notice says so, and stays until it's dismissed, since the next move saves the house as it's shown. A save that can't be read at all gets a notice too. A ring that's in the pipes at a reload is found in the trap.
 
@@ -33,6 +33,8 @@ A link opens exactly the house that it describes, or changes nothing. One that's
 - **There's no redo.** Nothing brings back what Undo, Start over or a link took down.
 - **One friend's house is kept.**
 - **A link that's cut off between moves opens as a smaller house,** with no warning, since it's a sound one. One that ends in part of a move, or in a dash, is refused.
+- **On a phone, a quote can hide the small bubble that marks the speaker,** as a refit's warning does. The caption still shows her face.
+- **A house is rebuilt from all its moves,** however many refits those include. With a thousand, in a house of twenty bathrooms, Undo took 3 seconds and opening the link took 7.
 - **The picture's words shrink with it.** The larger lettering is for screens up to 576 pixels wide, and leaves out the plots' names and the signs.
 
 ## The rules that it keeps
@@ -46,34 +48,38 @@ These are proved, for every house that can be built. The files are in site/src/r
 | A fixture is left out of order only if no run could reach the trap from it. | `make`, in house.stet and household.stet |
 | A move's only new pipes are runs from fixtures' drains. When each is laid, no allowed run undercuts it, and it stops at the first plumbing that it meets. | `make` in both, by `is_plumbing` and plumber.stet |
 | Nothing moves or removes a house's existing pipes. | house.stet, `House` |
+| A refit changes just the room on its plot, and no doorway. The rules above hold for it as for any move. | `is_carpentry` and `make`, in house.stet and household.stet |
+| A pipe is wet exactly when it's on the way down from some fixture's drain. | house.stet, `wet_pipes` |
+| A lost ring is never in a dry pipe, and no refit is made while one is lost. | household.stet |
+| Downpipes is more than 0 exactly when a wall has a wet pipe, and more than 1 exactly when a storey has two. No doll complains of a second downpipe unless both are wet. | opinions.stet |
 | A ring is in exactly one place: on its doll's finger, in a pipe that exists, or in the trap. It goes in at her own working sink, moves only to the lower end of the pipe that it's in, and is recovered only from the trap. | household.stet, and `sink` in rooms.stet |
 | Dropping, rolling or recovering a ring leaves the house as it was, and a ring that goes on rolling reaches the trap. | household.stet, and site/src/picture/chase.stet |
-| A doll whose fixture doesn't drain complains of it. One complains of gurgling exactly when there's a pipe in the wall behind her bed, or at any depth in the floor under an upstairs bed. Nobody admires a house with either fault. | opinions.stet |
-| A commission is finished exactly when it has enough rooms and breaks no wish. Then every fixture drains, and if the client wished for quiet, no bed has a pipe by it. | jobs.stet, `progress` |
+| A doll whose fixture doesn't drain complains of it. One complains of gurgling exactly when there's a wet pipe in the wall behind her bed, or at any depth in the floor under an upstairs bed. Nobody admires a house with either fault. | opinions.stet |
+| A commission is finished exactly when it has enough rooms and breaks no wish. Then every fixture drains, and if the client wished for quiet, no bed has a wet pipe by it. | jobs.stet, `progress` |
 | Saving a house, a bill or the choice of job keeps every lost ring, and the house that it's in. No handler strikes a ring from the save unless it has opened the trap, or found that the save names no working sink. | site/src/saved.stet and site/src/app.stet |
 | A house is rebuilt only to undo a move, to load the save, or after the player has said yes to a question. | site/src/app.stet |
 
 It's also proved that a lower level is drawn lower (site/src/picture/layout.stet), that saving never raises a best bill, and that a link is accepted only if it has some moves and they spell out its whole text (plans.stet).
 
-"Cheapest" is about one run, and not the whole house. The plumber takes a room's fixtures in turn, dearest first, and shares a pipe when that's the cheapest way. Undo is the player's: it rebuilds the house without its last move, and so without that move's pipes.
+"Cheapest" is about one run, and not the whole house. The plumber takes a room's fixtures in turn, dearest first, and shares a pipe when that's the cheapest way. Undo is the player's: it rebuilds the house without its last move, and so without that move's pipes or fee.
 
 ### Where the proofs stop
 
 - **They take the measurements as given:** where the walls and floors are and leave room for a pipe, where a toilet and a bath drain, and what each length costs.
 - **They follow one house from move to move.** A reload, Undo, Start over, a link, a change of job or another tab's save builds a new one, in site/src/game.stet. It's only tested that this has the right rooms, pipes and lost ring, that a yes goes to the house that was asked about, and that rooms vanish in no other way.
 - **The save's proof is about its methods, and when a ring is struck out.** It's only tested that the page saves each dropped ring, names the right job, tells a damaged save from a sound one, and never replaces the save as a whole. The claims about handlers rest on Stet's experimental model of a page.
-- **They're about calls that return.** Nothing claims that the page never panics, and a range or an index that the compiler can't prove is checked at run time. So is "building waits for a lost ring", by game.stet on each move.
+- **They're about calls that return.** Nothing claims that the page never panics, and a range or an index that the compiler can't prove is checked at run time. So is "building and bricking up wait for a lost ring", by game.stet on each move.
 
 ### What's only tested
 
-- A separate, plain model (model.tests) works out its own rooms, doorways, drains and prices from the moves, on generated houses of every height. It checks the measurements, the order of the runs, the bill, the quotes and their words, the count of downpipes, and every doll's opinion.
-- What the clients' other wishes mean, that a commission keeps to its plots and its stock, and that every commission can be finished.
+- A separate, plain model (model.tests) works out its own rooms, doorways, drains and prices from the moves, on generated houses of every height, with and without refits. It checks the measurements, which refits can be made, the order of the runs, the bill with its fees, the quotes and their words, the exact count of downpipes, every doll's opinion, and that a house with no refit has no dry pipe.
+- What the clients' other wishes mean, that a commission keeps to its plots and its stock, refits included, and that every commission can be finished.
 - That a ring is drawn in the pipe that it's in, on every frame, from each sink of generated houses.
 - That a housewarming never loses its ring while a dialog is open in that tab, for each dialog and at three moments.
 - That a link opens exactly the house that it describes or changes nothing, and that no move is left out of a saved house without a notice. The plain model says which moves of a spoiled plan can be made.
-- In Chromium, with the fonts that it has: that the picture's words are large enough and clear of each other at 390 by 800, and that no banner covers the house or its plumbing on six sizes of screen.
+- In Chromium, with the fonts that it has: that the picture's words are large enough and clear of each other at 390 by 800, that no banner covers the house or its plumbing on six sizes of screen, and that no bubble covers a quote on a desktop.
 - That two tabs, links and reloads keep each house and its ring. Two `tested claim`s in game.stet also check, after every event of every page test, that the page and the save agree on the lost ring, and that it's being followed.
-- All else that the page shows and does: the figures and remarks, that the pipes and doorways drawn are those built, that a ring is drawn once with the camera following, Undo, saving, links and keys.
+- All else that the page shows and does: the figures and remarks, that the pipes and doorways drawn are those built, that just the dry ones are dull and capped, which refit a pick makes, that a ring is drawn once with the camera following, Undo, saving, links and keys.
 
 ## The code
 
