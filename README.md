@@ -13,17 +13,18 @@ It's a page of HTML and SVG, written in Stet. Stet's pages are experimental, and
 
 - **Pick a room, then a plot.** Each plot shows the plumber's price and warns of any fixture that won't drain, and pointing at it shows his route. **Flip** mirrors the room, which moves its bed or its drains.
 - **Mind the doorways.** Neighboring rooms get one, unless a pipe was in that wall first. Pipes always slope, so a floor carries one for just a room and a half. A fixture that can't reach a solid wall is out of order until you **Brick up** a way down for it. Parlors, and clients who wish for "A doorway between all neighbors", mind a missing one whether a pipe took the wall first or you bricked it up.
+- **Knock through** a bricked wall to open its doorway again. While it's on, bricked walls between neighbors are offered in place of plots, and pointing at one shows its doorway. Picking it opens that at once, for nothing, and changes no room or pipe. It's then a doorway like any other, which can finish a commission or be bricked up again. **A wall with a pipe in it, wet or dry, can't be knocked through,** since no pipe may cross a doorway and none is ever moved. Like Brick up, the tool stays on until you pick a room or another tool.
 - **Listen to the dolls.** They hear a wet pipe behind the headboard or under an upstairs bed. Those in parlors dislike a missing doorway, and a second downpipe. (Downpipes are the wet pipes in walls, counted on the storey that has most.) Everyone admires a house with two sinks or more, one downpipe at most, and no complaints.
-- **Refit a room** to answer a complaint. While **Refit** is on, built rooms are offered in place of plots, and picking one makes it the chosen kind, facing as Flip says. One that's already of that kind is mirrored instead. Its doll stays, and so does every doorway, brick and pipe. A new fixture uses any open pipe top that it stands over, and the plumber connects the others as he would in a new room. Each refit costs 5¢ plus any new pipe, and nothing is refunded, except by Undo. A room's quote gives that whole price, and how many of its fixtures then wouldn't drain. Pointing at it shows the room as it would be, and any new route. (After a pick, the preview of mirroring it waits until you point at it afresh.) Refit stays on until you press it again, pick Brick up or change jobs. Until then, picking a sink refits its room and loses no ring.
+- **Refit a room** to answer a complaint. While **Refit** is on, built rooms are offered in place of plots, and picking one makes it the chosen kind, facing as Flip says. One that's already of that kind is mirrored instead. Its doll stays, and so does every doorway, brick and pipe. A new fixture uses any open pipe top that it stands over, and the plumber connects the others as he would in a new room. Each refit costs 5¢ plus any new pipe, and nothing is refunded, except by Undo. A room's quote gives that whole price, and how many of its fixtures then wouldn't drain. Pointing at it shows the room as it would be, and any new route. (After a pick, the preview of mirroring it waits until you point at it afresh.) Refit stays on until you press it again, pick Brick up or Knock through, or change jobs. Until then, picking a sink refits its room and loses no ring.
 - **Old pipe runs dry** when no fixture drains through it. It's drawn dull, with a cap on each unused top. It doesn't gurgle, isn't counted as a downpipe and never takes a ring, but it still keeps a doorway out of its wall. The plumber joins it as he would any pipe, and from that joint down it's wet again.
-- **Lose a ring,** with the button or by picking a working sink, and open the trap to give it back. Building, refits and changing jobs wait until you have. Meanwhile its doll's cry comes first in Overheard, though her opinion of the plumbing stays as it was. If your device asks for less motion, the view stays on the whole house.
+- **Lose a ring,** with the button or by picking a working sink, and open the trap to give it back. Building, refits, knocking through and changing jobs wait until you have. Meanwhile its doll's cry comes first in Overheard, though her opinion of the plumbing stays as it was. If your device asks for less motion, the view stays on the whole house.
 - **Take a job.** Six commissions fix the shape, the rooms and the client's wishes. A refit to another kind takes a room from the stock and puts the old one back, while mirroring needs none. Its fee counts toward the budget and the best bill, and it can finish a commission or spoil it. Somebody loses a ring at each housewarming. That waits while this tab has a dialog open, and starts afresh when it closes. Undo, another job or a yes to Start over calls it off, and the best bill is kept. A chase that has begun goes on behind a dialog.
 
-With the whole house in view, no banner covers a room, a pipe, the trap, the plumber or the sewer. On a phone, quotes are then drawn larger, on two lines if need be, and a doll's words go in a caption above the picture while a small bubble marks her. At 390 by 800, speech, prices and warnings are 11 pixels or more, whole, and clear of each other. On a desktop, no doll's bubble covers a quote. Refit's hint is a banner too, but goes in the tray once a commission's rooms are all in, to leave room for the verdict.
+With the whole house in view, no banner covers a room, a pipe, the trap, the plumber or the sewer. On a phone, quotes are then drawn larger, on two lines if need be, and a doll's words go in a caption above the picture while a small bubble marks her. At 390 by 800, speech, prices and warnings are 11 pixels or more, whole, and clear of each other. On a desktop, no doll's bubble covers a quote. The hints for Refit and Knock through are banners too, but go in the tray once a commission's rooms are all in, to leave room for the verdict.
 
 **Help** has the prices and the keys. Houses are kept in the browser, and **Share** copies a link to one. If a saved move can't be read or can't be made, it's skipped and the rest are made in order. A notice says so, and stays until it's dismissed, since the next move saves the house as it's shown. A save that can't be read at all gets a notice too. A ring that's in the pipes at a reload is found in the trap.
 
-A link opens exactly the house that it describes, or changes nothing. One that's empty, or has a move that can't be read or made, is refused with a notice. A refit is written as `r` and then the room, so `rk2Cr` refits 2C as a flipped kitchen. It can't be made on an empty plot, or if it changes nothing. Any other link replaces the last friend's house that you visited, and asks first unless it has all of that house's rooms, bricks and refits, in the same order. A no takes you back to the job that was open. If a ring is lost in the last friend's house, give it back and open the link again. If another tab changes the house while Start over or a link is asking, a yes takes nothing down, and a notice says so.
+A link opens exactly the house that it describes, or changes nothing. One that's empty, or has a move that can't be read or made, is refused with a notice. A refit is written as `r` and then the room, so `rk2Cr` refits 2C as a flipped kitchen. It can't be made on an empty plot, or if it changes nothing. `d1B` knocks through the right-hand wall of 1B, which needs a room on each side, and neither a doorway nor a pipe in it. Any other link replaces the last friend's house that you visited, and asks first unless it has all of that house's moves, in the same order. A no takes you back to the job that was open. If a ring is lost in the last friend's house, give it back and open the link again. If another tab changes the house while Start over or a link is asking, a yes takes nothing down, and a notice says so.
 
 ## Limits
 
