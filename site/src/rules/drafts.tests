@@ -12,10 +12,10 @@ pub data Draft { plan: Text, sound: Text }
 
 // Up to `faults` of its words are scribbles, or moves that can't be made.
 pub fn draft(seed: u64, faults: Int) -> Draft {
-  // The seeds that give more refits get more moves, and so about as many rooms.
+  // The seeds that give more refits or knocks get more moves, and so about as many rooms.
   var dice = random.new(seed), house = House(), model = Model {}
   var words = List<Text>(), sound = List<Text>()
-  for wanted in many_moves(seed)[..12 + 4 * Int(seed % 3)] {
+  for wanted in many_moves(seed)[..12 + 4 * Int(seed % 3) + 8 * Int(seed % 4 / 2)] {
     is_careless = words.size - sound.size < faults and dice.below(3) == 0
     move = if is_careless { wanted } else { settled(house, wanted) }
     if is_careless and dice.below(2) == 0 {

@@ -12,6 +12,8 @@ pub fn refit(kind: Kind, column: Int, storey: Int, side: Side = :left) -> Move {
   :refit(Room { plot: Plot { column, storey }, kind, side })
 }
 
+pub fn knock(column: Int, storey: Int) -> Move { :knock_through(Plot { column, storey }) }
+
 pub fn house_of(moves: [Move]) -> House {
   var house = House()
   for move in moves { _ = house.make(move) else panic("the move isn't allowed") }
@@ -19,8 +21,15 @@ pub fn house_of(moves: [Move]) -> House {
 }
 
 // Generated moves seldom fit, so this lets each room fall to the lowest free plot in its column,
-// and each refit to a room that's built.
+// each refit to a room that's built, and each knock to the nearest bricks, pipe or no pipe.
 pub fn settled(house: House, move: Move) -> Move {
+  if move is :knock_through(wanted) {
+    nearest = all_plots()
+      .filter(plot => house.shell.is_bricked(plot))
+      .min_by(plot => (plot.column - wanted.column).abs() + (plot.storey - wanted.storey).abs())
+    return :knock_through(nearest else wanted)
+  }
+
   if move is :refit(wanted) {
     built = house.rooms()
       .filter(room => room.plot.column == wanted.plot.column)
@@ -35,13 +44,20 @@ pub fn settled(house: House, move: Move) -> Move {
 }
 
 // Once they're settled, these fill most of a house. A generated list seldom gets to the top storey.
-// A third of the seeds give no refits.
+// A third of the seeds give no refits, and half of them no knocks.
 pub fn many_moves(seed: u64) -> List<Move> {
   var dice = random.new(seed), refit_dice = random.new(~seed), moves = List<Move>()
+  var knock_dice = random.new(seed +% 1)
   for _ in 0..36 {
     room = any_room(edit dice)
     moves.push(if dice.below(3) == 0 { :brick_up(room.plot) } else { :add(room) })
     if refit_dice.below(3) < Int(seed % 3) { moves.push(:refit(any_room(edit refit_dice))) }
+    if seed % 4 >= 2 and knock_dice.below(3) == 0 {
+      // These bricks are aimed low, where there's more often a doorway to take them.
+      plot = any_room(edit knock_dice).plot
+      moves.push(:brick_up(Plot { ..plot, storey: plot.storey / 3 }))
+      moves.push(:knock_through(any_room(edit knock_dice).plot))
+    }
   }
 
   moves

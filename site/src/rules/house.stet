@@ -4,9 +4,9 @@ import ./plumber { Pipes, Run, cheapest_run, is_cheapest, is_cut_off, is_drained
 import ./rooms { Fixture, Room }
 import ./shell { Shell }
 
-// What a player can do. `brick_up` closes the doorway in a plot's right-hand wall, and `refit` has
-// a built room as it's to become.
-pub type Move = add(Room) | brick_up(Plot) | refit(Room)
+// What a player can do. `brick_up` closes the doorway in a plot's right-hand wall, and
+// `knock_through` opens one there. `refit` has a built room as it's to become.
+pub type Move = add(Room) | brick_up(Plot) | knock_through(Plot) | refit(Room)
 
 pub const price_of_refit = 5
 
@@ -164,6 +164,9 @@ pub fn House.allows(self, move: Move) -> Bool {
     :add(room) => @shell.can_build_on(room.plot)
     :brick_up(plot) => @shell.doorways.has(plot.wall(:right))
     :refit(room) => @shell.rooms.get(room.plot) is some(built) and built != room
+
+    // No pipe may cross a doorway, or be moved out of its way, even if it's dry.
+    :knock_through(plot) => @shell.is_bricked(plot) and not @pipes.has(plot.wall(:right))
   }
 }
 
@@ -182,6 +185,9 @@ pub spec fn is_carpentry(was: House, move: Move, now: Shell) -> Bool {
     }
     :brick_up(plot) => identical(now.rooms, was.shell.rooms) and every spot: Spot {
       now.doorways.has(spot) == (was.shell.doorways.has(spot) and spot != plot.wall(:right))
+    }
+    :knock_through(plot) => identical(now.rooms, was.shell.rooms) and every spot: Spot {
+      now.doorways.has(spot) == (was.shell.doorways.has(spot) or spot == plot.wall(:right))
     }
     :refit(room) => identical(now.doorways, was.shell.doorways) and every plot: Plot {
       now.rooms.get(plot) == if plot == room.plot { room } else { was.shell.rooms.get(plot) }
@@ -244,6 +250,7 @@ pub fn House.make(edit self, move: Move) -> List<Run>? {
   match move {
     :add(room) => @add_room(room)
     :brick_up(plot) => _ = @shell.doorways.swap_remove(plot.wall(:right))
+    :knock_through(plot) => @shell.doorways.add(plot.wall(:right))
     :refit(room) => @refit_room(room)
   }
 

@@ -1,5 +1,5 @@
 import ./grid { all_plots }
-import ./helpers { add, house_of, many_moves, refit, settled }
+import ./helpers { add, house_of, knock, many_moves, refit, settled }
 import ./model { Model, cell }
 import ./quote { quote_for }
 
@@ -63,6 +63,34 @@ test "a dry pipe keeps a doorway out of its wall" {
   expect house.wet_pipes().is_empty() and house.shell.doorways.is_empty()
 }
 
+test "knocking through opens one wall for nothing, and it can be bricked up again" {
+  (a1, b1) = (Plot { column: 0, storey: 0 }, Plot { column: 1, storey: 0 })
+  rooms = [add(:kitchen, 0, 0), add(:parlor, 1, 0), add(:parlor, 2, 0)]
+  var house = house_of(rooms + [Move.brick_up(a1), Move.brick_up(b1)])
+  expect house.make(knock(1, 0)) == some([])
+  expect house.shell.doorways == Set.of([b1.wall(:right)]) and house.bill() == 28
+  expect house.make(:brick_up(b1)) is not none and house.shell.doorways.is_empty()
+}
+
+test "an outside wall, a doorway and an empty plot can't be knocked through" {
+  var house = house_of([add(:parlor, 3, 0), add(:parlor, 4, 0), add(:parlor, 3, 1)])
+  expect house.make(each(knock(2, 0), knock(3, 0), knock(4, 0), knock(3, 1), knock(0, 3))) is none
+}
+
+test "a wall with a pipe in it can't be knocked through, however it got there, wet or dry" {
+  (left, right, upstairs) = (add(:parlor, 1, 0), add(:parlor, 2, 0), add(:kitchen, 1, 1))
+  bricks = Move.brick_up(Plot { column: 1, storey: 0 })
+  var house = house_of(each<List<Move>>([left, upstairs, right], [left, right, bricks, upstairs]))
+  if each(false, true) { expect house.make(refit(:parlor, 1, 1)) is not none }
+  expect house.pipes.has(Spot { across: 8, level: 11 }) and house.make(knock(1, 0)) is none
+}
+
+test "a later pipe has to go round a doorway that was knocked through" {
+  parlors = List.filled_by(5, column => add(:parlor, column, 0))
+  var house = house_of(parlors + [Move.brick_up(Plot { column: 1, storey: 0 }), knock(1, 0)])
+  expect prices(house.make(add(:kitchen, 2, 1))) == [] and house.out_of_order().size == 1
+}
+
 fn check_against_model(moves: [Move]) {
   var house = House(), model = Model {}, total = 0
   for wanted in moves {
@@ -73,6 +101,8 @@ fn check_against_model(moves: [Move]) {
     runs = house.make(move) else continue
     expect house.rooms() == model.rooms
     expect Set.of(house.shell.doorways.map(cell)) == model.doorways
+
+    if move is :knock_through(_) { expect runs.is_empty() }
 
     // The dearest fixture comes first, by the prices before any of these runs was laid.
     estimates = runs.filter_map(run => model.price_from(cell(run.spots[0])))
@@ -118,4 +148,19 @@ test "the doorways, drains, runs, bill and quotes are what a plain model says" (
 
 test "a house that's nearly full agrees with the model too" (seed: u64) {
   check_against_model(many_moves(seed))
+}
+
+test "the model agrees on which of a house's twenty walls can be knocked through" (seed: u64) {
+  var house = House(), model = Model {}
+  for wanted in many_moves(seed) {
+    move = settled(house, wanted)
+    runs = house.make(move) else continue
+    expect model.build(move)
+    for run in runs { model.lay(run.spots) }
+  }
+
+  for plot in all_plots() {
+    var trial = copy model
+    expect house.allows(:knock_through(plot)) == trial.build(:knock_through(plot))
+  }
 }

@@ -92,7 +92,7 @@ pub fn Job.rooms_left(self, house: House, kind: Kind) -> Int? {
 pub fn Job.allows(self, house: House, move: Move) -> Bool {
   match move {
     :add(room) => @plots().has(room.plot) and @rooms_left(house, room.kind) != 0
-    :brick_up(_) => true
+    :brick_up(_) | :knock_through(_) => true
 
     // Mirroring a room takes nothing from the stock.
     :refit(room) =>

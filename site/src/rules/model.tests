@@ -38,6 +38,12 @@ pub fn drains_of(room: Room) -> List<Cell> {
 pub fn Model.build(edit self, move: Move) -> Bool {
   match move {
     :brick_up(plot) => @doorways.swap_remove((plot.column * 4 + 4, plot.storey * 8 + 11))
+    :knock_through(plot) => {
+      wall = (plot.column * 4 + 4, plot.storey * 8 + 11)
+      if not @bricked_walls().has(wall) or @pipes.has(wall) { return false }
+      @doorways.add(wall)
+      true
+    }
     :add(room) => {
       height = @rooms.count(other => other.plot.column == room.plot.column)
       if room.plot.storey != height { return false }
@@ -68,6 +74,10 @@ pub fn Model.party_walls(self, room: Room) -> List<Cell> {
   )
 }
 
+pub fn Model.bricked_walls(self) -> Set<Cell> {
+  Set.of(@rooms.flat_map(room => @party_walls(room)).filter(wall => not @doorways.has(wall)))
+}
+
 pub fn Model.stranded_drains(self) -> List<Cell> {
   @rooms.flat_map(drains_of).filter(drain => not @pipes.has(drain))
 }
@@ -76,7 +86,7 @@ pub fn Model.stranded_drains(self) -> List<Cell> {
 pub fn Model.stranded_by(self, move: Move) -> Int {
   match move {
     :add(room) | :refit(room) => drains_of(room).count(drain => not @pipes.has(drain))
-    :brick_up(_) => 0
+    :brick_up(_) | :knock_through(_) => 0
   }
 }
 

@@ -1,7 +1,7 @@
 // A list of moves as a short line of text, to keep in the browser or to send in a link.
 //
 // "k1Bl-p1Cr-x1B" builds a kitchen on 1B and a flipped parlor on 1C, and bricks up their doorway.
-// An "r" before a room makes it a refit.
+// "d1B" would knock that through again. An "r" before a room makes it a refit.
 import ./grid { Plot, Side, all_plots }
 import ./house { House, Move }
 import ./rooms { Kind, Room }
@@ -19,6 +19,7 @@ fn write_move(move: Move) -> Text {
   match move {
     :add(room) => write_room(room)
     :brick_up(plot) => "x{plot.name()}"
+    :knock_through(plot) => "d{plot.name()}"
     :refit(room) => "r{write_room(room)}"
   }
 }
@@ -56,7 +57,7 @@ pub fn readable_moves(plan: Str) -> List<Move> {
 }
 
 fn moves_on(plot: Plot) -> List<Move> {
-  var moves: List<Move> = [:brick_up(plot)]
+  var moves: List<Move> = [:brick_up(plot), :knock_through(plot)]
   for kind in Kind.all {
     for side in Side.all {
       room = Room { plot, kind, side }
@@ -76,8 +77,10 @@ test "a plan's words mean what saved plans rely on" {
   (b1, c2) = (Plot { column: 1, storey: 0 }, Plot { column: 2, storey: 1 })
   moves: List<Move> = [:add(Room { plot: c2, kind: :bathroom, side: :right }), :brick_up(b1)]
   expect read_plan("w2Cr-x1B") == moves
+  expect read_plan("d1B") == [Move.knock_through(b1)]
   expect read_plan("rk2Cr") == [Move.refit(Room { plot: c2, kind: :kitchen, side: :right })]
 }
 
 expect read_plan(each("k1B", "k5Al", "k1Fl", "k1Bl-", "é", "k1Bl-nonsense")) is none
 expect read_plan(each("r", "r1Bl", "rk1B", "rx1B", "rrk1Bl")) is none
+expect read_plan(each("d", "d1", "d1Bl", "d1F", "d5A", "rd1B")) is none

@@ -30,6 +30,11 @@ pub fn Shell.has_room_beside(self, plot: Plot, side: Side) -> Bool {
   plot.beside(side) is some(neighbor) and @rooms.has(neighbor)
 }
 
+// Whether the plot's right-hand wall is between two rooms, and has no doorway.
+pub fn Shell.is_bricked(self, plot: Plot) -> Bool {
+  @rooms.has(plot) and @has_room_beside(plot, :right) and not @doorways.has(plot.wall(:right))
+}
+
 // Whether the spot is inside the base, a floor or a wall. A doorway counts as part of its wall.
 pub fn Shell.encloses(self, spot: Spot) -> Bool {
   if spot.is_in_base() { return true }
