@@ -4,7 +4,7 @@ import ./game
 import ./rules/rooms { Kind }
 import ./tray
 
-pub type Shortcut = choose(Kind) | refit | bricks | flip | undo | lose_ring
+pub type Shortcut = choose(Kind) | refit | bricks | hammer | flip | undo | lose_ring
 
 pub const commands: List<Command<Shortcut>> = [
   Command { id: :choose(:bathroom), label: "Bathroom", keys: "1" },
@@ -13,6 +13,7 @@ pub const commands: List<Command<Shortcut>> = [
   Command { id: :choose(:bedroom), label: "Bedroom", keys: "4" },
   Command { id: :refit, label: "Refit", keys: "e" },
   Command { id: :bricks, label: "Brick up", keys: "b" },
+  Command { id: :hammer, label: "Knock through", keys: "k" },
   Command { id: :flip, label: "Flip", keys: "f" },
   Command { id: :lose_ring, label: "Lose a ring", keys: "r" },
   Command { id: :undo, label: "Undo", keys: "mod+z" },
@@ -26,6 +27,7 @@ pub fn press(event: KeyEvent) {
     :choose(kind) => tray.choose(kind)
     :refit => tray.toggle_refit()
     :bricks => tray.choose_bricks()
+    :hammer => tray.choose_hammer()
     :flip => tray.flip()
     :undo => game.take_back()
     :lose_ring => game.drop_highest_ring()

@@ -35,7 +35,7 @@ test "the handbook gives the prices and the keys" {
   tab = open_empty_site()
   tab.click("Help")
   expect tab.has_text(css("dialog"), "10¢ to go down a wall")
-    and tab.count(css("kbd.shortcut")) == 9
+    and tab.count(css("kbd.shortcut")) == 10
   expect tab.has_text(css("dialog"), "5¢ plus any new pipe")
     and tab.has_text(css("dialog"), "runs dry")
   tab.click("Close")
@@ -60,6 +60,7 @@ test "each key does what its button does, and nothing while that's disabled" {
   controls = [
     ("b", "Brick up"), ("4", "bedroom"), ("3", "parlor"), ("2", "kitchen"), ("1", "bathroom"),
     ("e", "Refit"), ("4", "bedroom"), ("1", "bathroom"), ("e", "Refit"), ("e", "Refit"),
+    ("k", "Knock through"), ("k", "Knock through"), ("e", "Refit"), ("k", "Knock through"),
     ("f", "Flip"), ("ctrl+z", "Undo"), ("r", "Lose a ring"),
   ]
 

@@ -6,6 +6,7 @@ import ./picture/interiors { Interior }
 import ./picture/layout { corner_of, placement_of, room_height, room_width }
 import ./picture/occupant { in_two_lines }
 import ./picture/pipework { path_of }
+import ./picture/woodwork { Door }
 import ./rules/grid { Plot }
 import ./rules/quote { Quote, quote_for }
 import ./rules/rooms { Kind, Room }
@@ -31,6 +32,7 @@ pub view Offers() {
     :bricks => for plot in game.house.shell.rooms.keys() key plot {
       if game.house.allows(:brick_up(plot)) { <BrickOffer plot={plot}/> }
     }
+    :hammer => for plot in game.knockable_walls key plot { <KnockOffer plot={plot}/> }
   }
 }
 
@@ -156,7 +158,7 @@ view BrickOffer(plot: Plot) {
       transform={corner_of(plot).plus(F64(room_width), 0.0).translation()}
       on.press={game.make(:brick_up(plot))}
     >
-      <rect class="door-outline" x="-34" y="-108" width="68" height="114" rx="12"/>
+      <DoorOutline/>
       <path class="preview" d="M-13 0v-80a13 13 0 0 1 26 0V0z" fill="url(#bricks)"/>
       if @quote.mended > 0 and camera.is_far_off {
         <LargeTags quote={@quote} x={0} top={-160}/>
@@ -165,6 +167,24 @@ view BrickOffer(plot: Plot) {
       }
     </Hotspot>
   </g>
+}
+
+// It costs nothing and needs no plumber, so it has no quote.
+view KnockOffer(plot: Plot) {
+  <g class="offer" data-plot={plot.name()}>
+    <Hotspot
+      label="Knock through the wall right of {plot.name()}"
+      transform={corner_of(plot).plus(F64(room_width), 0.0).translation()}
+      on.press={game.make(:knock_through(plot))}
+    >
+      <DoorOutline/>
+      <g class="preview inked"><Door/></g>
+    </Hotspot>
+  </g>
+}
+
+view DoorOutline() {
+  <rect class="door-outline" x="-34" y="-108" width="68" height="114" rx="12"/>
 }
 
 view PlannedPipes(quote: Quote) {

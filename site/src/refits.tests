@@ -1,23 +1,17 @@
 // Refits, played through on the page.
 import test_tabs { BrowserTab, css, open_tab, wait }
-import ./steps { build, drawn_pipes, dull_pipes, lengths_in, shown_plan }
+import ./steps {
+  best_bills, build, click_all, cross_dolls, drawn_pipes, dull_pipes, figures, lengths_in,
+  shown_plan,
+}
 
 with test_tabs
 
 const tidy_home = "k1Bl-p1Cl-b1Dr-b2Bl-w2Cr-rb1Dl-rk2Cr"
 
-fn click_all(tab: BrowserTab, buttons: [Str]) {
-  for button in buttons { tab.click(button) }
-}
-
-// The bill, how many fixtures drain, and the downpipes.
-fn figures(tab: BrowserTab) -> List<Text> { tab.texts(css(".figures dd")) }
-
 fn quote_on(tab: BrowserTab, plot: Str) -> List<Text> {
   tab.texts(css("[data-plot='{plot}'] .price-tag"))
 }
-
-fn cross_dolls(tab: BrowserTab) -> List<Text> { tab.texts(css(".cross small")) }
 
 test "two refits answer a newcomer's three complaints" {
   tab = open_tab("/")
@@ -115,13 +109,6 @@ fn open_cottage() -> BrowserTab {
   tab.set_frame_rate(10)
   click_all(tab, ["Jobs", "Honeymoon Cottage"])
   tab
-}
-
-fn best_bills(tab: BrowserTab) -> List<Text> {
-  tab.click("Jobs")
-  badges = tab.texts(css(".badge"))
-  tab.click("Close")
-  badges
 }
 
 test "a refit finishes a commission, and another spoils it but leaves the best bill" {

@@ -22,6 +22,22 @@ pub fn build(tab: BrowserTab, kind: Str, plots: Str) {
   for plot in plots.words() { tab.click("Build on {plot}") }
 }
 
+pub fn click_all(tab: BrowserTab, buttons: [Str]) {
+  for button in buttons { tab.click(button) }
+}
+
+// The bill, how many fixtures drain, and the downpipes.
+pub fn figures(tab: BrowserTab) -> List<Text> { tab.texts(css(".figures dd")) }
+
+pub fn cross_dolls(tab: BrowserTab) -> List<Text> { tab.texts(css(".cross small")) }
+
+pub fn best_bills(tab: BrowserTab) -> List<Text> {
+  tab.click("Jobs")
+  badges = tab.texts(css(".badge"))
+  tab.click("Close")
+  badges
+}
+
 pub fn saved_in(tab: BrowserTab) -> Saved {
   json.decode<Saved>(tab.stored(:local, "dollhouse") else "")
 }

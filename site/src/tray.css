@@ -11,9 +11,11 @@
   background: #f5e8cd;
 }
 
+/* The cards give up a little width before the tools take a row of their own. */
 .room-cards {
   display: grid;
-  flex: 0 1 32rem;
+  flex: 1 1 26.5rem;
+  max-width: 32rem;
   grid-template-columns: repeat(4, minmax(0, 1fr));
   gap: 0.6rem;
 }
@@ -51,13 +53,9 @@
 
 .tools {
   display: grid;
-  grid-template-columns: repeat(6, auto);
+  grid-template-columns: repeat(3, auto);
   gap: 0.5rem;
 }
-
-/* Three tools go over Undo and Start over. */
-.tools button { grid-column: span 2 }
-.tools button:nth-child(n + 4) { grid-column: span 3 }
 
 /* A hint goes on the side that the tray grows toward, so that no button moves. */
 .tray .banner {
@@ -83,7 +81,11 @@ button[aria-pressed="true"] {
   .tools button { padding-inline: 0.5rem }
 }
 
-/* A phone has no room for five in a row. */
+/* A phone has no room for six in a row, and the smallest has none for three. */
 @media (max-width: 36rem) {
   .tools { display: grid }
+}
+
+@media (max-width: 22rem) {
+  .tools { grid-template-columns: repeat(2, auto) }
 }

@@ -5,9 +5,9 @@ import ./picture/interiors { Interior }
 import ./rules/grid { Side }
 import ./rules/rooms { Kind }
 
-pub type Tool = room(Kind) | refit(Kind) | bricks
+pub type Tool = room(Kind) | refit(Kind) | bricks | hammer
 
-type Mode = building | refitting | bricking
+type Mode = building | refitting | bricking | knocking
 
 var mode = Mode.building
 var chosen = Kind.bathroom
@@ -25,15 +25,17 @@ pub live tool: Tool? = match @mode {
   :building => @kind_in_hand.map(kind => Tool.room(kind))
   :refitting => Tool.refit(@chosen)
   :bricking => Tool.bricks
+  :knocking => Tool.hammer
 }
 
 pub fn choose(kind: Kind) {
   if not @choices.has(kind) { return }
   @chosen = kind
-  if @mode == :bricking { @mode = :building }
+  if @mode is :bricking | :knocking { @mode = :building }
 }
 
 pub fn choose_bricks() { @mode = :bricking }
+pub fn choose_hammer() { @mode = :knocking }
 
 pub fn toggle_refit() {
   // The card that's lit stays lit, even if it was standing in for one that had run out.
@@ -61,6 +63,9 @@ pub view Tray() {
       </button>
       <button aria-pressed={@tool == :bricks} on.click={choose_bricks()}>
         <Icon name={icons.brick_wall}/>"Brick up"
+      </button>
+      <button aria-pressed={@tool == :hammer} on.click={choose_hammer()}>
+        <Icon name={icons.hammer}/>"Knock through"
       </button>
       <button disabled={not game.can_take_back} on.click={game.take_back()}>
         <Icon name={icons.undo_2}/>"Undo"

@@ -4,7 +4,9 @@ import ./steps { build, open_empty_site }
 with test_tabs
 
 fn lit(tab: BrowserTab) -> List<Text> {
-  buttons: List<Text> = ["bathroom", "kitchen", "parlor", "bedroom", "Refit", "Brick up"]
+  buttons: List<Text> = [
+    "bathroom", "kitchen", "parlor", "bedroom", "Refit", "Brick up", "Knock through",
+  ]
   buttons.filter(button => tab.attribute(button, "aria-pressed") == "true")
 }
 
@@ -31,6 +33,20 @@ test "Refit and Brick up take each other's place, and the kind of room is rememb
   expect lit(tab) == ["Brick up"]
   tab.click("Refit")
   expect lit(tab) == ["bedroom", "Refit"]
+}
+
+test "Knock through is picked and left as Brick up is" {
+  tab = open_tab("/")
+  picked = each("Knock through", "Brick up")
+  for button in ["bedroom", "Refit", picked, picked, "Flip", "Undo"] { tab.click(button) }
+  expect lit(tab) == [picked]
+    and not tab.is_visible("Refit 1B")
+    and not tab.is_visible("Build on 1A")
+  take_job(tab, "Honeymoon Cottage")
+  expect lit(tab) == [picked]
+  next = each("kitchen", "Refit", "Brick up", "Knock through")
+  tab.click(next)
+  expect lit(tab) == if next == "Refit" { ["bedroom", "Refit"] } else { [next] }
 }
 
 test "Refit goes off when the job changes, in any tab, and not when it stays" {

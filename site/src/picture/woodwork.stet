@@ -132,12 +132,16 @@ view Doorway(plot: Plot, is_open: Bool) {
     transform={corner_of(plot).plus(F64(room_width), 0.0).translation()}
   >
     if is_open {
-      <path d="M-15 0v-80a15 15 0 0 1 30 0V0z" fill="#fbf0d9"/>
-      <path d="M-10.5 0v-79a10.5 10.5 0 0 1 21 0V0z" fill="#5d9b94"/>
-      <path d="M-5-52v-25a5 5 0 0 1 10 0v25zM-5-34h10v26h-10z" fill="#76b1a8" stroke="#3f7570"/>
-      <circle cx="5.5" cy="-43" r="2.2" fill="#f5c74f"/>
+      <Door/>
     } else {
       <path d="M-11 0v-80a11 11 0 0 1 22 0V0z" fill="url(#bricks)"/>
     }
   </g>
+}
+
+pub view Door() {
+  <path d="M-15 0v-80a15 15 0 0 1 30 0V0z" fill="#fbf0d9"/>
+  <path d="M-10.5 0v-79a10.5 10.5 0 0 1 21 0V0z" fill="#5d9b94"/>
+  <path d="M-5-52v-25a5 5 0 0 1 10 0v25zM-5-34h10v26h-10z" fill="#76b1a8" stroke="#3f7570"/>
+  <circle cx="5.5" cy="-43" r="2.2" fill="#f5c74f"/>
 }
