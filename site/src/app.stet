@@ -11,7 +11,7 @@ import ./rules/household { Household }
 import ./saved { Saved }
 import ./sharing { ShareButton }
 import ./stage { Stage }
-import ./tray { BrickHint, RefitHint, Tray }
+import ./tray { BrickHint, RemedyHint, Tray }
 
 // No handler strikes a ring from the save until the trap has given it back, unless the save is
 // damaged, and names a sink that no ring could have gone down.
@@ -39,7 +39,7 @@ view Page() {
       <Commentary/>
       <Verdict/>
       <BrickHint/>
-      if game.progress == :building { <RefitHint/> }
+      if game.progress == :building { <RemedyHint/> }
     </div>
     <Notebook/>
     <dialog.ConfirmDialog/>

@@ -82,7 +82,7 @@ test "a tool's hint leaves a full house and its plumbing in full view" {
   tab = open_tab("/?house={full_house}")
   width = each(1280, 390)
   tab.resize(width, 800)
-  tab.click(each("Brick up", "Refit"))
+  tab.click(each("Brick up", "Refit", "Knock through"))
   wait(3s)
   expect_banner_covers_nothing(tab)
   stage = tab.bounding_box(css(".stage"))
@@ -139,8 +139,9 @@ test "no banner covers the house or its plumbing, on any screen" {
   }
 }
 
-test "Refit's hint covers nothing and moves no button, with or without a verdict" {
+test "Refit's and Knock through's hints cover nothing and move no button, verdict or none" {
   set_time_limit(120s)
+  key = each("e", "k")
   tab = open_blank_tab()
   tab.set_reduced_motion(true)
   tab.visit(each("/?house={full_house}", "/"))
@@ -148,13 +149,13 @@ test "Refit's hint covers nothing and moves no button, with or without a verdict
   if has_verdict { bring_up(tab, :done, :hotel) }
   for (width, height) in screens {
     tab.resize(width, height)
-    expect_hint_covers_nothing(tab, if has_verdict { 2 } else { 1 })
+    expect_hint_covers_nothing(tab, key, if has_verdict { 2 } else { 1 })
   }
 }
 
-fn expect_hint_covers_nothing(tab: BrowserTab, banner_count: Int) {
+fn expect_hint_covers_nothing(tab: BrowserTab, key: Str, banner_count: Int) {
   buttons = tab.bounding_boxes(css(".tray button"))
-  tab.press("e")
+  tab.press(key)
   expect tab.bounding_boxes(css(".tray button")) == buttons
   banners = tab.bounding_boxes(css(".banner"))
   expect banners.size == banner_count and not tab.overflows_horizontally(css("html"))
@@ -163,5 +164,7 @@ fn expect_hint_covers_nothing(tab: BrowserTab, banner_count: Int) {
     expect (parts + buttons).count(part => part.overlaps(banner)) == 1
   }
 
+  // Knock through is left by way of Refit, since a full commission has no room to pick.
+  if key == "k" { tab.press("e") }
   tab.press("e")
 }

@@ -76,11 +76,17 @@ pub view Tray() {
     </div>
 
     // Once a commission's rooms are all in, its verdict needs the row under the picture.
-    if game.progress != :building { <RefitHint/> }
+    if game.progress != :building { <RemedyHint/> }
   </div>
 }
 
-pub view RefitHint() {
+// These two can still win over a client whose rooms are all in, so their hints show then too.
+pub view RemedyHint() {
+  <RefitHint/>
+  <KnockHint/>
+}
+
+view RefitHint() {
   if not @is_refitting or game.is_ring_lost { return }
   <div class="banner">
     <p role="status">
@@ -90,6 +96,21 @@ pub view RefitHint() {
         "There's no {@chosen.name} left to put in, but you can pick one to mirror it."
       } else {
         "Pick a room to refit it as a {@chosen.name}, or pick a {@chosen.name} to mirror it."
+      }
+    </p>
+  </div>
+}
+
+view KnockHint() {
+  if @tool != :hammer or game.is_ring_lost { return }
+  <div class="banner">
+    <p role="status">
+      if not game.knockable_walls.is_empty() {
+        "Pick a bricked wall with no pipe in it, and it gets a doorway for nothing."
+      } else if game.house.rooms().any(room => game.house.shell.is_bricked(room.plot)) {
+        "There's nothing to knock through. A wall with a pipe in it has to stay."
+      } else {
+        "There's nothing to knock through. No wall is bricked up."
       }
     </p>
   </div>
