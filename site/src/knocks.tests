@@ -1,6 +1,8 @@
 // Knocking through, played on the page.
 import test_tabs { BrowserTab, css, open_blank_tab, open_tab, wait }
-import ./steps { best_bills, build, click_all, cross_dolls, drawn_pipes, figures, shown_plan }
+import ./steps {
+  best_bills, build, click_all, cross_dolls, drawn_pipes, figures, is_within, shown_plan,
+}
 
 with test_tabs
 
@@ -40,4 +42,110 @@ test "a wall with a pipe in it isn't offered, wet or dry, and the hint says why"
   expect tab.count(css(".bricked")) == 2 and offered(tab) == ["1C"]
   tab.click(wall_of("1C"))
   expect tab.count(css(".bricked")) == 1 and offered(tab) == [] and banners(tab) == [only_pipes]
+}
+
+test "the keyboard opens each of Ottilie's walls, and Undo puts the last bricks back" {
+  tab = open_tab("/?house=k1Bl-p1Cl-b1Dr-b2Bl-w2Cr-rb1Dl-rk2Cr-x1B-x1C")
+  tab.press("k")
+  expect offered(tab) == ["1B", "1C"] and figures(tab)[0] == "110¢"
+  tab.focus(wall_of("1B"))
+  tab.press("enter")
+  expect cross_dolls(tab) == ["Ottilie, parlor 1C"] and figures(tab)[0] == "110¢"
+  tab.focus(wall_of("1C"))
+  tab.press("space")
+  expect tab.count(css(".admiring")) == 5 and figures(tab)[0] == "110¢"
+  tab.press("ctrl+z")
+  tab.reload()
+  expect tab.count(css(".doorway[transform='translate(448.0 0.0)']")) == 1
+  expect tab.attribute(css(".bricked"), "transform") == "translate(672.0 0.0)"
+  expect cross_dolls(tab) == ["Ottilie, parlor 1C"] and figures(tab)[0] == "110¢"
+}
+
+test "knocking through finishes a commission, and starts the housewarming" {
+  tab = open_tab("/")
+  tab.set_frame_rate(10)
+  click_all(tab, ["Jobs", "The Narrow Townhouse"])
+  build(tab, "kitchen", "1D")
+  build(tab, "parlor", "1E")
+  tab.click("Flip")
+  build(tab, "bathroom", "2D 3D")
+  click_all(tab, ["Brick up", "Brick up the doorway right of 1D"])
+  build(tab, "bedroom", "2E 3E")
+  wait(15s)
+  expect tab.texts(css(".broken span")) == ["A doorway between all neighbors"]
+  expect best_bills(tab) == []
+  tab.click("Knock through")
+  expect banners(tab) == [invitation, "The rooms are all in, with 1 wish not met."]
+  tab.click(wall_of("1D"))
+  expect tab.count(css(".confetti")) > 0 and best_bills(tab) == ["Done for 78¢"]
+  wait(5s)
+  expect tab.count(css(".lost")) == 1
+}
+
+test "knocking through waits for a lost ring, and the doorway can be bricked up again" {
+  tab = open_tab("/")
+  brick_up: List<Text> = ["Brick up", "Brick up the doorway right of 2B"]
+  click_all(tab, brick_up + ["Lose a ring", "Knock through"])
+  for step in ["Skip to the trap", "Open the trap"] {
+    expect offered(tab) == [] and not tab.is_visible(invitation)
+    tab.click(step)
+  }
+
+  expect offered(tab) == ["2B"] and tab.is_visible(invitation)
+  click_all(tab, [wall_of("2B")] + brick_up)
+  expect figures(tab)[0] == "100¢" and shown_plan(tab).ends_with("-w2Cr-x2B-d2B-x2B")
+}
+
+test "a phone knocks through by touch, with every tool's label whole" {
+  set_time_limit(120s)
+  tab = open_blank_tab()
+  tab.add_touch_screen()
+  tab.set_reduced_motion(true)
+  tab.resize(each(390, 320), 800)
+  tab.visit("/?house=p1Al-p1Bl-p1Cl-p1Dl-x1B")
+  expect cross_dolls(tab) == ["Ottilie, parlor 1C", "Mabel, parlor 1B"]
+  for target in ["Knock through", wall_of("1B")] {
+    tab.tap(target)
+    expect not tab.overflows_horizontally(css("html"))
+    hint = tab.bounding_box(css(".banner"))
+    expect not tab.bounding_boxes(css(".room, .trap, .plumber, .sewer"))
+      .any(part => part.overlaps(hint))
+    for tool in ["Flip", "Refit", "Brick up", "Knock through", "Undo", "Start over"] {
+      expect not tab.overflows_horizontally(tool)
+      expect is_within(tab.bounding_box(tool), tab.bounding_box(css(".tray")))
+    }
+  }
+
+  expect cross_dolls(tab) == [] and figures(tab)[0] == "0¢"
+}
+
+test "a wall shows its doorway while it's pointed at or has the focus, and no other does" {
+  tab = open_tab("/?house=p1Al-p1Bl-p1Cl-x1A-x1B")
+  wait(3s)
+  tab.click("Knock through")
+  (first, second) = (css("[data-plot='1A'] .preview"), css("[data-plot='1B'] .preview"))
+  expect not tab.is_visible(first) and not tab.is_visible(second)
+  if each(true, false) {
+    tab.hover(wall_of("1B"))
+  } else {
+    tab.focus(wall_of("1A"))
+    tab.press("tab")
+  }
+
+  expect tab.is_visible(second) and not tab.is_visible(first)
+  preview = tab.bounding_box(second)
+  expect tab.count(css(".doorway")) == 0
+  tab.click(wall_of("1B"))
+  expect tab.bounding_box(css(".doorway")) == preview
+}
+
+test "two tabs knock through the same house, and each sees the other's work" {
+  (first, second) = (open_tab("/?house=k1Al-p1Bl-p1Cl-x1A-x1B"), open_tab("/"))
+  for tab in [first, second] { tab.click("Knock through") }
+  first.click(wall_of("1B"))
+  expect offered(second) == ["1A"]
+  first.click("Lose a ring")
+  expect offered(second) == []
+  click_all(second, ["Open the trap", wall_of("1A")])
+  expect offered(first) == [] and shown_plan(first).ends_with("-x1A-x1B-d1B-d1A")
 }

@@ -203,6 +203,13 @@ test "a saved refit of an empty plot is skipped, and the next is made" {
   expect tab.texts(css(".figures dd"))[0] == "25¢" and tab.has_text(css(".toast"), damage_notice)
 }
 
+test "a saved knock through an outside wall is skipped, and the next is made" {
+  tab = open_saved("own_house", "k1Bl-p1Cl-x1B-d1C-d1B")
+  expect tab.count(css(".room")) == 2 and tab.count(css(".doorway")) == 1
+  expect tab.texts(css(".figures dd"))[0] == "20¢" and tab.has_text(css(".toast"), damage_notice)
+  expect shown_plan(tab) == "k1Bl-p1Cl-x1B-d1B"
+}
+
 type Arrival = on_load | by_jobs | from_another_tab
 
 test "a saved house keeps every sound move, and has a notice exactly when it lost one" {

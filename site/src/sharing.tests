@@ -68,6 +68,7 @@ test "a link asks first exactly when the last friend's house would lose somethin
     ("k1Al-p1Bl-x1A", false),
     ("k1Al-p1Bl-x1A-b2Al", false),
     ("k1Al-p1Bl-x1A-rb1Al", false),
+    ("k1Al-p1Bl-x1A-d1A", false),
     ("k1Al-p1Bl", true),
     ("k1Ar-p1Bl-x1A-b2Al", true),
   )
@@ -89,7 +90,10 @@ fn go_home(tab: BrowserTab) {
 test "a link that's empty, or has a move that can't be made, is refused" {
   tab = open_tab("/?house=k1Bl-p1Cl")
   go_home(tab)
-  for plan in ["k1Bl-w3Bl-p1Cl", "k1Bl-x1B", "", "k1Bl-rk1Bl", "k1Bl-rp1Cl"] {
+
+  // The last of these has a pipe in the wall.
+  knocks: List<Text> = ["k1Bl-d1B", "k1Bl-p1Cl-d1B", "k1Bl-d3D", "p1Cl-k2Cl-b1Bl-d1B"]
+  for plan in knocks + ["k1Bl-w3Bl-p1Cl", "k1Bl-x1B", "", "k1Bl-rk1Bl", "k1Bl-rp1Cl"] {
     tab.visit("/?house={plan}")
     expect tab.count(css(".toast"), showing: refusal) == 1 and tab.count(css("dialog")) == 0
     expect tab.texts(css(".brief h2")) == ["Your own dollhouse"] and tab.count(css(".room")) == 5
