@@ -34,6 +34,11 @@ view Handbook() {
     "neighbors. They mind a missing one, whether a pipe or your bricks kept it out."
   </p>
   <p>
+    <strong>"Bricks come out for nothing. "</strong>
+    "Press Knock through and pick a bricked wall, and it's a doorway like any other. But I can't "
+    "open a wall that has a pipe in it, even a dry one."
+  </p>
+  <p>
     <strong>"I lay the cheapest run, and never move an old one. "</strong>
     "It's {price_of_drop}¢ to drop a notch, {price_of_slope}¢ to slope across a quarter of a room, "
     "and {2 * price_of_half_wall}¢ to go down a wall. Sharing a pipe is free, so the order matters."

@@ -38,6 +38,8 @@ test "the handbook gives the prices and the keys" {
     and tab.count(css("kbd.shortcut")) == 10
   expect tab.has_text(css("dialog"), "5¢ plus any new pipe")
     and tab.has_text(css("dialog"), "runs dry")
+  expect tab.has_text(css("dialog"), "Press Knock through and pick a bricked wall")
+    and tab.has_text(css("dialog"), "can't open a wall that has a pipe in it")
   tab.click("Close")
   expect tab.count(css("dialog")) == 0
 }
