@@ -171,7 +171,7 @@ view BrickOffer(plot: Plot) {
 
 // It costs nothing and needs no plumber, so it has no quote.
 view KnockOffer(plot: Plot) {
-  <g class="offer" data-plot={plot.name()}>
+  <g class="offer knock" data-plot={plot.name()}>
     <Hotspot
       label="Knock through the wall right of {plot.name()}"
       transform={corner_of(plot).plus(F64(room_width), 0.0).translation()}
