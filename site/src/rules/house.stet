@@ -1,6 +1,9 @@
 // A house and its plumbing. Only this file can change them, so its claims hold for every house.
 import ./grid { Plot, Side, Spot, trap }
-import ./plumber { Pipes, Run, cheapest_run, is_cheapest, is_cut_off, is_drained, is_run }
+import ./plumber {
+  Pipes, Run, cheapest_run, is_cheapest, is_cut_off, is_cut_off_below, is_drained, is_run,
+  stays_cut_off,
+}
 import ./rooms { Fixture, Room }
 import ./shell { Shell }
 
@@ -159,7 +162,48 @@ pub proof fn stays_wet(was: House, now: House, spot: Spot) {
   }
 }
 
+// The plumber has connected every fixture that he can.
+pub spec fn is_fully_plumbed(house: House) -> Bool {
+  every fixture in house.shell.fixtures() {
+    house.pipes.has(fixture.drain) or is_cut_off(house.shell, fixture.drain)
+  }
+}
+
+// A spot that's cut off has no pipe, since that would lead to the trap.
+proof fn has_no_pipe(house: House, start: Spot) {
+  decreases start.level
+  claim if is_cut_off(house.shell, start) { not is_drained(house.pipes, start) }
+
+  if start == trap { prove is_run(house.shell, Map(), start, [start]) }
+  if house.pipes.get(start) is some(next) {
+    is_cut_off_below(house.shell, start, next)
+    has_no_pipe(house, next)
+  }
+}
+
+// Nor can a run from there meet one.
+proof fn has_no_run(house: House, start: Spot, spots: [Spot]) {
+  decreases spots.size
+  claim if is_cut_off(house.shell, start) { not is_run(house.shell, house.pipes, start, spots) }
+
+  has_no_pipe(house, start)
+  if spots.size > 1 {
+    is_cut_off_below(house.shell, start, spots[1])
+    has_no_run(house, spots[1], spots[1..])
+  }
+}
+
 pub fn House.allows(self, move: Move) -> Bool {
+  // Any wall between two rooms can be knocked through, unless it has a doorway or a pipe.
+  claim if move is :knock_through(plot) {
+    wall = plot.wall(:right)
+    result
+      == (@shell.rooms.has(plot)
+        and (any other, _ in @shell.rooms { other.wall(:left) == wall })
+        and not @shell.doorways.has(wall)
+        and not @pipes.has(wall))
+  }
+
   match move {
     :add(room) => @shell.can_build_on(room.plot)
     :brick_up(plot) => @shell.doorways.has(plot.wall(:right))
@@ -246,11 +290,16 @@ pub fn House.make(edit self, move: Move) -> List<Run>? {
     every fixture in @shell.fixtures() { @is_working(fixture) or is_cut_off(@shell, fixture.drain) }
   }
 
+  // Knocking through gives him no work that he hadn't before, and has no fee.
+  claim if move is :knock_through(_) and is_fully_plumbed(old self) {
+    identical(@pipes, old @pipes) and @bill() == (old self).bill()
+  }
+
   if not @allows(move) { return none }
   match move {
     :add(room) => @add_room(room)
     :brick_up(plot) => _ = @shell.doorways.swap_remove(plot.wall(:right))
-    :knock_through(plot) => @shell.doorways.add(plot.wall(:right))
+    :knock_through(plot) => @open_wall(plot)
     :refit(room) => @refit_room(room)
   }
 
@@ -272,6 +321,20 @@ fn House.add_room(edit self, room: Room) {
   }
 }
 
+fn House.open_wall(edit self, plot: Plot) {
+  proved require @allows(:knock_through(plot))
+  claim identical(self, House { ..old self, shell: @shell })
+  claim is_carpentry(old self, :knock_through(plot), @shell)
+  claim if is_fully_plumbed(old self) { is_fully_plumbed(self) }
+
+  @shell.doorways.add(plot.wall(:right))
+  prove every start: Spot {
+    if is_cut_off(old @shell, start) { is_cut_off(@shell, start) }
+  } by {
+    stays_cut_off(old @shell, @shell, start)
+  }
+}
+
 fn House.refit_room(edit self, room: Room) {
   proved require @shell.rooms.has(room.plot)
   claim identical(@pipes, old @pipes)
@@ -285,6 +348,9 @@ fn House.refit_room(edit self, room: Room) {
 fn House.waiting_fixtures(self) -> List<Fixture> {
   claim every fixture in @shell.fixtures() { @is_working(fixture) or result.has(fixture) }
   claim every fixture in result { is_a_drain(@shell, fixture.drain) }
+  claim if is_fully_plumbed(self) {
+    every fixture in result { is_cut_off(@shell, fixture.drain) }
+  }
 
   @out_of_order().sorted_by(fixture => -(cheapest_run(@shell, @pipes, fixture.drain)?.price else 0))
 }
@@ -298,9 +364,13 @@ fn House.plumb_all(edit self, fixtures: [Fixture]) -> List<Run> {
     is_drained(@pipes, fixture.drain) or is_cut_off(@shell, fixture.drain)
   }
 
+  spec is_hopeless = every fixture in fixtures { is_cut_off(old @shell, fixture.drain) }
+  claim if is_hopeless { identical(self, old self) }
+
   var runs = List<Run>()
   for i, fixture in fixtures {
     invariant is_plumbing(@shell, old @pipes, runs, @pipes)
+    invariant if is_hopeless { identical(self, old self) }
     invariant every done in fixtures[..i] {
       is_drained(@pipes, done.drain) or is_cut_off(@shell, done.drain)
     }
@@ -315,6 +385,7 @@ fn House.plumb_all(edit self, fixtures: [Fixture]) -> List<Run> {
 fn House.plumb(edit self, drain: Spot) -> Run? {
   claim is_cheapest(old @shell, old @pipes, drain, result)
   claim is_drained(@pipes, drain) or is_cut_off(@shell, drain)
+  claim if is_cut_off(old @shell, drain) { identical(self, old self) }
   claim identical(@shell, old @shell)
   claim every from, to in old @pipes { @pipes.get(from) == to }
 
@@ -327,6 +398,7 @@ fn House.plumb(edit self, drain: Spot) -> Run? {
   }
 
   run = try cheapest_run(@shell, @pipes, drain)
+  proof has_no_run(self, drain, run.spots)
   @lay(run.spots)
   run
 }

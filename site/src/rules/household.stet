@@ -1,6 +1,6 @@
 // A house, and the wedding rings of the dolls who live in it. A doll is known by her room's plot.
 import ./grid { Plot, Spot, trap }
-import ./house { House, Move, is_carpentry, is_plumbing, is_wet, stays_wet }
+import ./house { House, Move, is_carpentry, is_fully_plumbed, is_plumbing, is_wet, stays_wet }
 import ./plumber { Run, is_cut_off, is_drained }
 import ./rooms { Fixture }
 
@@ -14,6 +14,8 @@ pub type Household { pub readonly house: House, pub readonly lost: LostRing? = n
   claim if @lost is some(ring) { is_drained(@house.pipes, ring.spot) }
   // It's never in a dry pipe.
   claim if @lost is some(ring) { ring.spot == trap or is_wet(@house, ring.spot) }
+  // No fixture is left waiting for a pipe that it could have.
+  claim is_fully_plumbed(@house)
   // Only a move changes the house. Dropping, rolling or recovering a ring leaves it as it was.
   claim every method except [make] { identical(@house, old @house) }
   // No method, even one that's added later, lets a ring jump.
@@ -57,6 +59,11 @@ pub fn Household.make(edit self, move: Move) -> List<Run>? {
 
   // Existing pipes are left alone.
   claim every from, to in old @house.pipes { @house.pipes.get(from) == to }
+
+  // Knocking through never changes the bill, or any pipe.
+  claim if move is :knock_through(_) {
+    @house.bill() == (old @house).bill() and identical(@house.pipes, old @house.pipes)
+  }
 
   // Building never moves a ring.
   claim every owner: Plot { @place_of_ring(owner) == (old self).place_of_ring(owner) }

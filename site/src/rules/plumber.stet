@@ -48,6 +48,51 @@ pub spec fn is_cut_off(shell: Shell, start: Spot) -> Bool {
   every spots: List<Spot> { not is_run(shell, Map(), start, spots) }
 }
 
+pub proof fn is_cut_off_below(shell: Shell, start: Spot, next: Spot) {
+  claim if is_cut_off(shell, start) and shell.can_lay(start, next) { is_cut_off(shell, next) }
+
+  prove every spots: List<Spot> {
+    if is_cut_off(shell, start) and shell.can_lay(start, next) {
+      not is_run(shell, Map(), next, spots)
+    }
+  } by {
+    is_short(shell, next, spots)
+    if is_run(shell, Map(), next, spots) {
+      longer = [start] + spots
+      prove longer[1..] == spots
+      prove if is_cut_off(shell, start) { not is_run(shell, Map(), start, longer) }
+    }
+  }
+}
+
+// A list has a largest size, but a run is never too long to take one more spot.
+proof fn is_short(shell: Shell, start: Spot, spots: [Spot]) {
+  decreases spots.size
+  claim if is_run(shell, Map(), start, spots) { spots.size <= start.level + 1 }
+
+  if spots.size > 1 { is_short(shell, spots[1], spots[1..]) }
+}
+
+// More doorways never give a drain a way down.
+pub proof fn stays_cut_off(was: Shell, now: Shell, start: Spot) {
+  require identical(now.rooms, was.rooms) and every spot in was.doorways { now.doorways.has(spot) }
+  claim if is_cut_off(was, start) { is_cut_off(now, start) }
+
+  prove every spots: List<Spot> {
+    if is_run(now, Map(), start, spots) { is_run(was, Map(), start, spots) }
+  } by {
+    was_a_run(was, now, start, spots)
+  }
+}
+
+proof fn was_a_run(was: Shell, now: Shell, start: Spot, spots: [Spot]) {
+  require identical(now.rooms, was.rooms) and every spot in was.doorways { now.doorways.has(spot) }
+  decreases spots.size
+  claim if is_run(now, Map(), start, spots) { is_run(was, Map(), start, spots) }
+
+  if spots.size > 1 { was_a_run(was, now, spots[1], spots[1..]) }
+}
+
 pub fn cheapest_run(shell: Shell, pipes: Pipes, start: Spot) -> Run? {
   claim is_cheapest(shell, pipes, start, result)
   claim if result is none { is_cut_off(shell, start) }
