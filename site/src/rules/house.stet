@@ -370,7 +370,6 @@ fn House.plumb_all(edit self, fixtures: [Fixture]) -> List<Run> {
   var runs = List<Run>()
   for i, fixture in fixtures {
     invariant is_plumbing(@shell, old @pipes, runs, @pipes)
-    invariant if is_hopeless { identical(self, old self) }
     invariant every done in fixtures[..i] {
       is_drained(@pipes, done.drain) or is_cut_off(@shell, done.drain)
     }

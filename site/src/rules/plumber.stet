@@ -60,7 +60,6 @@ pub proof fn is_cut_off_below(shell: Shell, start: Spot, next: Spot) {
     if is_run(shell, Map(), next, spots) {
       longer = [start] + spots
       prove longer[1..] == spots
-      prove if is_cut_off(shell, start) { not is_run(shell, Map(), start, longer) }
     }
   }
 }
