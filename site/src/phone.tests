@@ -55,7 +55,7 @@ test "the doorways' quotes in a full house are clear of each other" {
 }
 
 fn expect_legible_with_each_tool(tab: BrowserTab) {
-  for key in ["1", "f", "2", "f", "3", "b", "e", "1", "2"] {
+  for key in ["1", "f", "2", "f", "3", "b", "k", "e", "1", "2"] {
     tab.press(key)
     expect_legible(tab)
   }
