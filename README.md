@@ -32,10 +32,11 @@ A link opens exactly the house that it describes, or changes nothing. One that's
 - **A second tab shows a lost ring in the trap,** while the first is still following it.
 - **Two saves at the same instant may lose a move.** Both tabs then show the other's.
 - **There's no redo.** Nothing brings back what Undo, Start over or a link took down.
+- **Bricks with a pipe behind them stay,** though a doll may go on complaining of them. Only Undo or Start over takes a pipe out.
 - **One friend's house is kept.**
 - **A link that's cut off between moves opens as a smaller house,** with no warning, since it's a sound one. One that ends in part of a move, or in a dash, is refused.
 - **On a phone, a quote can hide the small bubble that marks the speaker,** as a refit's warning does. The caption still shows her face.
-- **A house is rebuilt from all its moves,** however many refits those include. With a thousand, in a house of twenty bathrooms, Undo took 3 seconds and opening the link took 7.
+- **A house is rebuilt from all its moves,** however many there are. With a thousand refits, in a house of twenty bathrooms, Undo took 3 seconds and opening the link took 7. A thousand moves of bricking up and knocking through open about as slowly.
 - **The picture's words shrink with it.** The larger lettering is for screens up to 576 pixels wide, and leaves out the plots' names and the signs.
 
 ## The rules that it keeps
@@ -50,6 +51,8 @@ These are proved, for every house that can be built. The files are in site/src/r
 | A move's only new pipes are runs from fixtures' drains. When each is laid, no allowed run undercuts it, and it stops at the first plumbing that it meets. | `make` in both, by `is_plumbing` and plumber.stet |
 | Nothing moves or removes a house's existing pipes. | house.stet, `House` |
 | A refit changes just the room on its plot, and no doorway. The rules above hold for it as for any move. | `is_carpentry` and `make`, in house.stet and household.stet |
+| A wall can be knocked through exactly when it has a room on each side, and no doorway or pipe in it. That opens just that wall, and changes no room. | `allows`, `is_carpentry` and `make`, in house.stet |
+| Knocking through never changes the bill, or any pipe. | `make`, in household.stet |
 | A pipe is wet exactly when it's on the way down from some fixture's drain. | house.stet, `wet_pipes` |
 | A lost ring is never in a dry pipe, and no refit is made while one is lost. | household.stet |
 | Downpipes is more than 0 exactly when a wall has a wet pipe, and more than 1 exactly when a storey has two. No doll complains of a second downpipe unless both are wet. | opinions.stet |
@@ -69,18 +72,18 @@ It's also proved that a lower level is drawn lower (site/src/picture/layout.stet
 - **They take the measurements as given:** where the walls and floors are and leave room for a pipe, where a toilet and a bath drain, and what each length costs.
 - **They follow one house from move to move.** A reload, Undo, Start over, a link, a change of job or another tab's save builds a new one, in site/src/game.stet. It's only tested that this has the right rooms, pipes and lost ring, that a yes goes to the house that was asked about, and that rooms vanish in no other way.
 - **The save's proof is about its methods, and when a ring is struck out.** It's only tested that the page saves each dropped ring, names the right job, tells a damaged save from a sound one, and never replaces the save as a whole. The claims about handlers rest on Stet's experimental model of a page.
-- **They're about calls that return.** Nothing claims that the page never panics, and a range or an index that the compiler can't prove is checked at run time. So is "building and bricking up wait for a lost ring", by game.stet on each move.
+- **They're about calls that return.** Nothing claims that the page never panics, and a range or an index that the compiler can't prove is checked at run time. So is "building, bricking up and knocking through wait for a lost ring", by game.stet on each move.
 
 ### What's only tested
 
-- A separate, plain model (model.tests) works out its own rooms, doorways, drains and prices from the moves, on generated houses of every height, with and without refits. It checks the measurements, which refits can be made, the order of the runs, the bill with its fees, the quotes and their words, the exact count of downpipes, every doll's opinion, and that a house with no refit has no dry pipe.
+- A separate, plain model (model.tests) works out its own rooms, doorways, drains and prices from the moves, on generated houses of every height, with and without refits and knocking through. It checks the measurements, which refits can be made, the order of the runs, the bill with its fees, the quotes and their words, the exact count of downpipes, every doll's opinion, and that a house with no refit has no dry pipe.
 - What the clients' other wishes mean, that a commission keeps to its plots and its stock, refits included, and that every commission can be finished.
 - That a ring is drawn in the pipe that it's in, on every frame, from each sink of generated houses.
 - That a housewarming never loses its ring while a dialog is open in that tab, for each dialog and at three moments.
 - That a link opens exactly the house that it describes or changes nothing, and that no move is left out of a saved house without a notice. The plain model says which moves of a spoiled plan can be made.
-- In Chromium, with the fonts that it has: that the picture's words are large enough and clear of each other at 390 by 800, that no banner covers the house or its plumbing on six sizes of screen, and that no bubble covers a quote on a desktop.
+- In Chromium, with the fonts that it has: that the picture's words are large enough and clear of each other at 390 by 800, that no banner covers the house or its plumbing on six sizes of screen, that every tool's label is whole on a phone, and that no bubble covers a quote on a desktop.
 - That two tabs, links and reloads keep each house and its ring. Two `tested claim`s in game.stet also check, after every event of every page test, that the page and the save agree on the lost ring, and that it's being followed.
-- All else that the page shows and does: the figures and remarks, that the pipes and doorways drawn are those built, that just the dry ones are dull and capped, which refit a pick makes, that a ring is drawn once with the camera following, Undo, saving, links and keys.
+- All else that the page shows and does: the figures and remarks, that the pipes and doorways drawn are those built, that just the dry ones are dull and capped, which refit a pick makes, which walls are offered and which one a pick opens, that a ring is drawn once with the camera following, Undo, saving, links and keys.
 
 ## The code
 
