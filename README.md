@@ -41,44 +41,50 @@ A link opens exactly the house that it describes, or changes nothing. One that's
 
 ## The rules that it keeps
 
-These are proved, for every house that can be built. The files are in site/src/rules, unless they have a path.
+These are proved for every house that can be built, except where a row says otherwise. The files are in site/src/rules, unless they have a path.
 
 | Rule | Where |
 |-|-|
 | Every working fixture drains by connected pipes to the trap, which stands on the sewer. Each length is lower than the last, and none is in a doorway. | house.stet, `House`, `is_working` and `way_down` |
-| A room can go on any empty plot that's on the ground or on another room. It gets a doorway to each neighbor, unless that wall has a pipe. Only bricking it up closes one. | shell.stet, and `is_carpentry` in house.stet |
-| A fixture is left out of order only if no run could reach the trap from it. | `make`, in house.stet and household.stet |
-| A move's only new pipes are runs from fixtures' drains. When each is laid, no allowed run undercuts it, and it stops at the first plumbing that it meets. | `make` in both, by `is_plumbing` and plumber.stet |
-| Nothing moves or removes a house's existing pipes. | house.stet, `House` |
+| No room floats. A new room gets a doorway to each neighbor, unless that wall has a pipe. Only bricking it up closes one. | house.stet, `House` and `is_carpentry` |
+| A room can go on any empty plot that's on the ground or on another room. The check of a plot is proved, but it's only tested that building goes by that check. | shell.stet, `can_build_on` |
+| A fixture is left out of order only if no run of pipe could reach the trap from it. | `make`, in house.stet and household.stet |
+| The plumber lays pipe only from a fixture's drain. Each run is the cheapest that he could lay at that moment, and stops at the first plumbing that it meets. | the same, by `is_plumbing` and plumber.stet |
+| No move shifts or removes a pipe that's already there. | house.stet, `House` |
 | A refit changes just the room on its plot, and no doorway. The rules above hold for it as for any move. | `is_carpentry` and `make`, in house.stet and household.stet |
 | A wall can be knocked through exactly when it has a room on each side, and no doorway or pipe in it. That opens just that wall, and changes no room. | `allows`, `is_carpentry` and `make`, in house.stet |
 | Knocking through never changes the bill, or any pipe. | `make`, in household.stet |
 | A pipe is wet exactly when it's on the way down from some fixture's drain. | house.stet, `wet_pipes` |
 | A lost ring is never in a dry pipe, and no refit is made while one is lost. | household.stet |
-| Downpipes is more than 0 exactly when a wall has a wet pipe, and more than 1 exactly when a storey has two. No doll complains of a second downpipe unless both are wet. | opinions.stet |
+| The Downpipes figure counts only wet pipes in walls, and is right about whether there are none, one or more. No doll complains of a second downpipe unless one storey has two wet ones. | opinions.stet |
 | A ring is in exactly one place: on its doll's finger, in a pipe that exists, or in the trap. It goes in at her own working sink, moves only to the lower end of the pipe that it's in, and is recovered only from the trap. | household.stet, and `sink` in rooms.stet |
-| Dropping, rolling or recovering a ring leaves the house as it was, and a ring that goes on rolling reaches the trap. | household.stet, and site/src/picture/chase.stet |
-| A doll whose fixture doesn't drain complains of it. One complains of gurgling exactly when there's a wet pipe in the wall behind her bed, or at any depth in the floor under an upstairs bed. Nobody admires a house with either fault. | opinions.stet |
-| A commission is finished exactly when it has enough rooms and breaks no wish. Then every fixture drains, and if the client wished for quiet, no bed has a wet pipe by it. | jobs.stet, `progress` |
-| Saving a house, a bill or the choice of job keeps every lost ring, and the house that it's in. No handler strikes a ring from the save unless it has opened the trap, or found that the save names no working sink. | site/src/saved.stet and site/src/app.stet |
+| Dropping, rolling or recovering a ring leaves the house as it was. | household.stet |
+| A lost ring always reaches the trap. That's proved for Skip to the trap, and only tested for a chase that's left to play out. | site/src/picture/chase.stet |
+| A doll complains if one of her fixtures doesn't drain. It's only tested that she names the right one. | opinions.stet |
+| A doll complains of gurgling exactly when there's a wet pipe in the wall behind her bed, or at any depth in the floor under an upstairs bed. Nobody admires a house that has such gurgling, or a fixture that doesn't drain. | opinions.stet |
+| A commission is finished exactly when it has enough rooms and meets every wish. Two wishes are proved to mean what they say: "Everything drains" and "No gurgling near a bed". The rest, including the budget, are only tested. | jobs.stet, `progress` |
+| Saving never drops a lost ring, changes the house that it's in, or raises a best bill. A ring leaves the save only when the trap is opened, or when the page finds no working sink that it could have gone down. | site/src/saved.stet and site/src/app.stet |
 | A house is rebuilt only to undo a move, to load the save, or after the player has said yes to a question. | site/src/app.stet |
-
-It's also proved that a lower level is drawn lower (site/src/picture/layout.stet), that saving never raises a best bill, and that a link is accepted only if it has some moves and they spell out its whole text (plans.stet).
+| A link is accepted only if it has at least one move, and nothing but moves. | plans.stet |
+| A lower level is drawn lower. | site/src/picture/layout.stet |
 
 "Cheapest" is about one run, and not the whole house. The plumber takes a room's fixtures in turn, dearest first, and shares a pipe when that's the cheapest way. Undo is the player's: it rebuilds the house without its last move, and so without that move's pipes or fee.
 
 ### Where the proofs stop
 
 - **They take the measurements as given:** where the walls and floors are and leave room for a pipe, where a toilet and a bath drain, and what each length costs.
+- **They don't add up the money.** It's only tested that the bill and the quotes are the sum of the pipes and fees.
+- **They say what a move does once it's allowed.** It's only tested that the game allows each room, bricking up and refit that it should.
 - **They follow one house from move to move.** A reload, Undo, Start over, a link, a change of job or another tab's save builds a new one, in site/src/game.stet. It's only tested that this has the right rooms, pipes and lost ring, that a yes goes to the house that was asked about, and that rooms vanish in no other way.
-- **The save's proof is about its methods, and when a ring is struck out.** It's only tested that the page saves each dropped ring, names the right job, tells a damaged save from a sound one, and never replaces the save as a whole. The claims about handlers rest on Stet's experimental model of a page.
-- **They're about calls that return.** Nothing claims that the page never panics, and a range or an index that the compiler can't prove is checked at run time. So is "building, bricking up and knocking through wait for a lost ring", by game.stet on each move.
+- **They cover only part of saving.** It's only tested that the page saves each dropped ring, names the right job, tells a damaged save from a sound one, and never replaces the save as a whole. The rules that site/src/app.stet proves also rest on Stet's experimental model of a page.
+- **They don't rule out a crash.** A range or an index that the compiler can't prove is checked as the page runs.
+- **Only a refit is proved to wait for a lost ring.** For building, bricking up and knocking through, site/src/game.stet checks that on every move.
 
 ### What's only tested
 
 - A separate, plain model (model.tests) works out its own rooms, doorways, drains and prices from the moves, on generated houses of every height, with and without refits and knocking through. It checks the measurements, which refits can be made, the order of the runs, the bill with its fees, the quotes and their words, the exact count of downpipes, every doll's opinion, and that a house with no refit has no dry pipe.
 - What the clients' other wishes mean, that a commission keeps to its plots and its stock, refits included, and that every commission can be finished.
-- That a ring is drawn in the pipe that it's in, on every frame, from each sink of generated houses.
+- That a ring is drawn in the pipe that it's in, on every frame until it reaches the trap, from each sink of generated houses.
 - That a housewarming never loses its ring while a dialog is open in that tab, for each dialog and at three moments.
 - That a link opens exactly the house that it describes or changes nothing, and that no move is left out of a saved house without a notice. The plain model says which moves of a spoiled plan can be made.
 - In Chromium, with the fonts that it has: that the picture's words are large enough and clear of each other at 390 by 800, that no banner covers the house or its plumbing on six sizes of screen, that every tool's label is whole on a phone, and that no bubble covers a quote on a desktop.
