@@ -43,3 +43,48 @@ All of it was on the built site, in Chromium, with emulated screens and touch.
 - Odd and impossible links, a yes and a no to replacing a friend's house, damaged saves, and storage that's full or blocked.
 - Twenty bathrooms and 1,000 more moves, which opened in under 3 seconds and took under 1 to undo.
 - Six slips in a scratch copy, with which every claim was still proved: no building in column E, no bricking up on the second storey, a bill 7¢ too high, a budget 50¢ too loose, a doll who names the wrong fixture, and a ring whose animation never rolls. They're gaps in the claims, and not bugs in the program.
+
+## 2027-01-08, at a6f137f
+
+A second review, of what the first didn't try. It found one small bug, and that the first review's bug reaches laptops too. No wrong pipe, bill, wish or ring was found, and no lost save.
+
+### The bug above, on a laptop: zooming in shrinks the house
+
+**Input.** In a window with 1366 by 625 pixels for the page, open `?house=p1Cr-p2Cl-b1Dl-w2Dr-b3Cl-k4Cr-w3Dr-b1Bl-k1El-p2Br-w2El-b3Bl-b1Ar-b2Ar`, press Refit, and zoom in to read the prices. That house finishes The Grand Hotel.
+
+**Right answer.** The house and its prices grow, or at least stay as they were, even if the page then has to scroll. A player needs the prices to keep to a budget.
+
+**What it did.** They shrank, and the page didn't scroll until 175%. It's worse in the commission itself, where the verdict shows too. These are the screen's own pixels:
+
+| Zoom | Picture's height | Prices | Picture, in the commission | Prices, in the commission |
+|-|-|-|-|-|
+| 100% | 442 | 7.3 | 386 | 6.4 |
+| 125% | 294 | 4.8 | 225 | 3.7 |
+| 150% | 228 | 3.8 | 145 | 2.4 |
+| 175% | 424 | 7.0 | 424 | 7.1 |
+
+### Small bug: on the narrowest phones, the order book cuts off the best bills
+
+**Input.** Use a touch screen of 320 by 568. In Honeymoon Cottage, build a parlor on 1C and a bathroom on 2C, press Flip, and build a kitchen on 1B and a bedroom on 2B. Press Jobs.
+
+**Right answer.** "Done for 43¢" is whole, and the book fits the screen, as it did before the job was finished. The project's tests use this size of screen.
+
+**What it did.** The book is 28 pixels too wide, and has to be scrolled sideways. The badge is cut off in the 3 of "43", and every job's card loses its right edge. At 360 wide it fits.
+
+### For the owner to decide
+
+- **Knock through stays on in the next job, which then seems to have no ground floor.** Play case 3 of the ticket with the cottage done, open the trap, and press Next job. The Attic Bakery shows three plots in mid-air, and none can be picked. The hint says only that there's nothing to knock through, and pressing the tool again leaves it on. Picking a room brings the plots back. README.md says that the tool stays on, but Refit ends with its job, and Brick up's hint says how to go on.
+- **A tall house's prices are hard to read on a small laptop, even with no zoom,** as the table's first row shows. README.md's limits allow that.
+- **A slow double tap on Try again can take the house down.** At 390 by 664, scrolled down 130 pixels, "Take it down" opens under the finger. A second tap after about a quarter of a second was ignored, but one after 0.4 seconds emptied the house, and there's no redo.
+
+### What was tried
+
+All of it was on the built site, in Chromium, with emulated screens, zoom and touch.
+
+- 1,960 random moves in 74 houses, across free play and all six commissions, checked from the drawing by a separately written model. Every pipe ran downhill to the trap, clear of doorways, and none moved. All 934 new runs were the cheapest, and the previewed routes, quotes, bills, caps, dry pipe, gurgling, wishes and stock agreed. One preview was held back after a refit, as README.md says.
+- 280 chases in those houses, frame by frame. Once in a pipe, the ring kept to wet pipe, never rose, and reached the trap.
+- Twelve bursts of building and refits while the plumber was still at work. His finished pipes matched those drawn after a reload.
+- Finishing a commission, its housewarming and Next job by keyboard, Caps Lock, the number pad, and Enter held on Start over. On a Russian layout, the key for Refit does nothing.
+- A reload, Back and Forward while a link is asking, a frozen tab that wakes after another's moves, a link with tracking parameters, and Share with the clipboard refused.
+- Dark mode, forced colors, Help and Jobs on small phones, the chase on seven sizes of screen, and turning a phone during one.
+- A chase through twenty bathrooms, which ran at 23 frames a second with the processor slowed four times. An idle page asks for no frames.
