@@ -1,7 +1,7 @@
 // Knocking through, played on the page.
 import test_tabs { BrowserTab, css, open_blank_tab, open_tab, wait }
 import ./steps {
-  best_bills, build, click_all, cross_dolls, drawn_pipes, figures, is_within, shown_plan,
+  best_bills, build_bricked_townhouse, click_all, cross_dolls, drawn_pipes, figures, is_within, shown_plan,
 }
 
 with test_tabs
@@ -64,14 +64,7 @@ test "the keyboard opens each of Ottilie's walls, and Undo puts the last bricks 
 test "knocking through finishes a commission, and starts the housewarming" {
   tab = open_tab("/")
   tab.set_frame_rate(10)
-  click_all(tab, ["Jobs", "The Narrow Townhouse"])
-  build(tab, "kitchen", "1D")
-  build(tab, "parlor", "1E")
-  tab.click("Flip")
-  build(tab, "bathroom", "2D 3D")
-  click_all(tab, ["Brick up", "Brick up the doorway right of 1D"])
-  build(tab, "bedroom", "2E 3E")
-  wait(15s)
+  build_bricked_townhouse(tab)
   expect tab.texts(css(".broken span")) == ["A doorway between all neighbors"]
   expect best_bills(tab) == []
   tab.click("Knock through")

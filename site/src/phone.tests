@@ -17,7 +17,7 @@ fn open_phone(address: Str) -> BrowserTab {
   tab
 }
 
-fn expect_legible(tab: BrowserTab) {
+pub fn expect_legible(tab: BrowserTab) {
   lines = tab.bounding_boxes(css(".price-tag text, .speech text, .speech q"))
   expect lines.all(line => line.height >= least_line_height)
 

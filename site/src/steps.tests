@@ -1,6 +1,7 @@
 // Things that a player does, for the page tests to share.
 import json
-import test_tabs { BoundingBox, BrowserTab, css, open_tab }
+import test_tabs { BoundingBox, BrowserTab, css, open_blank_tab, open_tab, wait }
+import ./rules/jobs { Job }
 import ./saved { Saved }
 
 pub const full_house = "p1Al-b1Bl-k1Cl-w1Dr-b1Er-w2Al-b2Br-w2Cl-p2Dl-k2Er-"
@@ -9,6 +10,26 @@ pub const full_house = "p1Al-b1Bl-k1Cl-w1Dr-b1Er-w2Al-b2Br-w2Cl-p2Dl-k2Er-"
 // It has every doorway, so a bathroom upstairs gets a warning in each of the middle columns.
 pub const unplumbed_house = "p1Al-b1Br-p1Cr-b1Dl-p1El-b2Al-p2Bl-b2Cl-p2Dr-b2Er-"
   + "p3Ar-b3Br-p3Cl-b3Dl-p3El-b4Ar-p4Br-b4Cr-p4Dl-b4El"
+
+// This finishes The Grand Hotel.
+pub const grand_hotel = "p1Cr-p2Cl-b1Dl-w2Dr-b3Cl-k4Cr-w3Dr-b1Bl-k1El-p2Br-w2El-b3Bl-b1Ar-b2Ar"
+
+// With less motion, the camera is never on its way somewhere when the picture is measured.
+pub fn open_touch_screen(width: Int, height: Int) -> BrowserTab {
+  tab = open_blank_tab()
+  tab.add_touch_screen()
+  tab.set_reduced_motion(true)
+  tab.set_frame_rate(10)
+  tab.resize(width, height)
+  tab.visit("/")
+  tab
+}
+
+// Opens a job with these moves made, as another tab's save would.
+pub fn load(tab: BrowserTab, job: Job, plan: Str) {
+  plans = `{"` + job.name + `":"` + plan + `"}`
+  tab.store(:local, "dollhouse", `{"job":"` + job.name + `","plans":` + plans + "}")
+}
 
 pub fn open_empty_site() -> BrowserTab {
   tab = open_tab("/")
@@ -24,6 +45,18 @@ pub fn build(tab: BrowserTab, kind: Str, plots: Str) {
 
 pub fn click_all(tab: BrowserTab, buttons: [Str]) {
   for button in buttons { tab.click(button) }
+}
+
+// Only the bricks right of 1D then stand between The Narrow Townhouse and its housewarming.
+pub fn build_bricked_townhouse(tab: BrowserTab) {
+  click_all(tab, ["Jobs", "The Narrow Townhouse"])
+  build(tab, "kitchen", "1D")
+  build(tab, "parlor", "1E")
+  tab.click("Flip")
+  build(tab, "bathroom", "2D 3D")
+  click_all(tab, ["Brick up", "Brick up the doorway right of 1D"])
+  build(tab, "bedroom", "2E 3E")
+  wait(15s)
 }
 
 // The bill, how many fixtures drain, and the downpipes.
