@@ -6,7 +6,7 @@ import ./steps { full_house, is_within, unplumbed_house }
 with test_tabs
 
 // A line of 11-pixel type has a box about 12.5 pixels high.
-const least_line_height = 12.5
+pub const least_line_height = 12.5
 
 fn open_phone(address: Str) -> BrowserTab {
   tab = open_blank_tab()

@@ -1,7 +1,12 @@
 // The house and its prices, as they measure in windows of every shape.
-import test_tabs { css, open_tab, wait }
-import ./phone { expect_legible }
-import ./steps { best_bills, build_bricked_townhouse, grand_hotel, load, open_touch_screen }
+import random
+import test_tabs { BrowserTab, css, open_tab, wait }
+import ./phone { expect_legible, least_line_height }
+import ./rules/jobs { Job }
+import ./steps {
+  best_bills, build_bricked_townhouse, full_house, grand_hotel, is_within, load, open_touch_screen,
+  unplumbed_house,
+}
 
 with test_tabs
 
@@ -44,5 +49,89 @@ test "on a laptop, a tall house's prices can be read at any zoom, and every tool
     for tool in ["bedroom", "Flip", "Refit", "Brick up", "Knock through", "Undo", "Start over"] {
       tab.hover(tool)
     }
+  }
+}
+
+// The extremes, some common screens, both sides of each change of layout, and twelve at random.
+fn windows(seed: u64) -> List<(Int, Int)> {
+  var dice = random.new(seed)
+  chosen: List<(Int, Int)> = [
+    (390, 200), (390, 360), (390, 1400), (577, 360), (768, 1024), (896, 414), (897, 360),
+    (897, 1400), (1024, 768), (1280, 800), (1536, 730), (2560, 300), (2560, 1300),
+  ]
+  chosen + List.filled_by(12, _ => (390 + dice.below(1300), 300 + dice.below(700)))
+}
+
+// How wide a room must be drawn in each job, which is as wide as it has always been at 390 by 800.
+table least_room_width(job: Job) -> F64 {
+  :cottage                           => 110.5
+  :townhouse or :towers or :lodgings => 86.5
+  else                               => 69.3
+}
+
+fn expect_house_in_sight(tab: BrowserTab, job: Job, window_height: Int) {
+  expect not tab.overflows_horizontally(css("html"))
+  picture = tab.bounding_box(css(".picture"))
+  expect window_height < 360 or picture.height <= F64(window_height)
+  rooms = tab.bounding_boxes(css(".room"))
+  expect rooms.all(room => room.width >= least_room_width(job) and is_within(room, picture))
+  if tab.count(css(".price-tag")) > 0 { expect_quotes_legible(tab) }
+}
+
+fn expect_quotes_legible(tab: BrowserTab) {
+  tags = tab.bounding_boxes(css(".price-tag rect"))
+  for line in tab.bounding_boxes(css(".price-tag text")) {
+    expect line.height >= least_line_height and tags.any(tag => is_within(line, tag))
+  }
+
+  picture = tab.bounding_box(css(".picture"))
+  others = tab.bounding_boxes(css(".price-tag rect, .speech, .speaking, .plot-name, .banner"))
+  for tag in tags {
+    expect is_within(tag, picture) and others.count(other => other.overlaps(tag)) == 1
+  }
+}
+
+test "in any window, with any tool, hint or verdict, the house is large and its quotes legible" {
+  set_time_limit(240s)
+  (job, plan, keys) = each<(Job, Text, Text)>(
+    (Job.own_house, "k1Bl-p1Cl-b1Dr-b2Bl-w2Cr", "1 3 e"),
+    (Job.own_house, "p1Al-p1Bl-p1Cl-p1Dl-p1El-p2Cl-k3Cl", "1 b k"),
+    (Job.own_house, full_house, "b"),
+    (Job.own_house, unplumbed_house, "e"),
+    (Job.cottage, "p1Cl", "1 e"),
+    (Job.townhouse, "k1Dl-p1El-w2Dr-w3Dr-x1D-b2Er-b3Er", "k e 4"),
+    (Job.lodgings, "b1Al-b1Bl-b1Cl-b2Al-b2Bl-p2Cl", "1"),
+    (Job.hotel, grand_hotel, "e 4 k"),
+  )
+  tab = open_touch_screen(390, 800)
+  load(tab, job, plan)
+  wait(1s)
+  for key in keys.words() {
+    tab.press(key)
+    for (width, height) in windows(u64(plan.size) + u64(key[0])) {
+      tab.resize(width, height)
+      expect_house_in_sight(tab, job, height)
+    }
+  }
+}
+
+test "no doll's bubble, large or small, touches a quote, whoever's turn it is" {
+  set_time_limit(240s)
+  (plan, key) = each(
+    (full_house, "b"),
+    (unplumbed_house, "e"),
+    ("p1Al-p1Bl-p1Cl-p1Dl-p1El-p2Cl-k3Cl", "1"),
+    ("p1Al-p1Br-p1Cl-p1Dr-p1El-w2Cl-w3Cl-w4Cl", "b"),
+  )
+  tab = open_touch_screen(390, 800)
+  load(tab, :own_house, plan)
+  tab.press(key)
+  for _ in 0..tab.count(css(".room")) {
+    for (width, height) in [(390, 800), (915, 412), (1280, 800)] {
+      tab.resize(width, height)
+      expect_quotes_legible(tab)
+    }
+
+    wait(5s)
   }
 }
