@@ -20,7 +20,9 @@ It's a page of HTML and SVG, written in Stet. Stet's pages are experimental, and
 - **Lose a ring,** with the button or by picking a working sink, and open the trap to give it back. Building, refits, knocking through and changing jobs wait until you have. Meanwhile its doll's cry comes first in Overheard, though her opinion of the plumbing stays as it was. If your device asks for less motion, the view stays on the whole house.
 - **Take a job.** Six commissions fix the shape, the rooms and the client's wishes. A refit to another kind takes a room from the stock and puts the old one back, while mirroring needs none. Its fee counts toward the budget and the best bill, and it can finish a commission or spoil it. Somebody loses a ring at each housewarming. That waits while this tab has a dialog open, and starts afresh when it closes. Undo, another job or a yes to Start over calls it off, and the best bill is kept. A chase that has begun goes on behind a dialog.
 
-With the whole house in view, no banner covers a room, a pipe, the trap, the plumber or the sewer. On a phone, quotes are then drawn larger, on two lines if need be, and a doll's words go in a caption above the picture while a small bubble marks her. At 390 by 800, speech, prices and warnings are 11 pixels or more, whole, and clear of each other. On a desktop, no doll's bubble covers a quote. The hints for Refit and Knock through are banners too, but go in the tray once a commission's rooms are all in, to leave room for the verdict.
+In every window at least 390 pixels wide, with any tool, hint or verdict showing, the house is drawn at least as large as it is at 390 by 800. The page scrolls if it has to, but never sideways, and the whole picture fits on the screen at once if the window is 360 high or more. With the whole house in view, its prices and warnings are 11 pixels or more, whole, and clear of each other and of any doll's bubble, and no banner covers a room, a pipe, the trap, the plumber or the sewer.
+
+On a phone, or wherever else the house is small, quotes are drawn larger, on two lines if need be, and a doll's words go in a caption above the picture while a small bubble marks her. At 390 by 800, speech is 11 pixels or more too. The hints for Refit and Knock through are banners too, but go in the tray once a commission's rooms are all in, to leave room for the verdict.
 
 **Help** has the prices and the keys. Houses are kept in the browser, and **Share** copies a link to one. If a saved move can't be read or can't be made, it's skipped and the rest are made in order. A notice says so, and stays until it's dismissed, since the next move saves the house as it's shown. A save that can't be read at all gets a notice too. A ring that's in the pipes at a reload is found in the trap.
 
@@ -35,9 +37,9 @@ A link opens exactly the house that it describes, or changes nothing. One that's
 - **Bricks with a pipe behind them stay,** though a doll may go on complaining of them. Only Undo or Start over takes a pipe out.
 - **One friend's house is kept.**
 - **A link that's cut off between moves opens as a smaller house,** with no warning, since it's a sound one. One that ends in part of a move, or in a dash, is refused.
-- **On a phone, a quote can hide the small bubble that marks the speaker,** as a refit's warning does. The caption still shows her face.
+- **The small bubble that marks the speaker is left out where a quote needs its place,** as a refit's warning does. The caption still shows her face.
 - **A house is rebuilt from all its moves,** however many there are. With a thousand refits, in a house of twenty bathrooms, Undo took 3 seconds and opening the link took 7. A thousand moves of bricking up and knocking through open about as slowly.
-- **The picture's words shrink with it.** The larger lettering is for screens up to 576 pixels wide, and leaves out the plots' names and the signs.
+- **The plots' names and the signs shrink with the picture,** and so do the quotes in a window under 390 pixels wide. A doll's full bubble can be as small as 8 pixels before the caption takes over.
 
 ## The rules that it keeps
 
@@ -66,6 +68,7 @@ These are proved for every house that can be built, except where a row says othe
 | Saving never drops a lost ring, changes the house that it's in, or raises a best bill. A ring leaves the save only when the trap is opened, or when the page finds no working sink that it could have gone down. | site/src/saved.stet and site/src/app.stet |
 | A house is rebuilt only to undo a move, to load the save, or after the player has said yes to a question. | site/src/app.stet |
 | A link is accepted only if it has at least one move, and nothing but moves. | plans.stet |
+| The height that's set aside for the picture is 328 pixels or more in any window at least 390 wide, and is no more than the window's if that's 360 high or more. That the page is laid out by it, and the size of the words, are only tested. | site/src/picture/frame.stet |
 | A lower level is drawn lower. | site/src/picture/layout.stet |
 
 "Cheapest" is about one run, and not the whole house. The plumber takes a room's fixtures in turn, dearest first, and shares a pipe when that's the cheapest way. Undo is the player's: it rebuilds the house without its last move, and so without that move's pipes or fee.
@@ -87,7 +90,7 @@ These are proved for every house that can be built, except where a row says othe
 - That a ring is drawn in the pipe that it's in, on every frame until it reaches the trap, from each sink of generated houses.
 - That a housewarming never loses its ring while a dialog is open in that tab, for each dialog and at three moments.
 - That a link opens exactly the house that it describes or changes nothing, and that no move is left out of a saved house without a notice. The plain model says which moves of a spoiled plan can be made.
-- In Chromium, with the fonts that it has: that the picture's words are large enough and clear of each other at 390 by 800, that no banner covers the house or its plumbing on six sizes of screen, that every tool's label is whole on a phone, and that no bubble covers a quote on a desktop.
+- In Chromium, with the fonts that it has: that the house and its quotes are large enough, whole and clear of each other with each tool, in chosen and random windows from 390 by 200 to 2,560 by 1,300, that speech is too at 390 by 800, that no bubble touches a quote, that no banner covers the house or its plumbing on nine sizes of screen, and that every tool's label is whole on a phone.
 - That two tabs, links and reloads keep each house and its ring. Two `tested claim`s in game.stet also check, after every event of every page test, that the page and the save agree on the lost ring, and that it's being followed.
 - All else that the page shows and does: the figures and remarks, that the pipes and doorways drawn are those built, that just the dry ones are dull and capped, which refit a pick makes, which walls are offered and which one a pick opens, that a ring is drawn once with the camera following, Undo, saving, links and keys.
 

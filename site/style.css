@@ -10,6 +10,7 @@
   --leaf: #3d7349;
   --brass: #f0c05a;
   --radius: 10px;
+  --caption-height: 0px;
   --font-heading: "Iowan Old Style", "Palatino Linotype", Palatino, Georgia, serif;
 }
 
@@ -33,8 +34,8 @@ button:where(:not(.primary, .danger, :disabled):hover) { border-color: var(--ber
 
 .workshop {
   display: grid;
-  grid-template: "stage masthead" auto "stage notebook" minmax(0, 1fr) "tray notebook" auto / minmax(0, 1fr) 21rem;
-  height: 100dvh;
+  grid-template: "stage masthead" auto "stage notebook" minmax(min-content, 1fr) "tray notebook" auto / minmax(0, 1fr) 21rem;
+  min-height: 100dvh;
   background: var(--paper);
   color: var(--ink);
 }
@@ -81,12 +82,16 @@ dialog:has(.handbook) {
   margin: 0;
 }
 
-/* A banner has a row of its own, under the camera's shot. Only the scenery runs on behind it. */
+/* A banner has a row of its own, under the camera's shot. Only the scenery runs on behind it.
+   picture/frame.stet works out the picture's height. */
 .stage {
   grid-area: stage;
   position: relative;
   display: grid;
-  grid-template: "caption" auto "picture" minmax(0, 1fr) "banner" auto / minmax(0, 1fr);
+  grid-template:
+    "caption" minmax(var(--caption-height), auto)
+    "picture" minmax(calc(var(--picture-height) - var(--caption-height)), 1fr)
+    "banner" auto / minmax(0, 1fr);
   overflow: clip;
   border-right: 2px solid var(--card-edge);
 }
@@ -96,6 +101,7 @@ dialog:has(.handbook) {
   width: 100%;
   height: 100%;
   overflow: visible;
+  contain: size;
   user-select: none;
 }
 
@@ -118,27 +124,32 @@ dialog:has(.handbook) {
 .banner p { font: italic 1.15rem/1.2 var(--font-heading) }
 .banner button { flex: none }
 
+.small-house,
+.scrolling { --caption-height: 2.75rem }
+
+/* Where the page scrolls, every row is kept open, so that the tray doesn't move under a finger. */
+.scrolling { grid-template-rows: min-content min-content auto }
+
+.scrolling .stage {
+  grid-template-rows: minmax(var(--caption-height), auto) var(--picture-height) minmax(3.75rem, auto);
+}
+
+:where(.scrolling) .banner {
+  width: min(42rem, 100% - 0.8rem);
+  margin-bottom: 0.4rem;
+  padding: 0.3rem 0.4rem 0.3rem 0.7rem;
+}
+
+.scrolling .banner p { font-size: 0.95rem }
+
+/* camera.stet has the same width. */
 @media (max-width: 56rem) {
   .workshop {
     grid-template: "masthead" auto "stage" auto "tray" auto "notebook" 1fr / minmax(0, 1fr);
-    height: auto;
   }
 
   .masthead { padding: 0.75rem }
-
-  /* The banner's row is kept open, so that the tray doesn't move under a finger. */
-  .stage {
-    grid-template-rows: minmax(var(--caption-height, 0px), auto) min(84vw, 68dvh) minmax(3.75rem, auto);
-    border-right: none;
-  }
-
-  .banner { width: min(42rem, 100% - 0.8rem); margin-bottom: 0.4rem; padding: 0.3rem 0.4rem 0.3rem 0.7rem }
-  .banner p { font-size: 0.95rem }
-}
-
-/* So is the caption's, on a phone. camera.stet has the same width. */
-@media (max-width: 36rem) {
-  .stage { --caption-height: 2.75rem }
+  .stage { border-right: none }
 }
 
 /* What all the drawings share. */

@@ -1,6 +1,7 @@
 // The Dollhouse Plumber: stack rooms, watch the drains go in, and follow a lost ring down them.
 import widgets/dialog
 import widgets/toasts
+import ./camera
 import ./commissions { JobsButton, Verdict }
 import ./game
 import ./handbook { HandbookButton }
@@ -24,7 +25,13 @@ claim never uses game.rebuild except [game.take_back, game.restore, game.replace
 claim before game.replace_house(_) { dialog.confirm returned true }
 
 view Page() {
-  <main class="workshop light" on.keydown={keys.press(event)}>
+  <main
+    class="workshop light"
+    class.scrolling={camera.frame.scrolls}
+    class.small-house={camera.is_house_small}
+    style.--picture-height="{camera.frame.height}px"
+    on.keydown={keys.press(event)}
+  >
     <header class="masthead">
       <h1>"The Dollhouse Plumber"</h1>
       <div class="masthead-buttons">

@@ -1,7 +1,8 @@
 // Knocking through, played on the page.
 import test_tabs { BrowserTab, css, open_blank_tab, open_tab, wait }
 import ./steps {
-  best_bills, build_bricked_townhouse, click_all, cross_dolls, drawn_pipes, figures, is_within, shown_plan,
+  best_bills, build_bricked_townhouse, click_all, cross_dolls, drawn_pipes, figures, is_within,
+  shown_plan,
 }
 
 with test_tabs

@@ -7,6 +7,11 @@
   padding: 0.9rem 1.25rem 1.25rem;
 }
 
+/* Beside the picture, it scrolls by itself, and never makes the page longer. */
+@media (width > 56rem) {
+  .notebook { contain: size }
+}
+
 h2 {
   margin-bottom: 0.4rem;
   font-size: 1.15rem;

@@ -58,10 +58,8 @@
   .offer:hover .outline { fill: transparent }
 }
 
-/* The picture is small on a phone, so its words are drawn larger. */
-@media (max-width: 36rem) {
-  .plot-name { font-size: 22px }
+/* Where the house is small, its words are drawn larger. */
+:global(.small-house) .plot-name { font-size: 22px }
 
-  /* A thin outline is lost against bricks, and there's no quote to mark the wall. */
-  .knock .door-outline { stroke: #ffd93d; stroke-dasharray: 18 10; stroke-width: 9 }
-}
+/* A thin outline is lost against bricks, and there's no quote to mark the wall. */
+:global(.small-house) .knock .door-outline { stroke: #ffd93d; stroke-dasharray: 18 10; stroke-width: 9 }

@@ -36,6 +36,27 @@ pub view Offers() {
   }
 }
 
+// Whether a large tag reaches the upper half of this room, where its doll's small bubble would go.
+pub fn has_tag_overhead(built: Room) -> Bool {
+  if game.is_ring_lost { return false }
+  tool = tray.tool else return false
+  match tool {
+    :room(kind) => {
+      plot = built.plot.above() else return false
+      game.free_plots.has(plot)
+        and quote_for(game.house, :add(Room { plot, kind, side: tray.side })).phrases().size > 1
+    }
+    :refit(kind) => {
+      room = refitted(built, kind)
+      game.job.allows(game.house, :refit(room)) and quote_for(game.house, :refit(room)).stranded > 0
+    }
+    :bricks => mends(built.plot) or (built.plot.beside(:left) is some(left) and mends(left))
+    :hammer => false
+  }
+}
+
+fn mends(doorway: Plot) -> Bool { quote_for(game.house, :brick_up(doorway)).mended > 0 }
+
 // The plots of a commission that have nothing to stand on yet.
 view Blueprint() {
   for plot in game.job.plots() key plot {
@@ -53,11 +74,11 @@ view EmptyPlot(plot: Plot) {
     height={room_height - 14}
     rx="12"
   />
-  <text class="plot-name" x="38" y="-109">{plot.name()}</text>
+  <text class="plot-name" x="38" y="-113">{plot.name()}</text>
   for i, wish in game.job.wishes() key i {
     if wish is :room_on(kind, wanted) and wanted == plot {
       // Large tags fill the plot, so this goes above it.
-      y = if camera.is_far_off { -138 } else { -20 }
+      y = if camera.is_far_off { -138 } else { -17 }
       <text class="plot-name" x="112" y={y}>"{kind.name} wanted"</text>
     }
   }
@@ -197,11 +218,12 @@ view PriceTags(quote: Quote, x: Int, y: Int) {
   live phrases = quote.phrases()
 
   for i, phrase in @phrases key i {
-    width = 22 + 9 * phrase.char_count()
+    width = 16 + 9 * phrase.char_count()
+    rise = 38 * (@phrases.size - 1 - i)
     <g
       class="price-tag"
       class.stranding={i == 0 and quote.stranded > 0}
-      transform="translate({x} {y - 38 * (@phrases.size - 1 - i)})"
+      transform="translate({x} {y - rise}) scale({camera.quote_growth.to_fixed(3)})"
     >
       <rect x={-width / 2} y="-14" width={width} height="28" rx="14"/>
       <text y="6">{phrase}</text>

@@ -1,6 +1,7 @@
 // Who is speaking, and where her words are shown.
 import ./camera
 import ./game
+import ./offers { has_tag_overhead }
 import ./picture/doll { Head }
 import ./picture/occupant { SpeechBubble, SpeechMark, face_of }
 import ./residents { Resident, doll_number }
@@ -41,9 +42,11 @@ pub view Bubble() {
 }
 
 // From far off, a bubble that could be read would hide two rooms and their quotes. So the speaker
-// gets a mark, and her words go in a caption over the picture.
+// gets a mark, if the quotes leave room for it, and her words go in a caption over the picture.
 pub view Mark() {
-  if camera.is_far_off and @line is some(line) { <SpeechMark room={line.speaker.room}/> }
+  if camera.is_far_off and @line is some(line) and not has_tag_overhead(line.speaker.room) {
+    <SpeechMark room={line.speaker.room}/>
+  }
 }
 
 pub view Caption() {

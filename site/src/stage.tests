@@ -91,7 +91,11 @@ test "a tool's hint leaves a full house and its plumbing in full view" {
     .all(part => is_within(part, stage))
 }
 
-const screens = [(1280, 800), (1920, 700), (900, 500), (800, 390), (390, 800), (320, 568)]
+// The last three are the smallest in which the page doesn't scroll, and one that's just too short.
+const screens = [
+  (1280, 800), (1920, 700), (900, 500), (800, 390), (390, 800), (320, 568), (897, 722), (1180, 622),
+  (1180, 621),
+]
 
 type Banner = hint | unsatisfied | housewarming | done | chase
 

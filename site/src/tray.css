@@ -67,6 +67,9 @@
   box-shadow: none;
 }
 
+:global(.scrolling) .tray { align-content: start }
+:global(.scrolling) .tray .banner { order: 0 }
+
 button[aria-pressed="true"] {
   border-color: var(--berry);
   background: var(--berry);
@@ -75,7 +78,6 @@ button[aria-pressed="true"] {
 
 @media (max-width: 56rem) {
   .tray { border-right: none }
-  .tray .banner { order: 0 }
   .room-card { font-size: 0.9rem }
   .tools { display: flex; flex-wrap: wrap; justify-content: center; gap: 0.3rem }
   .tools button { padding-inline: 0.5rem }
