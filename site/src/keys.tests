@@ -1,5 +1,5 @@
-import test_tabs { css, open_tab }
-import ./steps { open_empty_site }
+import test_tabs { BrowserTab, css, open_tab }
+import ./steps { figures, open_empty_site, shown_plan }
 
 with test_tabs
 
@@ -75,4 +75,33 @@ test "each key does what its button does, and nothing while that's disabled" {
       expect typist.count(css(".flipped")) == clicker.count(css(".flipped"))
     }
   }
+}
+
+// Presses a key, such as "enter" or "ctrl+z", and lets go of it after eight repeats.
+fn hold(tab: BrowserTab, chord: Str) {
+  held = chord.split('+').list()
+  for key in held { tab.key_down(key) }
+  for _ in 0..8 { tab.key_repeat(held[held.size - 1]) }
+  for key in held.reversed() { tab.key_up(key) }
+}
+
+test "Ctrl+Z undoes one move however long it's held, and quick presses all count" {
+  tab = open_tab("/")
+  hold(tab, "ctrl+z")
+  for _ in 0..2 {
+    expect tab.count(css(".room")) == 4 and figures(tab)[0] == "20¢"
+    tab.reload()
+  }
+
+  tab.press("ctrl+z")
+  tab.press("ctrl+z")
+  expect tab.count(css(".room")) == 2
+}
+
+test "Enter held on a room refits it once" {
+  tab = open_tab("/")
+  tab.click("Refit")
+  tab.focus("Refit 2B")
+  hold(tab, "enter")
+  expect figures(tab)[0] == "116¢" and shown_plan(tab).ends_with("-w2Cr-rw2Bl")
 }
