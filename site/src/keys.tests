@@ -1,5 +1,5 @@
-import test_tabs { BrowserTab, css, open_tab }
-import ./steps { figures, open_empty_site, shown_plan }
+import test_tabs { BrowserTab, css, open_tab, wait }
+import ./steps { figures, open_empty_site, saved_in, shown_plan }
 
 with test_tabs
 
@@ -77,11 +77,11 @@ test "each key does what its button does, and nothing while that's disabled" {
   }
 }
 
-// Presses a key, such as "enter" or "ctrl+z", and lets go of it after eight repeats.
-fn hold(tab: BrowserTab, chord: Str) {
+// Presses a key, such as "enter" or "ctrl+z", and lets go of it after it has repeated.
+fn hold(tab: BrowserTab, chord: Str, repeats: Int = 8) {
   held = chord.split('+').list()
   for key in held { tab.key_down(key) }
-  for _ in 0..8 { tab.key_repeat(held[held.size - 1]) }
+  for _ in 0..repeats { tab.key_repeat(held[held.size - 1]) }
   for key in held.reversed() { tab.key_up(key) }
 }
 
@@ -104,4 +104,75 @@ test "Enter held on a room refits it once" {
   tab.focus("Refit 2B")
   hold(tab, "enter")
   expect figures(tab)[0] == "116¢" and shown_plan(tab).ends_with("-w2Cr-rw2Bl")
+}
+
+// Two players with the same house, which has a wall to knock through and a doorway to brick up.
+fn open_twins() -> (BrowserTab, BrowserTab) {
+  address = "/?house=k1Bl-p1Cl-b1Dr-x1C"
+  (open_tab(address), open_tab(address, browser: "other"))
+}
+
+fn expect_alike(one: BrowserTab, other: BrowserTab) {
+  expect one.screen() == other.screen() and saved_in(one) == saved_in(other)
+  expect one.count(css(".flipped")) == other.count(css(".flipped"))
+}
+
+// Nine presses of Flip would look like one, so this tries an even number too.
+test "holding any shortcut does just what pressing it does" {
+  chord = each(commands.map(command => command.keys.replace("mod", "ctrl")))
+  (holder, presser) = open_twins()
+  for repeats in [1, 8] {
+    hold(holder, chord, repeats: repeats)
+    presser.press(chord)
+    expect_alike(holder, presser)
+  }
+}
+
+test "holding Enter or Space on any control does just what pressing it does" {
+  set_time_limit(120s)
+  (tool, control) = each<(Text, Text)>(
+    ("1", "Build on 1A"),
+    ("1", "Drop Mabel's ring"),
+    ("e", "Refit 1C"),
+    ("b", "Brick up the doorway right of 1B"),
+    ("k", "Knock through the wall right of 1C"),
+    ("1", "Flip"),
+    ("1", "Refit"),
+    ("1", "Undo"),
+    ("1", "Start over"),
+    ("1", "Lose a ring"),
+    ("r", "Skip to the trap"),
+  )
+  key = each("enter", "space")
+  (holder, presser) = open_twins()
+  for tab in [holder, presser] {
+    tab.resize(390, 400)
+    tab.press(tool)
+    tab.focus(control)
+  }
+
+  hold(holder, key, repeats: 3)
+  presser.press(key)
+  expect_alike(holder, presser)
+
+  // The rest of the press doesn't scroll the page, either.
+  wait(500ms)
+  expect holder.bounding_box(css(".stage")) == presser.bounding_box(css(".stage"))
+}
+
+test "Tab and the keys that scroll still repeat" {
+  (holder, presser) = open_twins()
+  key = each("tab", "down", "space")
+  for tab in [holder, presser] {
+    tab.resize(390, 200)
+    tab.press_in("Knock through", "enter")
+    tab.press_in("Knock through the wall right of 1C", "space")
+  }
+
+  start = holder.bounding_box(css(":focus"))
+  hold(holder, key, repeats: 1)
+  for _ in 0..2 { presser.press(key) }
+  wait(1s)
+  reached = holder.bounding_box(css(":focus"))
+  expect reached != start and reached == presser.bounding_box(css(":focus"))
 }
