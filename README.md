@@ -24,7 +24,9 @@ In every window at least 390 pixels wide, with any tool, hint or verdict showing
 
 On a phone, or wherever else the house is small, quotes are drawn larger, on two lines if need be, and a doll's words go in a caption above the picture while a small bubble marks her. At 390 by 800, speech is 11 pixels or more too. The hints for Refit and Knock through are banners too, but go in the tray once a commission's rooms are all in, to leave room for the verdict.
 
-**Help** has the prices and the keys. Houses are kept in the browser, and **Share** copies a link to one. If a saved move can't be read or can't be made, it's skipped and the rest are made in order. A notice says so, and stays until it's dismissed, since the next move saves the house as it's shown. A save that can't be read at all gets a notice too. A ring that's in the pipes at a reload is found in the trap.
+**Help** has the prices and the keys. One press of a key does one thing, however long it's held, and so makes or undoes one move at most. That goes for every shortcut, and for Enter or Space on a plot, room, wall, sink or tool. Separate presses all count, however quick, and Tab and the keys that scroll still repeat.
+
+Houses are kept in the browser, and **Share** copies a link to one. If a saved move can't be read or can't be made, it's skipped and the rest are made in order. A notice says so, and stays until it's dismissed, since the next move saves the house as it's shown. A save that can't be read at all gets a notice too. A ring that's in the pipes at a reload is found in the trap.
 
 A link opens exactly the house that it describes, or changes nothing. One that's empty, or has a move that can't be read or made, is refused with a notice. A refit is written as `r` and then the room, so `rk2Cr` refits 2C as a flipped kitchen. It can't be made on an empty plot, or if it changes nothing. `d1B` knocks through the right-hand wall of 1B, which needs a room on each side, and neither a doorway nor a pipe in it. Any other link replaces the last friend's house that you visited, and asks first unless it has all of that house's moves, in the same order. A no takes you back to the job that was open. If a ring is lost in the last friend's house, give it back and open the link again. If another tab changes the house while Start over or a link is asking, a yes takes nothing down, and a notice says so.
 
@@ -91,6 +93,7 @@ These are proved for every house that can be built, except where a row says othe
 - That a housewarming never loses its ring while a dialog is open in that tab, for each dialog and at three moments.
 - That a link opens exactly the house that it describes or changes nothing, and that no move is left out of a saved house without a notice. The plain model says which moves of a spoiled plan can be made.
 - In Chromium, with the fonts that it has: that the house and its quotes are large enough, whole and clear of each other with each tool, in chosen and random windows from 390 by 200 to 2,560 by 1,300, that speech is too at 390 by 800, that no bubble touches a quote, that no banner covers the house or its plumbing on nine sizes of screen, and that every tool's label is whole on a phone.
+- That holding a key does just what pressing it does, for every shortcut, and for Enter and Space on each kind of control.
 - That two tabs, links and reloads keep each house and its ring. Two `tested claim`s in game.stet also check, after every event of every page test, that the page and the save agree on the lost ring, and that it's being followed.
 - All else that the page shows and does: the figures and remarks, that the pipes and doorways drawn are those built, that just the dry ones are dull and capped, which refit a pick makes, which walls are offered and which one a pick opens, that a ring is drawn once with the camera following, Undo, saving, links and keys.
 

@@ -1,6 +1,7 @@
 // The keyboard shortcuts.
 import widgets/shortcuts { Command }
 import ./game
+import ./picture/hotspot { drop_spent_repeats }
 import ./rules/rooms { Kind }
 import ./tray
 
@@ -22,7 +23,11 @@ pub const commands: List<Command<Shortcut>> = [
 var listener = shortcuts.Listener()
 
 pub fn press(event: KeyEvent) {
+  drop_spent_repeats(event)
   shortcut = @listener.press(event, commands) else return
+
+  // The listener hears a repeat too, so that the browser doesn't act on it.
+  if event.repeat { return }
   match shortcut {
     :choose(kind) => tray.choose(kind)
     :refit => tray.toggle_refit()
