@@ -36,6 +36,7 @@ A link opens exactly the house that it describes, or changes nothing. One that's
 - **A second tab shows a lost ring in the trap,** while the first is still following it.
 - **Two saves at the same instant may lose a move.** Both tabs then show the other's.
 - **There's no redo.** Nothing brings back what Undo, Start over or a link took down.
+- **A second tap is ignored for just one second.** For the first second after Try again or Start over opens its question, a tap or click where that button was is no answer, and the question stays open. After that it counts. Any other answer counts at once.
 - **Bricks with a pipe behind them stay,** though a doll may go on complaining of them. Only Undo or Start over takes a pipe out.
 - **One friend's house is kept.**
 - **A link that's cut off between moves opens as a smaller house,** with no warning, since it's a sound one. One that ends in part of a move, or in a dash, is refused.
@@ -94,6 +95,7 @@ These are proved for every house that can be built, except where a row says othe
 - That a link opens exactly the house that it describes or changes nothing, and that no move is left out of a saved house without a notice. The plain model says which moves of a spoiled plan can be made.
 - In Chromium, with the fonts that it has: that the house and its quotes are large enough, whole and clear of each other with each tool, in chosen and random windows from 390 by 200 to 2,560 by 1,300, that speech is too at 390 by 800, that no bubble touches a quote, that no banner covers the house or its plumbing on nine sizes of screen, and that every tool's label is whole on a phone.
 - That holding a key does just what pressing it does, for every shortcut, and for Enter and Space on each kind of control.
+- That a second tap or click doesn't answer the question of Try again or Start over within a second, and that other answers do.
 - That two tabs, links and reloads keep each house and its ring. Two `tested claim`s in game.stet also check, after every event of every page test, that the page and the save agree on the lost ring, and that it's being followed.
 - All else that the page shows and does: the figures and remarks, that the pipes and doorways drawn are those built, that just the dry ones are dull and capped, which refit a pick makes, which walls are offered and which one a pick opens, that a ring is drawn once with the camera following, Undo, saving, links and keys.
 

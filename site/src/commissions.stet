@@ -2,6 +2,7 @@
 import icons { Icon }
 import widgets/dialog
 import ./game
+import ./question { ask_to_start_over }
 import ./rules/jobs { Job }
 import ./rules/wishes { Wish }
 
@@ -84,7 +85,7 @@ pub view Verdict() {
       <p role="status">
         "The rooms are all in, with {@broken.size.with_noun("wish", "wishes")} not met."
       </p>
-      <button on.click={game.start_over()}>"Try again"</button>
+      <button on.click={ask_to_start_over(event)}>"Try again"</button>
     } else if game.is_housewarming {
       <p role="status">"Every wish is met! The dolls wash their hands for the housewarming…"</p>
     } else if @next is some(next) {

@@ -14,7 +14,8 @@ fn tap_at(tab: BrowserTab, target: Str, x: F64, y: F64) {
 fn click_at(tab: BrowserTab, target: Str, x: F64, y: F64) {
   box = tab.bounding_box(target)
   tab.point_at(target, x - box.x, y - box.y)
-  tab.click(target)
+  tab.pointer_down()
+  tab.pointer_up()
 }
 
 // Scrolls the button level with where the answer will open, and returns a point that they share.

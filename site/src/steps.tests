@@ -33,8 +33,7 @@ pub fn load(tab: BrowserTab, job: Job, plan: Str) {
 
 pub fn open_empty_site() -> BrowserTab {
   tab = open_tab("/")
-  tab.click("Start over")
-  tab.click("Take it down")
+  load(tab, :own_house, "")
   tab
 }
 

@@ -2,6 +2,7 @@
 import icons { Icon }
 import ./game
 import ./picture/interiors { Interior }
+import ./question { ask_to_start_over }
 import ./rules/grid { Side }
 import ./rules/rooms { Kind }
 
@@ -70,7 +71,7 @@ pub view Tray() {
       <button disabled={not game.can_take_back} on.click={game.take_back()}>
         <Icon name={icons.undo_2}/>"Undo"
       </button>
-      <button disabled={not game.can_take_back} on.click={game.start_over()}>
+      <button disabled={not game.can_take_back} on.click={ask_to_start_over(event)}>
         <Icon name={icons.rotate_ccw}/>"Start over"
       </button>
     </div>
