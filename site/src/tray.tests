@@ -1,5 +1,5 @@
-import test_tabs { BrowserTab, css, open_tab }
-import ./steps { build, open_empty_site }
+import test_tabs { BrowserTab, css, open_tab, wait }
+import ./steps { build, build_bricked_townhouse, click_all, open_empty_site }
 
 with test_tabs
 
@@ -109,4 +109,23 @@ test "two tabs refit the same house in turn, and each sees the other's work" {
   expect first.texts(css(".figures dd"))[0] == "110¢" and first.count(css(".gurgle")) == 2
   second.click("Lose a ring")
   expect not first.is_visible("Refit 1D")
+}
+
+fn offered_plots(tab: BrowserTab) -> List<Text> { tab.texts(css(".offer .plot-name")) }
+
+test "the job after a knock or a brick opens ready to build" {
+  tab = open_tab("/")
+  tab.set_frame_rate(10)
+  build_bricked_townhouse(tab)
+  click_all(tab, ["Knock through", "Knock through the wall right of 1D"])
+  wait(5s)
+  click_all(tab, ["Skip to the trap", "Open the trap", "Next job"])
+  expect tab.texts(css(".brief h2")) == ["Honeymoon Cottage"] and lit(tab) == ["bedroom"]
+  expect offered_plots(tab) == ["1B", "1C"] and tab.count(css(".price-tag")) == 2
+  tab.click("Brick up")
+  take_job(tab, "The Attic Bakery")
+  expect lit(tab) == ["bedroom"] and offered_plots(tab) == ["1A", "1B", "1C", "1D", "1E"]
+  tab.click("Knock through")
+  expect tab.texts(css(".banner p"))
+    == ["There's nothing to knock through. No wall is bricked up. Pick a room to build."]
 }
