@@ -1,5 +1,7 @@
 import test_tabs { BrowserTab, css, open_tab, wait }
-import ./steps { build, build_bricked_townhouse, click_all, open_empty_site }
+import ./keys { commands }
+import ./rules/jobs { Job }
+import ./steps { build, build_bricked_townhouse, click_all, full_house, load, open_empty_site }
 
 with test_tabs
 
@@ -128,4 +130,34 @@ test "the job after a knock or a brick opens ready to build" {
   tab.click("Knock through")
   expect tab.texts(css(".banner p"))
     == ["There's nothing to knock through. No wall is bricked up. Pick a room to build."]
+}
+
+test "whatever was in hand, a job that has just opened offers its plots, in every tab" {
+  set_time_limit(120s)
+  (tab, other) = (open_tab("/?house=k1Bl"), open_tab("/"))
+  key = each(commands.filter(command => command.id != :lose_ring).map(command => command.keys))
+  for i, job in Job.all {
+    for player in [tab, other] { player.press(key.replace("mod", "ctrl")) }
+    take_job(if i % 2 == 0 { tab } else { other }, job.title)
+    for player in [tab, other] {
+      expect offered_plots(player).size >= 2 and player.count(css(".banner")) == 0
+    }
+  }
+}
+
+test "with nothing to knock through, the hint says to pick a room just when one can be built" {
+  (job, plan) = each<(Job, Text)>(
+    (Job.own_house, ""),
+    (Job.own_house, "p1Cl-k2Cl-b1Bl"),
+    (Job.own_house, full_house),
+    (Job.cottage, "p1Cl-k2Cl-b1Bl"),
+    (Job.cottage, "p1Cl-k2Cl-b1Bl-w2Bl"),
+    (Job.cottage, "w1Cl-p2Cl-k1Bl-b2Bl"),
+  )
+  tab = open_tab("/")
+  load(tab, job, plan)
+  can_build = not offered_plots(tab).is_empty()
+  tab.click("Knock through")
+  hint = tab.texts(css(".banner p"))[0]
+  expect hint.contains("nothing to knock through") and hint.contains("Pick a room") == can_build
 }
