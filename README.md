@@ -13,12 +13,12 @@ It's a page of HTML and SVG, written in Stet. Stet's pages are experimental, and
 
 - **Pick a room, then a plot.** Each plot shows the plumber's price and warns of any fixture that won't drain, and pointing at it shows his route. **Flip** mirrors the room, which moves its bed or its drains.
 - **Mind the doorways.** Neighboring rooms get one, unless a pipe was in that wall first. Pipes always slope, so a floor carries one for just a room and a half. A fixture that can't reach a solid wall is out of order until you **Brick up** a way down for it. Parlors, and clients who wish for "A doorway between all neighbors", mind a missing one whether a pipe took the wall first or you bricked it up.
-- **Knock through** a bricked wall to open its doorway again. While it's on, bricked walls between neighbors are offered in place of plots, and pointing at one shows its doorway. Picking it opens that at once, for nothing, and changes no room or pipe. It's then a doorway like any other, which can finish a commission or be bricked up again. **A wall with a pipe in it, wet or dry, can't be knocked through,** since no pipe may cross a doorway and none is ever moved. Like Brick up, the tool stays on until you pick a room or another tool.
+- **Knock through** a bricked wall to open its doorway again. While it's on, bricked walls between neighbors are offered in place of plots, and pointing at one shows its doorway. Picking it opens that at once, for nothing, and changes no room or pipe. It's then a doorway like any other, which can finish a commission or be bricked up again. **A wall with a pipe in it, wet or dry, can't be knocked through,** since no pipe may cross a doorway and none is ever moved. Like Brick up, the tool stays on until you pick a room or another tool, or the job changes. When there's nothing to knock through, its hint says why, and says to pick a room if one could still be built.
 - **Listen to the dolls.** They hear a wet pipe behind the headboard or under an upstairs bed. Those in parlors dislike a missing doorway, and a second downpipe. (Downpipes are the wet pipes in walls, counted on the storey that has most.) Everyone admires a house with two sinks or more, one downpipe at most, and no complaints.
 - **Refit a room** to answer a complaint. While **Refit** is on, built rooms are offered in place of plots, and picking one makes it the chosen kind, facing as Flip says. One that's already of that kind is mirrored instead. Its doll stays, and so does every doorway, brick and pipe. A new fixture uses any open pipe top that it stands over, and the plumber connects the others as he would in a new room. Each refit costs 5¢ plus any new pipe, and nothing is refunded, except by Undo. A room's quote gives that whole price, and how many of its fixtures then wouldn't drain. Pointing at it shows the room as it would be, and any new route. (After a pick, the preview of mirroring it waits until you point at it afresh.) Refit stays on until you press it again, pick Brick up or Knock through, or change jobs. Until then, picking a sink refits its room and loses no ring.
 - **Old pipe runs dry** when no fixture drains through it. It's drawn dull, with a cap on each unused top. It doesn't gurgle, isn't counted as a downpipe and never takes a ring, but it still keeps a doorway out of its wall. The plumber joins it as he would any pipe, and from that joint down it's wet again.
 - **Lose a ring,** with the button or by picking a working sink, and open the trap to give it back. Building, refits, knocking through and changing jobs wait until you have. Meanwhile its doll's cry comes first in Overheard, though her opinion of the plumbing stays as it was. If your device asks for less motion, the view stays on the whole house.
-- **Take a job.** Six commissions fix the shape, the rooms and the client's wishes. A refit to another kind takes a room from the stock and puts the old one back, while mirroring needs none. Its fee counts toward the budget and the best bill, and it can finish a commission or spoil it. Somebody loses a ring at each housewarming. That waits while this tab has a dialog open, and starts afresh when it closes. Undo, another job or a yes to Start over calls it off, and the best bill is kept. A chase that has begun goes on behind a dialog.
+- **Take a job.** Six commissions fix the shape, the rooms and the client's wishes. Any change of job ends Refit, Brick up and Knock through, so a job that has just opened offers a plot for any room that's left to build. A refit to another kind takes a room from the stock and puts the old one back, while mirroring needs none. Its fee counts toward the budget and the best bill, and it can finish a commission or spoil it. Somebody loses a ring at each housewarming. That waits while this tab has a dialog open, and starts afresh when it closes. Undo, another job or a yes to Start over calls it off, and the best bill is kept. A chase that has begun goes on behind a dialog.
 
 In every window at least 390 pixels wide, with any tool, hint or verdict showing, the house is drawn at least as large as it is at 390 by 800. The page scrolls if it has to, but never sideways, and the whole picture fits on the screen at once if the window is 360 high or more. With the whole house in view, its prices and warnings are 11 pixels or more, whole, and clear of each other and of any doll's bubble, and no banner covers a room, a pipe, the trap, the plumber or the sewer.
 
@@ -96,6 +96,7 @@ These are proved for every house that can be built, except where a row says othe
 - In Chromium, with the fonts that it has: that the house and its quotes are large enough, whole and clear of each other with each tool, in chosen and random windows from 390 by 200 to 2,560 by 1,300, that speech is too at 390 by 800, that no bubble touches a quote, that no banner covers the house or its plumbing on nine sizes of screen, and that every tool's label is whole on a phone.
 - That holding a key does just what pressing it does, for every shortcut, and for Enter and Space on each kind of control.
 - That a second tap or click doesn't answer the question of Try again or Start over within a second, and that other answers do.
+- That every job opens with its plots on offer, whichever tool was in hand and whichever tab opened it.
 - That two tabs, links and reloads keep each house and its ring. Two `tested claim`s in game.stet also check, after every event of every page test, that the page and the save agree on the lost ring, and that it's being followed.
 - All else that the page shows and does: the figures and remarks, that the pipes and doorways drawn are those built, that just the dry ones are dull and capped, which refit a pick makes, which walls are offered and which one a pick opens, that a ring is drawn once with the camera following, Undo, saving, links and keys.
 

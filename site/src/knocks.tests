@@ -8,8 +8,10 @@ import ./steps {
 with test_tabs
 
 const invitation = "Pick a bricked wall with no pipe in it, and it gets a doorway for nothing."
-const no_bricks = "There's nothing to knock through. No wall is bricked up."
-const only_pipes = "There's nothing to knock through. A wall with a pipe in it has to stay."
+const no_bricks = "There's nothing to knock through. No wall is bricked up. Pick a room to build."
+
+const only_pipes =
+  "There's nothing to knock through. A wall with a pipe in it has to stay. Pick a room to build."
 
 fn banners(tab: BrowserTab) -> List<Text> { tab.texts(css(".banner p")) }
 

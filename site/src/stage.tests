@@ -157,6 +157,16 @@ test "Refit's and Knock through's hints cover nothing and move no button, verdic
   }
 }
 
+test "the longest hint moves no button on a phone" {
+  set_time_limit(120s)
+  tab = open_tab("/?house=p1Cl-k2Cl-b1Bl")
+  wait(3s)
+  for width in [320, 390] {
+    tab.resize(width, 800)
+    expect_hint_covers_nothing(tab, "k", 1)
+  }
+}
+
 fn expect_hint_covers_nothing(tab: BrowserTab, key: Str, banner_count: Int) {
   buttons = tab.bounding_boxes(css(".tray button"))
   tab.press(key)

@@ -44,10 +44,10 @@ pub fn toggle_refit() {
   @mode = if @is_refitting { :building } else { :refitting }
 }
 
-task end_refits_with_job {
+task open_job_ready_to_build {
   restart on game.job
 
-  if @is_refitting { @mode = :building }
+  @mode = :building
 }
 
 pub fn flip() { @side = @side.opposite() }
@@ -103,15 +103,17 @@ view RefitHint() {
 }
 
 view KnockHint() {
+  live way_on = if game.free_plots.is_empty() { "" } else { " Pick a room to build." }
+
   if @tool != :hammer or game.is_ring_lost { return }
   <div class="banner">
     <p role="status">
       if not game.knockable_walls.is_empty() {
         "Pick a bricked wall with no pipe in it, and it gets a doorway for nothing."
       } else if game.house.rooms().any(room => game.house.shell.is_bricked(room.plot)) {
-        "There's nothing to knock through. A wall with a pipe in it has to stay."
+        "There's nothing to knock through. A wall with a pipe in it has to stay.{@way_on}"
       } else {
-        "There's nothing to knock through. No wall is bricked up."
+        "There's nothing to knock through. No wall is bricked up.{@way_on}"
       }
     </p>
   </div>

@@ -44,8 +44,6 @@ test "Knock through is picked and left as Brick up is" {
   expect lit(tab) == [picked]
     and not tab.is_visible("Refit 1B")
     and not tab.is_visible("Build on 1A")
-  take_job(tab, "Honeymoon Cottage")
-  expect lit(tab) == [picked]
   next = each("kitchen", "Refit", "Brick up", "Knock through")
   tab.click(next)
   expect lit(tab) == if next == "Refit" { ["bedroom", "Refit"] } else { [next] }
@@ -63,7 +61,7 @@ test "Refit goes off when the job changes, in any tab, and not when it stays" {
   expect lit(tab) == ["bathroom"]
   tab.click("Brick up")
   take_job(tab, "Honeymoon Cottage")
-  expect lit(tab) == ["Brick up"]
+  expect lit(tab) == ["bathroom"]
 }
 
 test "a kind that has run out can be chosen only while Refit is on" {
