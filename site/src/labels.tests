@@ -1,0 +1,40 @@
+// Dialogs, labels and badges, as they measure on narrow screens.
+import test_tabs { BoundingBox, BrowserTab, css, wait }
+import ./steps { build, click_all, is_within, open_touch_screen }
+
+with test_tabs
+
+const every_job_done = `{"best_bills":{"cottage":43,"townhouse":78,"bakery":60,`
+  + `"towers":140,"lodgings":150,"hotel":122}}`
+
+fn expect_book_fits(tab: BrowserTab) {
+  expect not tab.overflows_horizontally(css("html, dialog, .job"))
+  book = tab.bounding_box(css("dialog"))
+  expect book.x >= 0.0 and book.x + book.width <= 320.0
+  cards = tab.bounding_boxes(css(".job"))
+  expect cards.all(card => card.x >= book.x and card.x + card.width <= book.x + book.width)
+  expect tab.bounding_boxes(css(".badge")).all(badge => cards.any(card => is_within(badge, card)))
+}
+
+test "on the narrowest phone, Bathroom is inside its card" {
+  tab = open_touch_screen(320, 568)
+  expect tab.attribute("bathroom", "aria-pressed") == "true"
+  expect not tab.overflows_horizontally(css(".room-card, .room-card span"))
+}
+
+test "on the narrowest phone, the order book shows the best bills whole" {
+  set_time_limit(120s)
+  tab = open_touch_screen(320, 568)
+  click_all(tab, ["Jobs", "Honeymoon Cottage"])
+  build(tab, "parlor", "1C")
+  build(tab, "bathroom", "2C")
+  tab.click("Flip")
+  build(tab, "kitchen", "1B")
+  build(tab, "bedroom", "2B")
+  tab.tap("Jobs")
+  expect tab.texts(css(".badge")) == ["Done for 43¢"]
+  expect_book_fits(tab)
+  tab.store(:local, "dollhouse", every_job_done)
+  expect tab.count(css(".badge")) == 6
+  expect_book_fits(tab)
+}
