@@ -1,6 +1,6 @@
 // Dialogs, labels and badges, as they measure on narrow screens.
-import test_tabs { BoundingBox, BrowserTab, css, wait }
-import ./steps { build, click_all, is_within, open_touch_screen }
+import test_tabs { BrowserTab, css }
+import ./steps { build, click_all, grand_hotel, is_within, open_touch_screen }
 
 with test_tabs
 
@@ -37,4 +37,32 @@ test "on the narrowest phone, the order book shows the best bills whole" {
   tab.store(:local, "dollhouse", every_job_done)
   expect tab.count(css(".badge")) == 6
   expect_book_fits(tab)
+}
+
+fn expect_words_whole(tab: BrowserTab, width: Int) {
+  expect not tab.overflows_horizontally(css("html, dialog, button, button span, .badge"))
+  for box in tab.bounding_boxes(css("dialog, dialog *:not(svg *), button")) {
+    expect box.x >= 0.0 and box.x + box.width <= F64(width)
+  }
+
+  buttons = tab.bounding_boxes(css("button"))
+  for part in tab.bounding_boxes(css("button > *")) {
+    expect buttons.any(button => is_within(part, button))
+  }
+}
+
+test "from 320 pixels up, every dialog fits, and every label and badge is inside its button" {
+  set_time_limit(120s)
+  tab = open_touch_screen(320, 568)
+  plans = `{"job":"hotel","plans":{"hotel":"` + grand_hotel + `","visit":"k1Bl"},`
+  tab.store(:local, "dollhouse", plans + every_job_done[1..])
+  match each("Knock through", "Lose a ring", "Jobs", "Help", "Start over", "a link") {
+    "a link" => tab.visit("/?house=b1El")
+    button => tab.click(button)
+  }
+
+  for width in [320, 335, 352, 353, 360, 390, 430, 480, 481, 576, 577, 896, 897, 1180] {
+    tab.resize(width, 568)
+    expect_words_whole(tab, width)
+  }
 }
