@@ -24,6 +24,8 @@ In every window at least 390 pixels wide, with any tool, hint or verdict showing
 
 On a phone, or wherever else the house is small, quotes are drawn larger, on two lines if need be, and a doll's words go in a caption above the picture while a small bubble marks her. At 390 by 800, speech is 11 pixels or more too. The hints for Refit and Knock through are banners too, but go in the tray once a commission's rooms are all in, to leave room for the verdict.
 
+From 320 pixels wide up, every dialog fits the screen's width, and every label and badge is whole and inside its card or button.
+
 **Help** has the prices and the keys. One press of a key does one thing, however long it's held, and so makes or undoes one move at most. That goes for every shortcut, and for Enter or Space on a plot, room, wall, sink or tool. Separate presses all count, however quick, and Tab and the keys that scroll still repeat.
 
 Houses are kept in the browser, and **Share** copies a link to one. If a saved move can't be read or can't be made, it's skipped and the rest are made in order. A notice says so, and stays until it's dismissed, since the next move saves the house as it's shown. A save that can't be read at all gets a notice too. A ring that's in the pipes at a reload is found in the trap.
@@ -93,7 +95,7 @@ These are proved for every house that can be built, except where a row says othe
 - That a ring is drawn in the pipe that it's in, on every frame until it reaches the trap, from each sink of generated houses.
 - That a housewarming never loses its ring while a dialog is open in that tab, for each dialog and at three moments.
 - That a link opens exactly the house that it describes or changes nothing, and that no move is left out of a saved house without a notice. The plain model says which moves of a spoiled plan can be made.
-- In Chromium, with the fonts that it has: that the house and its quotes are large enough, whole and clear of each other with each tool, in chosen and random windows from 390 by 200 to 2,560 by 1,300, that speech is too at 390 by 800, that no bubble touches a quote, that no banner covers the house or its plumbing on nine sizes of screen, and that every tool's label is whole on a phone.
+- In Chromium, with the fonts that it has: that the house and its quotes are large enough, whole and clear of each other with each tool, in chosen and random windows from 390 by 200 to 2,560 by 1,300, that speech is too at 390 by 800, that no bubble touches a quote, that no banner covers the house or its plumbing on nine sizes of screen, and that dialogs, labels and badges fit at fourteen widths from 320 up.
 - That holding a key does just what pressing it does, for every shortcut, and for Enter and Space on each kind of control.
 - That a second tap or click doesn't answer the question of Try again or Start over within a second, and that other answers do.
 - That every job opens with its plots on offer, whichever tool was in hand and whichever tab opened it.

@@ -41,6 +41,12 @@
 .job strong { display: block; font: 700 1.05rem var(--font-heading) }
 .job small { display: block; line-height: 1.25 }
 
+/* A phone has no room for the best bill beside the job's title. */
+@media (max-width: 30rem) {
+  .job { grid-template-columns: 3.2rem minmax(0, 1fr); row-gap: 0.3rem }
+  .job .badge { grid-column: 2; justify-self: start }
+}
+
 .silhouette {
   width: 100%;
   height: auto;

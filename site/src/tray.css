@@ -40,8 +40,8 @@
 
 .stock {
   position: absolute;
-  top: -0.45rem;
-  right: -0.3rem;
+  top: 0.1rem;
+  right: 0.1rem;
   padding: 0.1rem 0.45rem;
   border: 1px solid var(--ink);
   border-radius: 1rem;
@@ -78,7 +78,7 @@ button[aria-pressed="true"] {
 
 @media (max-width: 56rem) {
   .tray { border-right: none }
-  .room-card { font-size: 0.9rem }
+  .room-card { font-size: min(0.9rem, 3.7vw) }
   .tools { display: flex; flex-wrap: wrap; justify-content: center; gap: 0.3rem }
   .tools button { padding-inline: 0.5rem }
 }
