@@ -93,8 +93,8 @@ test "a tool's hint leaves a full house and its plumbing in full view" {
 
 // The last three are the smallest in which the page doesn't scroll, and one that's just too short.
 const screens = [
-  (1280, 800), (1920, 700), (900, 500), (800, 390), (390, 800), (320, 568), (897, 722), (1180, 622),
-  (1180, 621),
+  (1280, 800), (1920, 700), (900, 500), (800, 390), (390, 800), (320, 568), (897, 732), (1220, 622),
+  (1220, 621),
 ]
 
 type Banner = hint | unsatisfied | housewarming | done | chase
@@ -147,6 +147,9 @@ test "Refit's and Knock through's hints cover nothing and move no button, verdic
   set_time_limit(120s)
   key = each("e", "k")
   tab = open_blank_tab()
+
+  // Buttons are larger on a touch screen.
+  if each(false, true) { tab.add_touch_screen() }
   tab.set_reduced_motion(true)
   tab.visit(each("/?house={full_house}", "/"))
   has_verdict = tab.count(css(".room")) < 20

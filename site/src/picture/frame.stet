@@ -5,15 +5,15 @@ import ./shot { Shot }
 // This is the picture's height on an upright phone, 390 pixels wide.
 const least_height = 328
 
-// What else takes room at most, in pixels. style.css gives the picture its height whatever these
-// say, so if they're too small, the page scrolls.
+// What else takes room at most, in pixels, with a touch screen's larger buttons. The picture gets
+// its height whatever really does, so if these are too small, the page scrolls.
 const scrollbar = 20
 const caption = 44
 const tray_and_banners = 250
-const wrapped_tray_and_banners = 350
+const wrapped_tray_and_banners = 360
 
 // The tray's tools take a row of their own in a window that's narrower than this.
-const unwrapped_width = 1180
+const unwrapped_width = 1220
 
 // A quote's type is 17 units high. If it grew more than this, it would touch the next room's.
 const quote_type = 17.0
