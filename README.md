@@ -38,12 +38,13 @@ A link opens exactly the house that it describes, or changes nothing. One that's
 - **A second tab shows a lost ring in the trap,** while the first is still following it.
 - **Two saves at the same instant may lose a move.** Both tabs then show the other's.
 - **There's no redo.** Nothing brings back what Undo, Start over or a link took down.
-- **A second tap is ignored for just one second.** For the first second after Try again or Start over opens its question, a tap or click where that button was is no answer, and the question stays open. After that it counts. Any other answer counts at once.
+- **A second tap is ignored for just one second.** For the first second after Try again or Start over opens its question, a tap or click where that button was is no answer, and the question stays open. After that it counts. Any other answer counts at once, except that Stet itself drops a tap that comes within half a second and a finger's width of the first, even just outside the button.
 - **Bricks with a pipe behind them stay,** though a doll may go on complaining of them. Only Undo or Start over takes a pipe out.
 - **One friend's house is kept.**
 - **A link that's cut off between moves opens as a smaller house,** with no warning, since it's a sound one. One that ends in part of a move, or in a dash, is refused.
 - **The small bubble that marks the speaker is left out where a quote needs its place,** as a refit's warning does. The caption still shows her face.
 - **A house is rebuilt from all its moves,** however many there are. With a thousand refits, in a house of twenty bathrooms, Undo took 3 seconds and opening the link took 7. A thousand moves of bricking up and knocking through open about as slowly.
+- **In a short window, the tray is below the picture,** so you scroll between them.
 - **The plots' names and the signs shrink with the picture,** and so do the quotes in a window under 390 pixels wide. A doll's full bubble can be as small as 8 pixels before the caption takes over.
 
 ## The rules that it keeps
