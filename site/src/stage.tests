@@ -93,8 +93,8 @@ test "a tool's hint leaves a full house and its plumbing in full view" {
 
 // The last three are the smallest in which the page doesn't scroll, and one that's just too short.
 const screens = [
-  (1280, 800), (1920, 700), (900, 500), (800, 390), (390, 800), (320, 568), (897, 732), (1220, 622),
-  (1220, 621),
+  (1280, 800), (1920, 700), (900, 500), (800, 390), (390, 800), (320, 568), (897, 752), (1220, 624),
+  (1220, 623),
 ]
 
 type Banner = hint | unsatisfied | housewarming | done | chase

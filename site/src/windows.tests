@@ -57,7 +57,7 @@ fn windows(seed: u64) -> List<(Int, Int)> {
   var dice = random.new(seed)
   chosen: List<(Int, Int)> = [
     (390, 200), (390, 360), (390, 1400), (577, 360), (768, 1024), (896, 414), (897, 360),
-    (897, 1400), (1024, 768), (1219, 732), (1220, 621), (1220, 622), (1280, 800), (1536, 730),
+    (897, 1400), (1024, 768), (1219, 752), (1220, 623), (1220, 624), (1280, 800), (1536, 730),
     (2560, 300), (2560, 1300),
   ]
   chosen + List.filled_by(12, _ => (390 + dice.below(1300), 300 + dice.below(700)))

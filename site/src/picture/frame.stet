@@ -9,8 +9,8 @@ const least_height = 328
 // its height whatever really does, so if these are too small, the page scrolls.
 const scrollbar = 20
 const caption = 44
-const tray_and_banners = 250
-const wrapped_tray_and_banners = 360
+const tray_and_banners = 252
+const wrapped_tray_and_banners = 380
 
 // The tray's tools take a row of their own in a window that's narrower than this.
 const unwrapped_width = 1220
