@@ -224,3 +224,16 @@ test "every client who wants doorways judges either cause alike, as Help says" {
   tab.click("Help")
   expect tab.has_text(css("dialog"), "whether a pipe or your bricks kept it out")
 }
+
+test "Next job opens the first in the book that isn't done" {
+  tab = open_tab("/")
+  plans = `{"bakery":"b1Cl-p1Bl-w2Cr-b1Dr-p1Al-p1Er-k2Dl-k2Br"}`
+  bills = `{"cottage":43,"bakery":60}`
+  tab.store(
+    :local,
+    "dollhouse",
+    `{"job":"bakery","plans":` + plans + `,"best_bills":` + bills + "}",
+  )
+  tab.click("Next job")
+  expect tab.texts(css(".brief h2")) == ["The Narrow Townhouse"]
+}

@@ -1,17 +1,13 @@
 // Refits, played through on the page.
 import test_tabs { BrowserTab, css, open_tab, wait }
 import ./steps {
-  best_bills, build, click_all, cross_dolls, drawn_pipes, dull_pipes, figures, lengths_in,
+  best_bills, build, click_all, cross_dolls, drawn_pipes, dull_pipes, figures, lengths_in, quote_on,
   shown_plan,
 }
 
 with test_tabs
 
 const tidy_home = "k1Bl-p1Cl-b1Dr-b2Bl-w2Cr-rb1Dl-rk2Cr"
-
-fn quote_on(tab: BrowserTab, plot: Str) -> List<Text> {
-  tab.texts(css("[data-plot='{plot}'] .price-tag"))
-}
 
 test "two refits answer a newcomer's three complaints" {
   tab = open_tab("/")

@@ -1,4 +1,4 @@
-import test_tabs { BrowserTab, css, open_blank_tab, wait }
+import test_tabs { BrowserTab, css, open_blank_tab, open_tab, wait }
 import ./steps { build, drawn_pipes, open_empty_site }
 
 with test_tabs
@@ -128,4 +128,12 @@ test "a flipped room's ring is on its doll's finger" {
   tab.click("Flip")
   build(tab, "bathroom", "1B")
   expect tab.attribute(css(".ring"), "transform") == "translate(403.0 -44.0)"
+}
+
+test "Lose a ring takes the highest sink that works, and the first built of two on a storey" {
+  (plan, doll) =
+    each(("k1Dl-k1Bl", "Posy"), ("k1Bl-k1Dl", "Mabel"), ("k1Al-p1Bl-p1Cl-p1Dl-p1El-k2Cl", "Agnes"))
+  tab = open_tab("/?house={plan}")
+  tab.click("Lose a ring")
+  expect tab.attribute(css(".lost .ring"), "data-owner") == doll
 }

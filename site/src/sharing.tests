@@ -148,3 +148,25 @@ test "a link that's cut off opens only if it ends with a whole move" {
     expect tab.has_text(css(".toast"), refusal) and tab.count(css(".room")) == 5
   }
 }
+
+test "a newcomer's house can be shared, until Start over takes it down" {
+  tab = open_tab("/")
+  tab.click("Share")
+  expect tab.has_text(css(".toast"), "A link to this house has been copied.")
+  expect (tab.copied() else "").ends_with("?house=k1Bl-p1Cl-b1Dr-b2Bl-w2Cr")
+  tab.click("Start over")
+  expect tab.is_visible("Take the whole house down?")
+  expect tab.is_visible("Every room and pipe goes back in the box.")
+  tab.click("Take it down")
+  expect tab.is_disabled("Share") and tab.is_disabled("Lose a ring")
+  expect tab.texts(css(".mischief small")) == ["That takes a working sink."]
+}
+
+test "a link's question says what would be lost" {
+  tab = open_tab("/?house=k1Al")
+  tab.visit("/?house=b1El")
+  expect tab.is_visible("Replace this house with the one in the link?")
+  expect tab.is_visible(
+    "There's room for one friend's house. This one would go, with anything that you added to it."
+  )
+}

@@ -61,6 +61,10 @@ pub fn build_bricked_townhouse(tab: BrowserTab) {
 // The bill, how many fixtures drain, and the downpipes.
 pub fn figures(tab: BrowserTab) -> List<Text> { tab.texts(css(".figures dd")) }
 
+pub fn quote_on(tab: BrowserTab, plot: Str) -> List<Text> {
+  tab.texts(css("[data-plot='{plot}'] .price-tag"))
+}
+
 pub fn cross_dolls(tab: BrowserTab) -> List<Text> { tab.texts(css(".cross small")) }
 
 pub fn best_bills(tab: BrowserTab) -> List<Text> {

@@ -159,3 +159,24 @@ test "with nothing to knock through, the hint says to pick a room just when one 
   hint = tab.texts(css(".banner p"))[0]
   expect hint.contains("nothing to knock through") and hint.contains("Pick a room") == can_build
 }
+
+test "a full commission's verdict has the row under the picture, and only a remedy's hint shows" {
+  tab = open_tab("/")
+  tab.set_frame_rate(10)
+  take_job(tab, "Honeymoon Cottage")
+  for (kind, plot) in [("bathroom", "1C"), ("parlor", "2C"), ("kitchen", "1B"), ("bedroom", "2B")] {
+    build(tab, kind, plot)
+  }
+
+  wait(15s)
+  (under_picture, in_tray) = (css(".stage .banner p"), css(".tray .banner p"))
+  verdict = "The rooms are all in, with 1 wish not met."
+  no_bricks = "There's nothing to knock through. No wall is bricked up."
+  tab.click("Brick up")
+  expect tab.count(css(".offer")) == 2 and tab.texts(css(".banner p")) == [verdict]
+  tab.click("Knock through")
+  expect tab.texts(under_picture) == [verdict] and tab.texts(in_tray) == [no_bricks]
+  tab.click("Undo")
+  expect tab.texts(under_picture) == ["{no_bricks} Pick a room to build."]
+  expect tab.count(in_tray) == 0
+}
