@@ -89,8 +89,13 @@ fn say_ring_comes_first() {
   toasts.show("A ring has just been lost. Give it back first, and then try again.", kind: :warning)
 }
 
+// Every move waits for a lost ring.
+pub fn allows(move: Move) -> Bool {
+  not @is_ring_lost and @job.allows(@house, move) and @house.allows(move)
+}
+
 pub fn make(move: Move) {
-  if @is_ring_lost or not @job.allows(@house, move) { return }
+  if not allows(move) { return }
   runs = @household.make(move) else return
   @moves.push(move)
   @shift.take_on(runs)

@@ -27,14 +27,6 @@
   font: 700 16px var(--font-heading);
 }
 
-.price-tag rect { fill: var(--paper); stroke: #55847e }
-.price-tag text { fill: var(--ink); font: 700 17px var(--font-heading) }
-
-/* This is 11.8 pixels when the widest shot, of 1,260, is on a screen that's 390 wide. */
-.large text { font-size: 38px }
-.stranding rect { fill: var(--berry); stroke: none }
-.stranding text { fill: white }
-
 .planned-edge,
 .planned {
   fill: none;

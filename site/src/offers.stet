@@ -1,61 +1,119 @@
-// The places where the chosen tool can be used, each with the plumber's quote.
+// The moves that the tool in hand can make, each with the plumber's quote.
 import ./camera
 import ./game
 import ./picture/hotspot { Hotspot }
 import ./picture/interiors { Interior }
-import ./picture/layout { corner_of, placement_of, room_height, room_width }
-import ./picture/occupant { in_two_lines }
+import ./picture/layout { Point, corner_of, placement_of, room_height, room_width, upper_half_of }
 import ./picture/pipework { path_of }
 import ./picture/woodwork { Door }
 import ./rules/grid { Plot }
+import ./rules/house { Move }
 import ./rules/quote { Quote, quote_for }
-import ./rules/rooms { Kind, Room }
+import ./rules/rooms { Room }
+import ./tags { PriceTags, Tags, large_height, large_line_count }
 import ./tray
 
-// A tag in a built room or a doorway goes this near the floor, to be clear of the dolls' bubbles.
-const low_tag = -16
+data Offer { move: Move, quote: Quote }
 
-pub view Offers() {
-  if game.job.commission() is not none { <Blueprint/> }
+live offers: List<Offer> = match tray.tool {
+  some(:room(kind)) =>
+    game.free_plots.filter_map(plot => offer_for(:add(Room { plot, kind, side: tray.side })))
+  some(:refit(kind)) => game.house.rooms().filter_map(built => if built.kind == kind {
+    @mirrorings.first_where(offer => offer.place() == built.plot)
+  } else {
+    offer_for(:refit(Room { ..built, kind, side: tray.side }))
+  })
+  some(:bricks) => game.house.rooms().filter_map(built => offer_for(:brick_up(built.plot)))
+  some(:hammer) => game.house.rooms().filter_map(built => offer_for(:knock_through(built.plot)))
+  none => []
+}
 
-  tool = tray.tool else return
+// Refit mirrors a room that's already of the chosen kind, whatever Flip says. These offers are kept
+// apart so that Flip doesn't have them quoted again.
+live mirrorings = game.house.rooms()
+  .filter(built => tray.tool == :refit(built.kind))
+  .filter_map(built => offer_for(:refit(mirrored(built))))
 
-  match tool {
-    // The key keeps the focus in its column, so that Enter goes on stacking rooms.
-    :room(kind) => for plot in game.free_plots key plot.column {
-      <RoomOffer room={Room { plot, kind, side: tray.side }}/>
+fn mirrored(room: Room) -> Room { Room { ..room, side: room.side.opposite() } }
+
+fn offer_for(move: Move) -> Offer? {
+  if not game.allows(move) { return none }
+
+  // Knocking through costs nothing and lays no pipe, so the plumber isn't asked.
+  free = Quote { new_pipes: Map(), price: 0, stranded: 0, mended: 0 }
+  Offer { move, quote: if move is :knock_through(_) { free } else { quote_for(game.house, move) } }
+}
+
+// An offer is drawn from the floor, at its room's left wall or at the wall that it changes.
+fn Offer.origin(self) -> Point {
+  match @move {
+    :add(room) | :refit(room) => corner_of(room.plot)
+    :brick_up(plot) | :knock_through(plot) => corner_of(plot).plus(F64(room_width), 0.0)
+  }
+}
+
+// Heights for tags, which are negative above the floor. The first three are for an empty plot.
+const middle_under_plus = -52
+const top_under_plus = -68
+const top_under_name = -98
+const middle_below_bubbles = -16
+const bottom_halfway_up_door = -64
+
+// Where an offer's tags go, from its origin.
+fn Offer.tags(self) -> Tags? {
+  match @move {
+    // A single line goes under the plus sign. More take its place, and large ones then hang from
+    // just under the plot's name.
+    :add(_) => {
+      large_top = if large_line_count(@quote) == 1 { top_under_plus } else { top_under_name }
+      Tags { quote: @quote, x: room_width / 2, usual_y: middle_under_plus, large_top }
     }
-    :refit(kind) => for built in game.house.rooms() key built.plot {
-      room = refitted(built, kind)
-      if game.job.allows(game.house, :refit(room)) { <RefitOffer room={room}/> }
+
+    // Large tags stand on the floor, to hide as little of the room as they can.
+    :refit(_) => Tags {
+      quote: @quote,
+      x: room_width / 2,
+      usual_y: middle_below_bubbles,
+      large_top: -large_height(@quote),
     }
-    :bricks => for plot in game.house.shell.rooms.keys() key plot {
-      if game.house.allows(:brick_up(plot)) { <BrickOffer plot={plot}/> }
+
+    // A large tag is wider than the doorway, so it leaves the lower half of that in sight.
+    :brick_up(_) if @quote.mended > 0 => {
+      large_top = bottom_halfway_up_door - large_height(@quote)
+      Tags { quote: @quote, x: 0, usual_y: middle_below_bubbles, large_top }
     }
-    :hammer => for plot in game.knockable_walls key plot { <KnockOffer plot={plot}/> }
+    :brick_up(_) | :knock_through(_) => none
   }
 }
 
 // Whether a large tag reaches the upper half of this room, where its doll's small bubble would go.
 pub fn has_tag_overhead(built: Room) -> Bool {
-  if game.is_ring_lost { return false }
-  tool = tray.tool else return false
-  match tool {
-    :room(kind) => {
-      plot = built.plot.above() else return false
-      game.free_plots.has(plot)
-        and quote_for(game.house, :add(Room { plot, kind, side: tray.side })).phrases().size > 1
-    }
-    :refit(kind) => {
-      room = refitted(built, kind)
-      game.job.allows(game.house, :refit(room)) and quote_for(game.house, :refit(room)).stranded > 0
-    }
-    :bricks => mends(built.plot) or (built.plot.beside(:left) is some(left) and mends(left))
-    :hammer => false
+  @offers
+    .flat_map(offer => offer.tags()?.large_areas(offer.origin()) else [])
+    .any(area => area.overlaps(upper_half_of(built.plot)))
+}
+
+// A plot's offer goes by its column, and so keeps the focus while Enter stacks rooms there.
+fn Offer.place(self) -> Plot {
+  match @move {
+    :add(room) => Plot { ..room.plot, storey: 0 }
+    :refit(room) => room.plot
+    :brick_up(plot) | :knock_through(plot) => plot
   }
 }
 
-fn mends(doorway: Plot) -> Bool { quote_for(game.house, :brick_up(doorway)).mended > 0 }
+pub view Offers() {
+  if game.job.commission() is not none and not game.is_ring_lost { <Blueprint/> }
+
+  for offer in @offers key offer.place() {
+    match offer.move {
+      :add(room) => <RoomOffer offer={offer} room={room}/>
+      :refit(room) => <RefitOffer offer={offer} room={room}/>
+      :brick_up(plot) => <BrickOffer offer={offer} plot={plot}/>
+      :knock_through(plot) => <KnockOffer offer={offer} plot={plot}/>
+    }
+  }
+}
 
 // The plots of a commission that have nothing to stand on yet.
 view Blueprint() {
@@ -84,29 +142,21 @@ view EmptyPlot(plot: Plot) {
   }
 }
 
-view RoomOffer(room: Room) {
-  live quote = quote_for(game.house, :add(room))
-
+view RoomOffer(offer: Offer, room: Room) {
   <g class="offer" data-plot={room.plot.name()}>
     <g class="preview">
       <g opacity="0.8" transform={placement_of(room)}><Interior kind={room.kind}/></g>
-      <PlannedPipes quote={@quote}/>
+      <PlannedPipes quote={offer.quote}/>
     </g>
     <Hotspot
       label="Build on {room.plot.name()}"
-      aria-description={@quote.words()}
-      transform={corner_of(room.plot).translation()}
-      on.press={game.make(:add(room))}
+      aria-description={offer.quote.words()}
+      transform={offer.origin().translation()}
+      on.press={game.make(offer.move)}
     >
       <EmptyPlot plot={room.plot}/>
-      if camera.is_far_off {
-        is_short = @quote.phrases().flat_map(lines_of).size == 1
-        if is_short { <Plus/> }
-        <LargeTags quote={@quote} x={112} top={if is_short { -68 } else { -98 }}/>
-      } else {
-        if @quote.phrases().size == 1 { <Plus/> }
-        <PriceTags quote={@quote} x={112} y={-52}/>
-      }
+      if offer.tags()?.line_count() == 1 { <Plus/> }
+      <PriceTags tags={offer.tags()}/>
     </Hotspot>
   </g>
 }
@@ -115,18 +165,10 @@ view Plus() {
   <path class="plus" d="M112-104v28M98-90h28"/>
 }
 
-// A room that's already of the chosen kind is mirrored, whatever Flip says.
-fn refitted(built: Room, kind: Kind) -> Room {
-  if built.kind == kind { mirrored(built) } else { Room { ..built, kind, side: tray.side } }
-}
-
-fn mirrored(room: Room) -> Room { Room { ..room, side: room.side.opposite() } }
-
-view RefitOffer(room: Room) {
+view RefitOffer(offer: Offer, room: Room) {
   // A room that has just been picked is offered again, to be mirrored. That preview would hide what
   // the pick did, so it waits until the pointer or the focus has been away.
   var just_made: Room? = none
-  live quote = quote_for(game.house, :refit(room))
 
   <g class="offer" data-plot={room.plot.name()}>
     if @just_made != mirrored(room) {
@@ -137,16 +179,16 @@ view RefitOffer(room: Room) {
             <Interior kind={room.kind}/>
           </svg>
         </g>
-        <PlannedPipes quote={@quote}/>
+        <PlannedPipes quote={offer.quote}/>
       </g>
     }
     <Hotspot
       label="Refit {room.plot.name()}"
-      aria-description={@quote.words()}
-      transform={corner_of(room.plot).translation()}
+      aria-description={offer.quote.words()}
+      transform={offer.origin().translation()}
       on.press={
         @just_made = room
-        game.make(:refit(room))
+        game.make(offer.move)
       }
       on.pointerleave={@just_made = none}
       on.blur={@just_made = none}
@@ -159,44 +201,33 @@ view RefitOffer(room: Room) {
         height={room_height - 6}
         rx="10"
       />
-      if camera.is_far_off {
-        <LargeTags quote={@quote} x={112} top={if @quote.stranded > 0 { -154 } else { -52 }}/>
-      } else {
-        <PriceTags quote={@quote} x={112} y={low_tag}/>
-      }
+      <PriceTags tags={offer.tags()}/>
     </Hotspot>
   </g>
 }
 
-view BrickOffer(plot: Plot) {
-  live quote = quote_for(game.house, :brick_up(plot))
-
+view BrickOffer(offer: Offer, plot: Plot) {
   <g class="offer" data-plot={plot.name()}>
-    <g class="preview"><PlannedPipes quote={@quote}/></g>
+    <g class="preview"><PlannedPipes quote={offer.quote}/></g>
     <Hotspot
       label="Brick up the doorway right of {plot.name()}"
-      aria-description={@quote.words()}
-      transform={corner_of(plot).plus(F64(room_width), 0.0).translation()}
-      on.press={game.make(:brick_up(plot))}
+      aria-description={offer.quote.words()}
+      transform={offer.origin().translation()}
+      on.press={game.make(offer.move)}
     >
       <DoorOutline/>
       <path class="preview" d="M-13 0v-80a13 13 0 0 1 26 0V0z" fill="url(#bricks)"/>
-      if @quote.mended > 0 and camera.is_far_off {
-        <LargeTags quote={@quote} x={0} top={-160}/>
-      } else if @quote.mended > 0 {
-        <PriceTags quote={@quote} x={0} y={low_tag}/>
-      }
+      <PriceTags tags={offer.tags()}/>
     </Hotspot>
   </g>
 }
 
-// It costs nothing and needs no plumber, so it has no quote.
-view KnockOffer(plot: Plot) {
+view KnockOffer(offer: Offer, plot: Plot) {
   <g class="offer knock" data-plot={plot.name()}>
     <Hotspot
       label="Knock through the wall right of {plot.name()}"
-      transform={corner_of(plot).plus(F64(room_width), 0.0).translation()}
-      on.press={game.make(:knock_through(plot))}
+      transform={offer.origin().translation()}
+      on.press={game.make(offer.move)}
     >
       <DoorOutline/>
       <g class="preview inked"><Door/></g>
@@ -211,49 +242,4 @@ view DoorOutline() {
 view PlannedPipes(quote: Quote) {
   <path class="planned-edge" d={path_of(quote.new_pipes)}/>
   <path class="planned" d={path_of(quote.new_pipes)}/>
-}
-
-// The last tag is at (x, y), and a warning goes above it.
-view PriceTags(quote: Quote, x: Int, y: Int) {
-  live phrases = quote.phrases()
-
-  for i, phrase in @phrases key i {
-    width = 16 + 9 * phrase.char_count()
-    rise = 38 * (@phrases.size - 1 - i)
-    <g
-      class="price-tag"
-      class.stranding={i == 0 and quote.stranded > 0}
-      transform="translate({x} {y - rise}) scale({camera.quote_growth.to_fixed(3)})"
-    >
-      <rect x={-width / 2} y="-14" width={width} height="28" rx="14"/>
-      <text y="6">{phrase}</text>
-    </g>
-  }
-}
-
-const large_line_height = 44
-
-// This keeps a large tag narrower than a room, and so clear of its neighbors.
-fn lines_of(phrase: Text) -> List<Text> {
-  if phrase.char_count() <= 8 { return [phrase] }
-  (upper, lower) = in_two_lines(phrase)
-  [upper, lower]
-}
-
-// The same tags for a house that's far off. They hang down from (x, top).
-view LargeTags(quote: Quote, x: Int, top: Int) {
-  live tags = quote.phrases().map(lines_of)
-
-  for i, lines in @tags key i {
-    width = 24 + 23 * (lines.map(line => line.char_count()).max() else 0)
-    y = top + @tags[..i].sum(above => above.size * large_line_height + 14)
-    <g
-      class="price-tag large"
-      class.stranding={i == 0 and quote.stranded > 0}
-      transform="translate({x} {y})"
-    >
-      <rect x={-width / 2} width={width} height={lines.size * large_line_height + 8} rx="24"/>
-      for row, line in lines key row { <text y={38 + row * large_line_height}>{line}</text> }
-    </g>
-  }
 }

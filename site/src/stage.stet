@@ -46,10 +46,8 @@ pub view Stage() {
     }
     <Rings/>
     <speech.Mark/>
-    if not game.is_ring_lost {
-      if not tray.is_refitting { <Sinks/> }
-      <Offers/>
-    }
+    if not game.is_ring_lost and not tray.is_refitting { <Sinks/> }
+    <Offers/>
     <speech.Bubble/>
     <Tradesman shift={game.shift}/>
   </svg>

@@ -36,6 +36,13 @@ pub fn Point.translation(self) -> Text { "translate({@coordinates()})" }
 
 pub fn Point.coordinates(self) -> Text { "{@x.to_fixed(1)} {@y.to_fixed(1)}" }
 
+pub data Area { top_left: Point, width: Int, height: Int }
+
+pub fn Area.overlaps(self, other: Area) -> Bool {
+  -F64(other.width) < other.top_left.x - @top_left.x < F64(@width)
+    and -F64(other.height) < other.top_left.y - @top_left.y < F64(@height)
+}
+
 fn y_of(level: Level) -> Int {
   if level <= top_of_base { return clearance + (top_of_base - level) * fall_in_base }
   floorboards = -((level - top_of_base - 1) / levels_per_storey * storey_height)
@@ -57,6 +64,11 @@ pub fn point_of(spot: Spot) -> Point {
 // Where the plot's floor meets the middle of its left wall.
 pub fn corner_of(plot: Plot) -> Point {
   Point { x: F64(plot.column * room_width), y: F64(-plot.storey * storey_height) }
+}
+
+pub fn upper_half_of(plot: Plot) -> Area {
+  top_left = corner_of(plot).plus(0.0, F64(-room_height))
+  Area { top_left, width: room_width, height: room_height / 2 }
 }
 
 // A room is drawn from its bottom left corner, furnished on the left. This puts it in its place.
