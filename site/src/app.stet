@@ -5,6 +5,7 @@ import ./camera
 import ./commissions { JobsButton, Verdict }
 import ./game
 import ./handbook { HandbookButton }
+import ./hints { HintBanner }
 import ./keys
 import ./notebook { Notebook }
 import ./rings { Commentary }
@@ -12,7 +13,7 @@ import ./rules/household { Household }
 import ./saved { Saved }
 import ./sharing { ShareButton }
 import ./stage { Stage }
-import ./tray { BrickHint, RemedyHint, Tray }
+import ./tray { Tray }
 
 // No handler strikes a ring from the save until the trap has given it back, unless the save is
 // damaged, and names a sink that no ring could have gone down.
@@ -45,8 +46,7 @@ view Page() {
       <Stage/>
       <Commentary/>
       <Verdict/>
-      <BrickHint/>
-      if game.progress == :building { <RemedyHint/> }
+      <HintBanner place={:under_picture}/>
     </div>
     <Notebook/>
     <dialog.ConfirmDialog/>

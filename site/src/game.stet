@@ -51,10 +51,6 @@ pub live house = @household.house
 pub live wet_pipes = @house.wet_pipes()
 pub live progress = @job.progress(@house)
 pub live free_plots = @job.plots().filter(plot => @house.shell.can_build_on(plot))
-
-pub live knockable_walls =
-  @house.shell.rooms.keys().filter(plot => @house.allows(:knock_through(plot)))
-
 pub live best_bills = @slot.value.best_bills
 pub live jobs = Job.all.filter(job => job != :visit or @slot.value.plans.has(job.name))
 

@@ -3,18 +3,18 @@ import widgets/shortcuts { Command }
 import ./game
 import ./picture/hotspot { drop_spent_repeats }
 import ./rules/rooms { Kind }
-import ./tray
+import ./tray { Tool }
 
-pub type Shortcut = choose(Kind) | refit | bricks | hammer | flip | undo | lose_ring
+pub type Shortcut = choose(Kind) | pick(Tool) | flip | undo | lose_ring
 
 pub const commands: List<Command<Shortcut>> = [
   Command { id: :choose(:bathroom), label: "Bathroom", keys: "1" },
   Command { id: :choose(:kitchen), label: "Kitchen", keys: "2" },
   Command { id: :choose(:parlor), label: "Parlor", keys: "3" },
   Command { id: :choose(:bedroom), label: "Bedroom", keys: "4" },
-  Command { id: :refit, label: "Refit", keys: "e" },
-  Command { id: :bricks, label: "Brick up", keys: "b" },
-  Command { id: :hammer, label: "Knock through", keys: "k" },
+  Command { id: :pick(:refit), label: "Refit", keys: "e" },
+  Command { id: :pick(:brick_up), label: "Brick up", keys: "b" },
+  Command { id: :pick(:knock_through), label: "Knock through", keys: "k" },
   Command { id: :flip, label: "Flip", keys: "f" },
   Command { id: :lose_ring, label: "Lose a ring", keys: "r" },
   Command { id: :undo, label: "Undo", keys: "mod+z" },
@@ -30,9 +30,7 @@ pub fn press(event: KeyEvent) {
   if event.repeat { return }
   match shortcut {
     :choose(kind) => tray.choose(kind)
-    :refit => tray.toggle_refit()
-    :bricks => tray.choose_bricks()
-    :hammer => tray.choose_hammer()
+    :pick(tool) => tray.pick(tool)
     :flip => tray.flip()
     :undo => game.take_back()
     :lose_ring => game.drop_highest_ring()

@@ -16,22 +16,22 @@ import ./tray
 data Offer { move: Move, quote: Quote }
 
 live offers: List<Offer> = match tray.tool {
-  some(:room(kind)) =>
-    game.free_plots.filter_map(plot => offer_for(:add(Room { plot, kind, side: tray.side })))
-  some(:refit(kind)) => game.house.rooms().filter_map(built => if built.kind == kind {
+  :add => game.free_plots.filter_map(plot => offer_for(:add(try room_in_hand(plot))))
+  :refit => game.house.rooms().filter_map(built => if built.kind == tray.chosen {
     @mirrorings.first_where(offer => offer.place() == built.plot)
   } else {
-    offer_for(:refit(Room { ..built, kind, side: tray.side }))
+    offer_for(:refit(try room_in_hand(built.plot)))
   })
-  some(:bricks) => game.house.rooms().filter_map(built => offer_for(:brick_up(built.plot)))
-  some(:hammer) => game.house.rooms().filter_map(built => offer_for(:knock_through(built.plot)))
-  none => []
+  :brick_up => game.house.rooms().filter_map(built => offer_for(:brick_up(built.plot)))
+  :knock_through => game.house.rooms().filter_map(built => offer_for(:knock_through(built.plot)))
 }
+
+fn room_in_hand(plot: Plot) -> Room? { Room { plot, kind: try tray.kind_in_hand, side: tray.side } }
 
 // Refit mirrors a room that's already of the chosen kind, whatever Flip says. These offers are kept
 // apart so that Flip doesn't have them quoted again.
 live mirrorings = game.house.rooms()
-  .filter(built => tray.tool == :refit(built.kind))
+  .filter(built => built.kind == tray.chosen)
   .filter_map(built => offer_for(:refit(mirrored(built))))
 
 fn mirrored(room: Room) -> Room { Room { ..room, side: room.side.opposite() } }

@@ -46,6 +46,11 @@ pub fn click_all(tab: BrowserTab, buttons: [Str]) {
   for button in buttons { tab.click(button) }
 }
 
+pub fn take_job(tab: BrowserTab, title: Str) {
+  tab.click("Jobs")
+  tab.click(title)
+}
+
 // Only the bricks right of 1D then stand between The Narrow Townhouse and its housewarming.
 pub fn build_bricked_townhouse(tab: BrowserTab) {
   click_all(tab, ["Jobs", "The Narrow Townhouse"])
@@ -60,6 +65,8 @@ pub fn build_bricked_townhouse(tab: BrowserTab) {
 
 // The bill, how many fixtures drain, and the downpipes.
 pub fn figures(tab: BrowserTab) -> List<Text> { tab.texts(css(".figures dd")) }
+
+pub fn offered_plots(tab: BrowserTab) -> List<Text> { tab.texts(css(".offer .plot-name")) }
 
 pub fn quote_on(tab: BrowserTab, plot: Str) -> List<Text> {
   tab.texts(css("[data-plot='{plot}'] .price-tag"))

@@ -57,18 +57,7 @@
   gap: 0.5rem;
 }
 
-/* A hint goes on the side that the tray grows toward, so that no button moves. */
-.tray .banner {
-  flex-basis: 100%;
-  order: -1;
-  justify-content: center;
-  margin: 0;
-  padding-block: 0.3rem;
-  box-shadow: none;
-}
-
 :global(.scrolling) .tray { align-content: start }
-:global(.scrolling) .tray .banner { order: 0 }
 
 button[aria-pressed="true"] {
   border-color: var(--berry);

@@ -1,7 +1,7 @@
 import test_tabs { BrowserTab, css, open_tab, wait }
 import ./keys { commands }
 import ./rules/jobs { Job }
-import ./steps { build, build_bricked_townhouse, click_all, full_house, load, open_empty_site }
+import ./steps { build, build_bricked_townhouse, click_all, offered_plots, take_job }
 
 with test_tabs
 
@@ -10,11 +10,6 @@ fn lit(tab: BrowserTab) -> List<Text> {
     "bathroom", "kitchen", "parlor", "bedroom", "Refit", "Brick up", "Knock through",
   ]
   buttons.filter(button => tab.attribute(button, "aria-pressed") == "true")
-}
-
-fn take_job(tab: BrowserTab, title: Str) {
-  tab.click("Jobs")
-  tab.click(title)
 }
 
 test "Refit offers rooms in place of plots and sinks, until it's pressed again" {
@@ -76,27 +71,6 @@ test "a kind that has run out can be chosen only while Refit is on" {
   expect lit(tab) == ["kitchen"] and tab.is_disabled("bathroom")
 }
 
-test "Refit's hint names the chosen kind, and gives way only to a lost ring" {
-  tab = open_empty_site()
-  tab.click("Refit")
-  expect tab.texts(css(".banner p")) == ["There's no room to refit. Turn Refit off to build one."]
-
-  // This cottage is full, and its bed is on the wrong side.
-  tab.store(:local, "dollhouse", `{"job":"cottage","plans":{"cottage":"b1Cl-w2Cl-k1Br-p2Br"}}`)
-  tab.click("Refit")
-  tab.click("bedroom")
-  expect tab.texts(css(".banner p")) == [
-    "There's no bedroom left to put in, but you can pick one to mirror it.",
-    "The rooms are all in, with 1 wish not met.",
-  ]
-  tab.click("Undo")
-  tab.click("parlor")
-  expect tab.texts(css(".banner p"))
-    == ["Pick a room to refit it as a parlor, or pick a parlor to mirror it."]
-  tab.click("Lose a ring")
-  expect tab.texts(css(".banner p")) == ["Clara's ring is slipping down the plughole."]
-}
-
 test "two tabs refit the same house in turn, and each sees the other's work" {
   (first, second) = (open_tab("/"), open_tab("/"))
   for tab in [first, second] {
@@ -110,8 +84,6 @@ test "two tabs refit the same house in turn, and each sees the other's work" {
   second.click("Lose a ring")
   expect not first.is_visible("Refit 1D")
 }
-
-fn offered_plots(tab: BrowserTab) -> List<Text> { tab.texts(css(".offer .plot-name")) }
 
 test "the job after a knock or a brick opens ready to build" {
   tab = open_tab("/")
@@ -141,42 +113,4 @@ test "whatever was in hand, a job that has just opened offers its plots, in ever
       expect offered_plots(player).size >= 2 and player.count(css(".banner")) == 0
     }
   }
-}
-
-test "with nothing to knock through, the hint says to pick a room just when one can be built" {
-  (job, plan) = each<(Job, Text)>(
-    (Job.own_house, ""),
-    (Job.own_house, "p1Cl-k2Cl-b1Bl"),
-    (Job.own_house, full_house),
-    (Job.cottage, "p1Cl-k2Cl-b1Bl"),
-    (Job.cottage, "p1Cl-k2Cl-b1Bl-w2Bl"),
-    (Job.cottage, "w1Cl-p2Cl-k1Bl-b2Bl"),
-  )
-  tab = open_tab("/")
-  load(tab, job, plan)
-  can_build = not offered_plots(tab).is_empty()
-  tab.click("Knock through")
-  hint = tab.texts(css(".banner p"))[0]
-  expect hint.contains("nothing to knock through") and hint.contains("Pick a room") == can_build
-}
-
-test "a full commission's verdict has the row under the picture, and only a remedy's hint shows" {
-  tab = open_tab("/")
-  tab.set_frame_rate(10)
-  take_job(tab, "Honeymoon Cottage")
-  for (kind, plot) in [("bathroom", "1C"), ("parlor", "2C"), ("kitchen", "1B"), ("bedroom", "2B")] {
-    build(tab, kind, plot)
-  }
-
-  wait(15s)
-  (under_picture, in_tray) = (css(".stage .banner p"), css(".tray .banner p"))
-  verdict = "The rooms are all in, with 1 wish not met."
-  no_bricks = "There's nothing to knock through. No wall is bricked up."
-  tab.click("Brick up")
-  expect tab.count(css(".offer")) == 2 and tab.texts(css(".banner p")) == [verdict]
-  tab.click("Knock through")
-  expect tab.texts(under_picture) == [verdict] and tab.texts(in_tray) == [no_bricks]
-  tab.click("Undo")
-  expect tab.texts(under_picture) == ["{no_bricks} Pick a room to build."]
-  expect tab.count(in_tray) == 0
 }
