@@ -2,6 +2,7 @@
 import icons { Icon }
 import widgets/dialog
 import ./game
+import ./housewarming { Confetti }
 import ./question { ask_to_start_over }
 import ./rules/jobs { Job }
 import ./rules/wishes { Wish }
@@ -95,16 +96,5 @@ pub view Verdict() {
       <p role="status">"That's every job in the book. The plumber puts the kettle on."</p>
     }
   </div>
-  if game.is_party_on { <Confetti/> }
-}
-
-view Confetti() {
-  for i in 0..48 {
-    <span
-      class="confetti"
-      style.left="{i * 37 % 100}%"
-      style.animation-delay="{i * 173 % 1100}ms"
-      style.background-color="hsl({i * 67} 70% 62%)"
-    ></span>
-  }
+  <Confetti/>
 }

@@ -1,5 +1,4 @@
 // The state of the page: the job, its house, and whatever is playing out in it.
-import page
 import router
 import storage
 import widgets/dialog
@@ -31,21 +30,8 @@ pub var chase: Chase? = none
 // The room of the doll who has just been given her ring back.
 pub var reunion: Room? = none
 
-// A commission has just been finished, and somebody is about to be careless.
+// A commission has just been finished, and its housewarming is yet to be spoiled.
 pub var is_housewarming = false
-
-// This asks the page itself, so that no dialog can be left out.
-var is_dialog_open = false
-
-task watch_for_dialogs {
-  loop {
-    @is_dialog_open = page.exists("dialog")
-    await Window.wait_for_match("dialog")
-  }
-}
-
-// A housewarming waits until the plumber is done and there's nothing in front of the house.
-pub live is_party_on = @is_housewarming and not @shift.has_work() and not @is_dialog_open
 
 pub live house = @household.house
 pub live wet_pipes = @house.wet_pipes()
@@ -175,13 +161,6 @@ fn start_chase(room: Room) {
 pub fn drop_highest_ring() {
   room = copy @working_sinks.max_by(room => room.plot.storey) else return
   drop_ring(room)
-}
-
-task spoil_housewarming {
-  run while @is_party_on
-
-  await sleep(3.5s)
-  drop_highest_ring()
 }
 
 pub fn skip_to_trap() {

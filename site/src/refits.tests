@@ -1,8 +1,8 @@
 // Refits, played through on the page.
 import test_tabs { BrowserTab, css, open_tab, wait }
 import ./steps {
-  best_bills, build, click_all, cross_dolls, drawn_pipes, dull_pipes, figures, lengths_in, quote_on,
-  shown_plan,
+  best_bills, build, click_all, cross_dolls, drawn_pipes, dull_pipes, figures, lengths_in,
+  open_cottage, quote_on, shown_plan,
 }
 
 with test_tabs
@@ -98,13 +98,6 @@ test "a stranded sink is quoted for each kind, and mirroring lets it drain" {
   expect quote_on(tab, "2B") == ["61¢"]
   tab.click("Refit 2B")
   expect figures(tab)[..2] == ["61¢", "1 of 1"] and shown_plan(tab).ends_with("-rk2Bl")
-}
-
-fn open_cottage() -> BrowserTab {
-  tab = open_tab("/")
-  tab.set_frame_rate(10)
-  click_all(tab, ["Jobs", "Honeymoon Cottage"])
-  tab
 }
 
 test "a refit finishes a commission, and another spoils it but leaves the best bill" {

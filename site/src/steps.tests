@@ -51,6 +51,22 @@ pub fn take_job(tab: BrowserTab, title: Str) {
   tab.click(title)
 }
 
+pub fn open_cottage() -> BrowserTab {
+  tab = open_tab("/")
+  tab.set_frame_rate(10)
+  take_job(tab, "Honeymoon Cottage")
+  tab
+}
+
+// The bathroom comes before the kitchen, so its pipe takes the middle wall, away from the bed.
+pub fn finish_cottage(tab: BrowserTab) {
+  build(tab, "parlor", "1C")
+  build(tab, "bathroom", "2C")
+  tab.click("Flip")
+  build(tab, "kitchen", "1B")
+  build(tab, "bedroom", "2B")
+}
+
 // Only the bricks right of 1D then stand between The Narrow Townhouse and its housewarming.
 pub fn build_bricked_townhouse(tab: BrowserTab) {
   click_all(tab, ["Jobs", "The Narrow Townhouse"])
