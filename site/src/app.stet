@@ -11,6 +11,7 @@ import ./notebook { Notebook }
 import ./rings { Commentary }
 import ./rules/household { Household }
 import ./saved { Saved }
+import ./saving
 import ./sharing { ShareButton }
 import ./stage { Stage }
 import ./tray { Tray }
@@ -18,11 +19,11 @@ import ./tray { Tray }
 // No handler strikes a ring from the save until the trap has given it back, unless the save is
 // damaged, and names a sink that no ring could have gone down.
 claim before Saved.forget_ring(_, _) {
-  Household.open_trap returned some(_) or game.sink_named returned none
+  Household.open_trap returned some(_) or saving.sink_named returned none
 }
 
 // A house is taken apart only to undo a move, to load what's saved, or with the player's yes.
-claim never uses game.rebuild except [game.take_back, game.restore, game.replace_house]
+claim never uses game.clear_site except [game.take_back, saving.load_house, game.replace_house]
 claim before game.replace_house(_) { dialog.confirm returned true }
 
 view Page() {

@@ -6,6 +6,7 @@ import ./housewarming { Confetti }
 import ./question { ask_to_start_over }
 import ./rules/jobs { Job }
 import ./rules/wishes { Wish }
+import ./saving
 
 pub view JobsButton() {
   var is_choosing = false
@@ -45,7 +46,7 @@ view JobList(on.close) {
   <dialog.Dialog aria-label="Order book" on.close={on.close()}>
     <div class="job-list">
       <h2>"The plumber's order book"</h2>
-      for job in game.jobs {
+      for job in saving.jobs {
         <button
           class="job"
           aria-label={job.title}
@@ -57,7 +58,7 @@ view JobList(on.close) {
         >
           <Silhouette job={job}/>
           <span><strong>{job.title}</strong><small>{job.blurb}</small></span>
-          if game.best_bills.get(job.name) is some(bill) {
+          if saving.best_bills.get(job.name) is some(bill) {
             <span class="badge success">"Done for {bill}¢"</span>
           }
         </button>
@@ -78,7 +79,7 @@ view Silhouette(job: Job) {
 pub view Verdict() {
   live broken = game.job.wishes().filter(wish => wish.is_broken_by(game.house))
   live next =
-    Job.all.first_where(job => job.commission() is not none and not game.best_bills.has(job.name))
+    Job.all.first_where(job => job.commission() is not none and not saving.best_bills.has(job.name))
 
   if game.is_ring_lost or game.shift.has_work() or game.progress == :building { return }
   <div class="banner">

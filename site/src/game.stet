@@ -1,6 +1,5 @@
 // The state of the page: the job, its house, and whatever is playing out in it.
 import router
-import storage
 import widgets/dialog
 import widgets/toasts
 import ./picture/chase { Chase }
@@ -9,15 +8,9 @@ import ./residents { residents_of }
 import ./rules/house { Move }
 import ./rules/household { Household }
 import ./rules/jobs { Job }
-import ./rules/plans { read_link, readable_moves, write_plan }
+import ./rules/plans { read_link }
 import ./rules/rooms { Room }
-import ./saved { nothing_saved }
-
-// The house that a newcomer finds.
-const show_home = "k1Bl-p1Cl-b1Dr-b2Bl-w2Cr"
-
-live slot = storage.slot("dollhouse", nothing_saved, on.outside_change: restore(@saved_job))
-live saved_job: Job = Job.from_name(@slot.value.job) else :own_house
+import ./saving
 
 pub var job = Job.own_house
 
@@ -37,8 +30,6 @@ pub live house = @household.house
 pub live wet_pipes = @house.wet_pipes()
 pub live progress = @job.progress(@house)
 pub live free_plots = @job.plots().filter(plot => @house.shell.can_build_on(plot))
-pub live best_bills = @slot.value.best_bills
-pub live jobs = Job.all.filter(job => job != :visit or @slot.value.plans.has(job.name))
 
 live ring_loser = @household.lost?.owner
 
@@ -50,20 +41,14 @@ pub live dolls = residents_of(@house, @ring_loser)
 pub live working_sinks = @house.rooms().filter(room => @household.plughole(room.plot) is not none)
 pub live is_ring_lost = @household.lost is not none
 
-// The page and the save agree on whose ring is lost, and a lost ring is always being followed.
-tested claim @slot.value.lost_rings.get(@job.name) == @household.lost?.owner.name()
+// A lost ring is always being followed.
 tested claim @is_ring_lost == (@chase is not none)
 
 // Pipes can't be taken out while there's a ring in them.
 pub live can_take_back = not @moves.is_empty() and not @is_ring_lost
 
 pub fn open(chosen: Job) {
-  if @is_ring_lost {
-    say_ring_comes_first()
-  } else if chosen != @job {
-    @slot.change(it => it.open(chosen.name))
-    restore(chosen)
-  }
+  if @is_ring_lost { say_ring_comes_first() } else if chosen != @job { saving.switch_to(chosen) }
 }
 
 // Another tab can lose a ring while a dialog is open.
@@ -83,13 +68,15 @@ pub fn make(move: Move) {
   @shift.take_on(runs)
   @reunion = none
   @is_housewarming = @progress == :finished
-  save()
+  saving.save_house()
 }
 
 pub fn take_back() {
   if not @can_take_back { return }
-  rebuild(@moves[..@moves.size - 1].list())
-  save()
+  earlier = @moves[..@moves.size - 1].list()
+  clear_site(@job)
+  replay(earlier)
+  saving.save_house()
 }
 
 pub action start_over() {
@@ -118,17 +105,22 @@ fn ask_to_replace(take plan: List<Move>, question: Str, detail: Str, accept: Str
 }
 
 fn replace_house(take plan: List<Move>) {
-  rebuild(plan)
-  save()
+  clear_site(@job)
+  replay(plan)
+  saving.save_house()
 }
 
-fn rebuild(take plan: List<Move>) {
+// Leaves an empty site for this job. No house is taken down in any other way, and app.stet says who
+// may do it.
+pub fn clear_site(next_job: Job) {
+  @job = next_job
   @household = Household()
   @moves = []
-  build_on(plan)
+  settle()
 }
 
-fn build_on(plan: [Move]) {
+// Makes these moves at once, with no plumber to watch, and skips any that can't be made.
+pub fn replay(plan: [Move]) {
   for move in plan {
     if @job.allows(@house, move) and @household.make(move) is not none { @moves.push(move) }
   }
@@ -146,7 +138,7 @@ fn settle() {
 
 pub fn drop_ring(room: Room) {
   start_chase(room)
-  save()
+  saving.save_house()
 }
 
 fn start_chase(room: Room) {
@@ -167,16 +159,16 @@ pub fn skip_to_trap() {
   if edit @chase is some(chase) { chase.skip(edit @household) }
 }
 
+pub fn put_ring_in_trap(room: Room) {
+  start_chase(room)
+  skip_to_trap()
+}
+
 pub fn open_trap() {
   owner = @household.open_trap() else return
   @chase = none
   @reunion = @house.shell.rooms.get(owner)
-  forget_ring()
-}
-
-fn forget_ring() {
-  name = @job.name
-  @slot.change(it => it.forget_ring(name))
+  saving.forget_ring()
 }
 
 task end_reunion {
@@ -193,60 +185,15 @@ pub fn advance(seconds: F64) {
   if edit @chase is some(chase) { chase.advance(edit @household, seconds) }
 }
 
-fn save() {
-  name = @job.name
-  plan = write_plan(@moves)
-  final_bill = if @progress == :finished { some(@house.bill()) } else { none }
-  lost_ring = @household.lost?.owner.name()
-  @slot.change(it => {
-    it.open(name)
-    it.keep_house(name, plan, lost_ring)
-    if final_bill is some(bill) { it.keep_bill(name, bill) }
-  })
-}
-
-fn restore(chosen: Job) {
-  @job = chosen
-  first_plan = if @job == :own_house { show_home } else { "" }
-  plan = copy @slot.value.plans.get(@job.name) else first_plan
-  rebuild(readable_moves(plan))
-  if @slot.is_unreadable {
-    report_loss("Your saved houses couldn't be restored.")
-  } else if write_plan(@moves) != plan {
-    report_loss("Part of the house couldn't be restored.")
-  }
-
-  // A ring that was left in the pipes has had time to reach the trap.
-  owner = @slot.value.lost_rings.get(@job.name) else return
-  if sink_named(owner) is some(room) {
-    start_chase(room)
-    skip_to_trap()
-  } else {
-    forget_ring()
-  }
-}
-
-// The next move saves over what was left out, so this stays until the player has seen it.
-action report_loss(words: Text) {
-  skip if running
-
-  _ = await toasts.show_with_button(words, "OK", kind: :warning, duration: 0s)
-}
-
-// For a saved ring's owner, this is none only if the save is damaged.
-fn sink_named(plot_name: Str) -> Room? {
-  @working_sinks.first_where(room => room.plot.name() == plot_name)
-}
-
 task load {
-  link = router.query("house") else return restore(@saved_job)
+  link = router.query("house") else return saving.load_house(saving.saved_job)
 
   // The link is used up, so that a reload doesn't undo what the visitor adds.
   router.replace("/")
   if read_link(link) is some(plan) {
     await visit(plan)
   } else {
-    restore(@saved_job)
+    saving.load_house(saving.saved_job)
     toasts.show("The house in that link couldn't be read.", kind: :warning)
   }
 }
@@ -256,7 +203,7 @@ task load {
 // decides.
 fn visit(take plan: List<Move>) {
   // The last house is shown in this tab alone, and the open job is saved only with the link's.
-  restore(:visit)
+  saving.load_house(:visit)
   if @is_ring_lost {
     toasts.show(
       "A ring is still lost in the last house you visited. Give it back, and open the link again.",
@@ -264,8 +211,8 @@ fn visit(take plan: List<Move>) {
       duration: 0s,
     )
   } else if plan.size >= @moves.size and plan[..@moves.size] == @moves {
-    build_on(plan[@moves.size..])
-    save()
+    replay(plan[@moves.size..])
+    saving.save_house()
   } else {
     await ask_to_replace(
       plan,
@@ -275,5 +222,5 @@ fn visit(take plan: List<Move>) {
     )
   }
 
-  if @job != @saved_job { restore(@saved_job) }
+  if @job != saving.saved_job { saving.load_house(saving.saved_job) }
 }
