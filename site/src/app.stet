@@ -8,6 +8,7 @@ import ./handbook { HandbookButton }
 import ./hints { HintBanner }
 import ./keys
 import ./notebook { Notebook }
+import ./question
 import ./rings { Commentary }
 import ./rules/household { Household }
 import ./saved { Saved }
@@ -23,8 +24,16 @@ claim before Saved.forget_ring(_, _) {
 }
 
 // A house is taken apart only to undo a move, to load what's saved, or with the player's yes.
-claim never uses game.clear_site except [game.take_back, saving.load_house, game.replace_house]
-claim before game.replace_house(_) { dialog.confirm returned true }
+claim never uses game.clear_site except [game.take_back, saving.load_house, question.act_on_yes]
+claim before question.act_on_yes(_) { dialog.confirm returned true }
+
+task show_first_house {
+  if sharing.use_up_link() is some(link) {
+    await sharing.follow(link)
+  } else {
+    saving.load_house(saving.saved_job)
+  }
+}
 
 view Page() {
   <main

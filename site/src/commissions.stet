@@ -4,9 +4,14 @@ import widgets/dialog
 import ./game
 import ./housewarming { Confetti }
 import ./question { ask_to_start_over }
+import ./rings { say_ring_comes_first }
 import ./rules/jobs { Job }
 import ./rules/wishes { Wish }
 import ./saving
+
+fn open_job(job: Job) {
+  if game.is_ring_lost { say_ring_comes_first() } else if job != game.job { saving.switch_to(job) }
+}
 
 pub view JobsButton() {
   var is_choosing = false
@@ -52,7 +57,7 @@ view JobList(on.close) {
           aria-label={job.title}
           aria-current={job == game.job}
           on.click={
-            game.open(job)
+            open_job(job)
             on.close()
           }
         >
@@ -92,7 +97,7 @@ pub view Verdict() {
       <p role="status">"Every wish is met! The dolls wash their hands for the housewarming…"</p>
     } else if @next is some(next) {
       <p role="status">"{game.job.title}: done for {game.house.bill()}¢."</p>
-      <button class="primary" on.click={game.open(next)}>"Next job"</button>
+      <button class="primary" on.click={open_job(next)}>"Next job"</button>
     } else {
       <p role="status">"That's every job in the book. The plumber puts the kettle on."</p>
     }

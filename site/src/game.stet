@@ -1,14 +1,10 @@
 // The state of the page: the job, its house, and whatever is playing out in it.
-import router
-import widgets/dialog
-import widgets/toasts
 import ./picture/chase { Chase }
 import ./picture/shift { Shift }
 import ./residents { residents_of }
 import ./rules/house { Move }
 import ./rules/household { Household }
 import ./rules/jobs { Job }
-import ./rules/plans { read_link }
 import ./rules/rooms { Room }
 import ./saving
 
@@ -47,15 +43,6 @@ tested claim @is_ring_lost == (@chase is not none)
 // Pipes can't be taken out while there's a ring in them.
 pub live can_take_back = not @moves.is_empty() and not @is_ring_lost
 
-pub fn open(chosen: Job) {
-  if @is_ring_lost { say_ring_comes_first() } else if chosen != @job { saving.switch_to(chosen) }
-}
-
-// Another tab can lose a ring while a dialog is open.
-fn say_ring_comes_first() {
-  toasts.show("A ring has just been lost. Give it back first, and then try again.", kind: :warning)
-}
-
 // Every move waits for a lost ring.
 pub fn allows(move: Move) -> Bool {
   not @is_ring_lost and @job.allows(@house, move) and @house.allows(move)
@@ -76,37 +63,6 @@ pub fn take_back() {
   earlier = @moves[..@moves.size - 1].list()
   clear_site(@job)
   replay(earlier)
-  saving.save_house()
-}
-
-pub action start_over() {
-  skip if running
-
-  await ask_to_replace(
-    [],
-    "Take the whole house down?",
-    "Every room and pipe goes back in the box.",
-    "Take it down",
-  )
-}
-
-// Another tab can change the house while the question is open, and a yes is only for this one.
-fn ask_to_replace(take plan: List<Move>, question: Str, detail: Str, accept: Str) {
-  asked_about = (@job, copy @moves)
-  is_sure = await dialog.confirm(question, detail: detail, accept: accept, is_destructive: true)
-  if not is_sure { return }
-  if (@job, @moves) != asked_about {
-    toasts.show("The house changed in another tab, so nothing was taken down.", kind: :warning)
-  } else if @is_ring_lost {
-    say_ring_comes_first()
-  } else {
-    replace_house(plan)
-  }
-}
-
-fn replace_house(take plan: List<Move>) {
-  clear_site(@job)
-  replay(plan)
   saving.save_house()
 }
 
@@ -183,44 +139,4 @@ pub live is_still = @shift.is_over() and (@chase?.is_over() else true)
 pub fn advance(seconds: F64) {
   @shift.advance(seconds)
   if edit @chase is some(chase) { chase.advance(edit @household, seconds) }
-}
-
-task load {
-  link = router.query("house") else return saving.load_house(saving.saved_job)
-
-  // The link is used up, so that a reload doesn't undo what the visitor adds.
-  router.replace("/")
-  if read_link(link) is some(plan) {
-    await visit(plan)
-  } else {
-    saving.load_house(saving.saved_job)
-    toasts.show("The house in that link couldn't be read.", kind: :warning)
-  }
-}
-
-// A link's house takes the place of the last one, unless that would take a lost ring with it. If
-// the link lacks any of the last one's moves, they may be the visitor's own, so the visitor
-// decides.
-fn visit(take plan: List<Move>) {
-  // The last house is shown in this tab alone, and the open job is saved only with the link's.
-  saving.load_house(:visit)
-  if @is_ring_lost {
-    toasts.show(
-      "A ring is still lost in the last house you visited. Give it back, and open the link again.",
-      kind: :warning,
-      duration: 0s,
-    )
-  } else if plan.size >= @moves.size and plan[..@moves.size] == @moves {
-    replay(plan[@moves.size..])
-    saving.save_house()
-  } else {
-    await ask_to_replace(
-      plan,
-      "Replace this house with the one in the link?",
-      "There's room for one friend's house. This one would go, with anything that you added to it.",
-      "Replace it",
-    )
-  }
-
-  if @job != saving.saved_job { saving.load_house(saving.saved_job) }
 }

@@ -1,48 +1,59 @@
-// Start over's question can open under the finger that asked for it, where a second tap would
-// answer it unread.
-import browser
+// The questions that come before a house is taken down, and what a yes does.
+import widgets/dialog
+import widgets/toasts
 import ./game
-
-const time_to_notice = 1s
-
-// Where the button was in the window, and when it was pressed.
-data Asker { left: F64, top: F64, width: F64, height: F64, pressed_at: MonotonicTime }
-
-var asker: Asker? = none
-var is_second_tap = false
+import ./rings { say_ring_comes_first }
+import ./rules/house { Move }
+import ./saving
+import ./second_tap
 
 pub fn ask_to_start_over(press: PointerEvent) {
-  @asker = Asker {
-    left: press.client_x - press.x,
-    top: press.client_y - press.y,
-    width: press.width,
-    height: press.height,
-    pressed_at: Clock.monotonic(),
+  second_tap.note_first_tap(press)
+  start_over()
+}
+
+action start_over() {
+  skip if running
+
+  await ask_to_replace(
+    [],
+    "Take the whole house down?",
+    "Every room and pipe goes back in the box.",
+    "Take it down",
+  )
+}
+
+task guard_start_over {
+  run while start_over.running
+
+  second_tap.ignore_second_taps()
+}
+
+pub fn ask_to_replace_with_link(plan: [Move]) {
+  await ask_to_replace(
+    plan,
+    "Replace this house with the one in the link?",
+    "There's room for one friend's house. This one would go, with anything that you added to it.",
+    "Replace it",
+  )
+}
+
+// Another tab can change the house while the question is open, and a yes is only for this one.
+fn ask_to_replace(plan: [Move], question: Str, detail: Str, accept: Str) {
+  asked_about = (game.job, copy game.moves)
+  is_sure = await dialog.confirm(question, detail: detail, accept: accept, is_destructive: true)
+  if not is_sure { return }
+  if (game.job, game.moves) != asked_about {
+    toasts.show("The house changed in another tab, so nothing was taken down.", kind: :warning)
+  } else if game.is_ring_lost {
+    say_ring_comes_first()
+  } else {
+    act_on_yes(plan)
   }
-
-  @is_second_tap = false
-  game.start_over()
 }
 
-task ignore_second_taps {
-  run while game.start_over.running
-
-  document.on_pointerdown(tap => judge(tap), capture: true)
-  document.on_mousedown(tap => drop_if_second(tap), capture: true)
-  document.on_click(tap => drop_if_second(tap), capture: true)
-}
-
-// This goes by where the finger came down, since the browser moves a click to the nearest button.
-fn judge(tap: MouseEvent) {
-  button = @asker else return
-  @is_second_tap = Clock.monotonic() - button.pressed_at < time_to_notice
-    and 0.0 <= tap.client_x - button.left < button.width
-    and 0.0 <= tap.client_y - button.top < button.height
-}
-
-// It then neither takes the focus nor answers. A click that comes from a key has a detail of 0.
-fn drop_if_second(tap: MouseEvent) {
-  if not @is_second_tap or tap.detail == 0 { return }
-  tap.prevent_default()
-  tap.stop_propagation()
+fn act_on_yes(plan: [Move]) {
+  game.clear_site(game.job)
+  game.replay(plan)
+  saving.save_house()
 }

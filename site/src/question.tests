@@ -1,114 +1,86 @@
-// Second taps on the question that Try again and Start over ask.
-import test_tabs { BrowserTab, css, wait }
-import ./steps { build, click_all, figures, load, open_touch_screen }
+import test_tabs { BrowserTab, css, open_tab }
+import ./rules/jobs { Job }
+import ./steps { build, saved_in }
 
 with test_tabs
 
-// Taps a point of the window, which has to be on the target.
-fn tap_at(tab: BrowserTab, target: Str, x: F64, y: F64) {
-  box = tab.bounding_box(target)
-  tab.finger_down(target, x - box.x, y - box.y)
-  tab.finger_up()
+test "a yes to taking down the cottage leaves the player's own house standing" {
+  (first, second) = (open_tab("/"), open_tab("/"))
+  first.click("Jobs")
+  first.click("Honeymoon Cottage")
+  build(first, "parlor", "1B")
+  first.click("Start over")
+  second.click("Jobs")
+  second.click("Your own dollhouse")
+  first.click("Take it down")
+  expect first.count(css(".room")) == 5 and second.count(css(".room")) == 5
+  expect first.has_text(css(".toast"), "nothing was taken down")
 }
 
-fn click_at(tab: BrowserTab, target: Str, x: F64, y: F64) {
-  box = tab.bounding_box(target)
-  tab.point_at(target, x - box.x, y - box.y)
-  tab.pointer_down()
-  tab.pointer_up()
-}
+// What another tab can do while a question is waiting for its answer.
+type Meddling =
+  | look
+  | add_a_room
+  | undo
+  | build_and_undo
+  | swap_a_room
+  | change_job
+  | leave_and_return
+  | lose_ring
 
-// Scrolls the button level with where the answer will open, and returns a point that they share.
-fn line_up(tab: BrowserTab, button: Str, answer: Str) -> (F64, F64) {
-  tab.click(button)
-  goal = tab.bounding_box(answer)
-  tab.press("escape")
-  tab.scroll_by(button, 0.0, tab.bounding_box(button).y - goal.y)
-  wait(2s)
-  box = tab.bounding_box(button)
-  expect box.overlaps(goal)
-  right = min(box.x + box.width, goal.x + goal.width)
-  ((max(box.x, goal.x) + right) / 2.0, goal.y + goal.height / 2.0)
-}
-
-test "a slow double tap on Try again leaves the house standing, and the question open" {
-  set_time_limit(120s)
-  tab = open_touch_screen(390, 664)
-  click_all(tab, ["Jobs", "Honeymoon Cottage"])
-  for (kind, plot) in [("bathroom", "1C"), ("parlor", "2C"), ("kitchen", "1B"), ("bedroom", "2B")] {
-    build(tab, kind, plot)
+fn meddle(tab: BrowserTab, meddling: Meddling, asked: Job) {
+  match meddling {
+    :look => tab.reload()
+    :add_a_room => build(tab, "bedroom", "2B")
+    :undo => tab.click("Undo")
+    :build_and_undo => {
+      build(tab, "bedroom", "2B")
+      tab.click("Undo")
+    }
+    :swap_a_room => {
+      tab.click("Undo")
+      build(tab, "bedroom", "1C")
+    }
+    :change_job => take_job(tab, :cottage)
+    :leave_and_return => {
+      take_job(tab, :cottage)
+      take_job(tab, asked)
+    }
+    :lose_ring => tab.click("Lose a ring")
   }
-
-  wait(15s)
-  expect figures(tab)[0] == "31¢"
-  (x, y) = line_up(tab, "Try again", "Take it down")
-  tap_at(tab, "Try again", x, y)
-  wait(500ms)
-  tap_at(tab, "Take it down", x, y)
-  expect tab.count(css("dialog")) == 1 and tab.count(css(".room")) == 4
-  wait(2s)
-  tab.tap("Take it down")
-  expect tab.count(css("dialog")) == 0 and tab.count(css(".room")) == 0
 }
 
-fn open_spoiled_cottage(width: Int) -> BrowserTab {
-  tab = open_touch_screen(width, 664)
-  load(tab, :cottage, "w1Cl-p2Cl-k1Bl-b2Bl")
+fn take_job(tab: BrowserTab, chosen: Job) {
+  tab.click("Jobs")
+  tab.click(chosen.title)
+}
+
+// The houses are all alike, so only the job tells them apart.
+fn open_at(chosen: Job) -> BrowserTab {
+  tab = open_tab("/")
+  plans = `{"own_house":"k1Bl-p1Cl","cottage":"k1Bl-p1Cl","visit":"k1Bl-p1Cl"}`
+  tab.store(:local, "dollhouse", `{"plans":` + plans + `,"job":"` + chosen.name + `"}`)
   tab
 }
 
-test "where the button was, a tap or a click is no answer for just the first second" {
+test "an answer changes no house but the one that was asked about, as it stood then" {
   set_time_limit(120s)
-  (button, answer, width) = each<(Text, Text, Int)>(
-    ("Try again", "Take it down", 390),
-    ("Start over", "Take it down", 390),
-    ("Start over", "Cancel", 320),
+  (asked, answer, replacement) = each<(Job, Text, Text?)>(
+    (Job.own_house, "Take it down", some("")),
+    (Job.own_house, "Cancel", none),
+    (Job.visit, "Replace it", some("b1El")),
   )
-  is_by_finger = each(true, false)
-  tab = open_spoiled_cottage(width)
-  (x, y) = line_up(tab, button, answer)
-  if each(true, false) { tab.press_in(button, "enter") } else { tab.tap(button) }
+  (asker, other) = (open_at(asked), open_tab("/"))
+  if asked == :visit { asker.visit("/?house=b1El") } else { asker.click("Start over") }
+  meddling = each(Meddling.all)
+  meddle(other, meddling, asked)
+  var expected = copy saved_in(asker).plans
+  is_as_it_was = meddling is :look | :build_and_undo | :leave_and_return
+  if replacement is some(plan) and is_as_it_was { expected[asked.name] = plan }
 
-  // These come to 0.95 seconds, and then 1.05.
-  for pause in [50ms, 550ms, 350ms, 100ms] {
-    expect tab.count(css("dialog")) == 1 and tab.count(css(".room")) == 4
-    expect tab.is_focused("Cancel")
-    wait(pause)
-    if is_by_finger { tap_at(tab, answer, x, y) } else { click_at(tab, answer, x, y) }
-  }
+  asker.click(answer)
+  expect saved_in(asker).plans == expected
 
-  expect tab.count(css("dialog")) == 0
-  expect tab.count(css(".room")) == if answer == "Cancel" { 4 } else { 0 }
-}
-
-type OtherAnswer = tap_beside | click_beside | cancel | escape | keyboard
-
-test "any other answer counts at once, even after a tap that didn't" {
-  set_time_limit(120s)
-  tab = open_spoiled_cottage(390)
-  (x, y) = line_up(tab, "Try again", "Take it down")
-  beside = tab.bounding_box("Try again").x - 4.0
-  tab.tap("Try again")
-  if each(false, true) {
-    wait(600ms)
-    tap_at(tab, "Take it down", x, y)
-  }
-
-  answer = each(OtherAnswer.all)
-  match answer {
-    :tap_beside => tap_at(tab, "Take it down", beside, y)
-    :click_beside => click_at(tab, "Take it down", beside, y)
-    :cancel => tab.tap("Cancel")
-    :escape => tab.press("escape")
-    :keyboard => tab.press_in("Take it down", "enter")
-  }
-
-  is_no = answer is :cancel | :escape
-  expect tab.count(css("dialog")) == 0 and tab.count(css(".room")) == if is_no { 4 } else { 0 }
-
-  // The button is itself again as soon as the question has gone.
-  if is_no {
-    tap_at(tab, "Try again", x, y)
-    expect tab.count(css("dialog")) == 1
-  }
+  // A yes is either carried out or explained.
+  expect asker.is_visible(css(".toast")) == (replacement is not none and not is_as_it_was)
 }

@@ -1,4 +1,5 @@
 // The rings in the picture, the sinks that they can be lost down, and the commentary on a chase.
+import widgets/toasts
 import ./game
 import ./picture/chase { finger_of_doll_in }
 import ./picture/hotspot { Hotspot }
@@ -94,4 +95,9 @@ fn surroundings(spot: Spot) -> Text {
   room = nearest else return "rolling along under the house"
   motion = if spot.is_at_wall_height() { "rattling down the wall of" } else { "tinkling over" }
   "{motion} {doll_name(room.plot)}'s {room.kind.name}"
+}
+
+// Another tab can lose a ring while a dialog is open.
+pub fn say_ring_comes_first() {
+  toasts.show("A ring has just been lost. Give it back first, and then try again.", kind: :warning)
 }

@@ -1,85 +1,0 @@
-import test_tabs { BrowserTab, css, open_tab }
-import ./steps { build, saved_in }
-
-with test_tabs
-
-test "a yes to taking down the cottage leaves the player's own house standing" {
-  (first, second) = (open_tab("/"), open_tab("/"))
-  first.click("Jobs")
-  first.click("Honeymoon Cottage")
-  build(first, "parlor", "1B")
-  first.click("Start over")
-  second.click("Jobs")
-  second.click("Your own dollhouse")
-  first.click("Take it down")
-  expect first.count(css(".room")) == 5 and second.count(css(".room")) == 5
-  expect first.has_text(css(".toast"), "nothing was taken down")
-}
-
-// What another tab can do while a question is waiting for its answer.
-type Meddling =
-  | look
-  | add_a_room
-  | undo
-  | build_and_undo
-  | swap_a_room
-  | change_job
-  | leave_and_return
-  | lose_ring
-
-fn meddle(tab: BrowserTab, meddling: Meddling, asked: Job) {
-  match meddling {
-    :look => tab.reload()
-    :add_a_room => build(tab, "bedroom", "2B")
-    :undo => tab.click("Undo")
-    :build_and_undo => {
-      build(tab, "bedroom", "2B")
-      tab.click("Undo")
-    }
-    :swap_a_room => {
-      tab.click("Undo")
-      build(tab, "bedroom", "1C")
-    }
-    :change_job => take_job(tab, :cottage)
-    :leave_and_return => {
-      take_job(tab, :cottage)
-      take_job(tab, asked)
-    }
-    :lose_ring => tab.click("Lose a ring")
-  }
-}
-
-fn take_job(tab: BrowserTab, chosen: Job) {
-  tab.click("Jobs")
-  tab.click(chosen.title)
-}
-
-// The houses are all alike, so only the job tells them apart.
-fn open_at(chosen: Job) -> BrowserTab {
-  tab = open_tab("/")
-  plans = `{"own_house":"k1Bl-p1Cl","cottage":"k1Bl-p1Cl","visit":"k1Bl-p1Cl"}`
-  tab.store(:local, "dollhouse", `{"plans":` + plans + `,"job":"` + chosen.name + `"}`)
-  tab
-}
-
-test "an answer changes no house but the one that was asked about, as it stood then" {
-  set_time_limit(120s)
-  (asked, answer, replacement) = each<(Job, Text, Text?)>(
-    (Job.own_house, "Take it down", some("")),
-    (Job.own_house, "Cancel", none),
-    (Job.visit, "Replace it", some("b1El")),
-  )
-  (asker, other) = (open_at(asked), open_tab("/"))
-  if asked == :visit { asker.visit("/?house=b1El") } else { asker.click("Start over") }
-  meddling = each(Meddling.all)
-  meddle(other, meddling, asked)
-  var expected = copy saved_in(asker).plans
-  is_as_it_was = meddling is :look | :build_and_undo | :leave_and_return
-  if replacement is some(plan) and is_as_it_was { expected[asked.name] = plan }
-
-  asker.click(answer)
-  expect saved_in(asker).plans == expected
-
-  // A yes is either carried out or explained.
-  expect asker.is_visible(css(".toast")) == (replacement is not none and not is_as_it_was)
-}
