@@ -32,6 +32,7 @@ button:where(:not(.primary, .danger, :disabled):hover) { border-color: var(--ber
 
 /* The frame of the page. */
 
+/* The last column is notebook_width in picture/frame.stet. */
 .workshop {
   display: grid;
   grid-template: "stage masthead" auto "stage notebook" minmax(min-content, 1fr) "tray notebook" auto / minmax(0, 1fr) 21rem;
@@ -124,6 +125,7 @@ dialog:has(.handbook) {
 .banner p { font: italic 1.15rem/1.2 var(--font-heading) }
 .banner button { flex: none }
 
+/* This is caption in picture/frame.stet. */
 .small-house,
 .scrolling { --caption-height: 2.75rem }
 
@@ -142,7 +144,7 @@ dialog:has(.handbook) {
 
 .scrolling .banner p { font-size: 0.95rem }
 
-/* camera.stet has the same width. */
+/* This is stacked_width in screen.stet and picture/frame.stet. */
 @media (max-width: 56rem) {
   .workshop {
     grid-template: "masthead" auto "stage" auto "tray" auto "notebook" 1fr / minmax(0, 1fr);

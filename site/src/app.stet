@@ -1,7 +1,6 @@
 // The Dollhouse Plumber: stack rooms, watch the drains go in, and follow a lost ring down them.
 import widgets/dialog
 import widgets/toasts
-import ./camera
 import ./commissions { JobsButton, Verdict }
 import ./game
 import ./handbook { HandbookButton }
@@ -13,6 +12,7 @@ import ./rings { Commentary }
 import ./rules/household { Household }
 import ./saved { Saved }
 import ./saving
+import ./screen
 import ./sharing { ShareButton }
 import ./stage { Stage }
 import ./tray { Tray }
@@ -38,9 +38,9 @@ task show_first_house {
 view Page() {
   <main
     class="workshop light"
-    class.scrolling={camera.frame.scrolls}
-    class.small-house={camera.is_house_small}
-    style.--picture-height="{camera.frame.height}px"
+    class.scrolling={screen.frame.scrolls}
+    class.small-house={screen.is_house_small}
+    style.--picture-height="{screen.frame.height}px"
     on.keydown={keys.press(event)}
   >
     <header class="masthead">

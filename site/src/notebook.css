@@ -7,7 +7,8 @@
   padding: 0.9rem 1.25rem 1.25rem;
 }
 
-/* Beside the picture, it scrolls by itself, and never makes the page longer. */
+/* Beside the picture, it scrolls by itself, and never makes the page longer. The width is
+   stacked_width in screen.stet. */
 @media (width > 56rem) {
   .notebook { contain: size }
 }

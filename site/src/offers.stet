@@ -1,5 +1,4 @@
 // The moves that the tool in hand can make, each with the plumber's quote.
-import ./camera
 import ./game
 import ./picture/hotspot { Hotspot }
 import ./picture/interiors { Interior }
@@ -10,6 +9,7 @@ import ./rules/grid { Plot }
 import ./rules/house { Move }
 import ./rules/quote { Quote, quote_for }
 import ./rules/rooms { Room }
+import ./screen
 import ./tags { PriceTags, Tags, large_height, large_line_count }
 import ./tray
 
@@ -136,7 +136,7 @@ view EmptyPlot(plot: Plot) {
   for i, wish in game.job.wishes() key i {
     if wish is :room_on(kind, wanted) and wanted == plot {
       // Large tags fill the plot, so this goes above it.
-      y = if camera.is_far_off { -138 } else { -17 }
+      y = if screen.lettering == :large { -138 } else { -17 }
       <text class="plot-name" x="112" y={y}>"{kind.name} wanted"</text>
     }
   }

@@ -1,10 +1,10 @@
 // Who is speaking, and where her words are shown.
-import ./camera
 import ./game
 import ./offers { has_tag_overhead }
 import ./picture/doll { Head }
 import ./picture/occupant { SpeechBubble, SpeechMark, face_of }
 import ./residents { Resident, doll_number }
+import ./screen
 
 data Line { speaker: Resident, words: Text }
 
@@ -36,21 +36,24 @@ live line: Line? = if game.dolls.first_where(doll => doll.has_lost_ring) is some
 }
 
 pub view Bubble() {
-  if not camera.is_far_off and @line is some(line) {
+  if screen.lettering != :large and @line is some(line) {
     <SpeechBubble key={line.speaker.room.plot} room={line.speaker.room} words={line.words}/>
   }
 }
 
-// From far off, a bubble that could be read would hide two rooms and their quotes. So the speaker
-// gets a mark, if the quotes leave room for it, and her words go in a caption over the picture.
+// In a small house, a bubble that could be read would hide two rooms and their quotes. So the
+// speaker gets a mark, if the quotes leave room for it, and her words go in a caption over the
+// picture.
 pub view Mark() {
-  if camera.is_far_off and @line is some(line) and not has_tag_overhead(line.speaker.room) {
+  if screen.lettering == :large
+      and @line is some(line)
+      and not has_tag_overhead(line.speaker.room) {
     <SpeechMark room={line.speaker.room}/>
   }
 }
 
 pub view Caption() {
-  if camera.is_far_off and @line is some(line) {
+  if screen.lettering == :large and @line is some(line) {
     <p class="speech" key={line.speaker.room.plot}>
       <svg class="inked" viewBox="-19 -21 38 38" aria-hidden="true">
         <Head number={doll_number(line.speaker.room.plot)} face={face_of(line.speaker)}/>

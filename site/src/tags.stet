@@ -1,14 +1,15 @@
 // The tags that show a quote, in their usual size and in the large one for a small house.
-import ./camera
 import ./picture/layout { Area, Point }
 import ./picture/occupant { in_two_lines }
 import ./rules/quote { Quote }
+import ./screen
 
 // A quote's tags are stacked on `x`, with any warning on top. The usual ones are placed by the
 // middle of the lowest, and the large ones by the top of the highest.
 pub data Tags { quote: Quote, x: Int, usual_y: Int, large_top: Int }
 
-// These fit the large type in tags.css.
+// These fit the two sizes of type in tags.css.
+const usual_letter_width = 9
 const large_letter_width = 23
 const large_line_height = 44
 
@@ -56,25 +57,28 @@ pub fn Tags.large_areas(self, origin: Point) -> List<Area> {
 
 // How many lines of words are drawn.
 pub fn Tags.line_count(self) -> Int {
-  if camera.is_far_off { large_line_count(@quote) } else { @quote.phrases().size }
+  if screen.lettering == :large { large_line_count(@quote) } else { @quote.phrases().size }
 }
 
 pub view PriceTags(tags: Tags?) {
   shown = tags else return
 
-  if camera.is_far_off { <LargeTags tags={shown}/> } else { <UsualTags tags={shown}/> }
+  match screen.lettering {
+    :usual(growth) => <UsualTags tags={shown} growth={growth}/>
+    :large => <LargeTags tags={shown}/>
+  }
 }
 
-view UsualTags(tags: Tags) {
+view UsualTags(tags: Tags, growth: F64) {
   live phrases = tags.quote.phrases()
 
   for i, phrase in @phrases key i {
-    width = 16 + 9 * phrase.char_count()
+    width = 16 + usual_letter_width * phrase.char_count()
     y = tags.usual_y - 38 * (@phrases.size - 1 - i)
     <g
       class="price-tag"
       class.stranding={i == 0 and tags.quote.stranded > 0}
-      transform="translate({tags.x} {y}) scale({camera.quote_growth.to_fixed(3)})"
+      transform="translate({tags.x} {y}) scale({growth.to_fixed(3)})"
     >
       <rect x={-width / 2} y="-14" width={width} height="28" rx="14"/>
       <text y="6">{phrase}</text>

@@ -1,3 +1,4 @@
+/* picture/frame.stet allows for its height, and for the width at which it wraps. */
 .tray {
   grid-area: tray;
   display: flex;
@@ -65,6 +66,7 @@ button[aria-pressed="true"] {
   color: white;
 }
 
+/* This is stacked_width in screen.stet. */
 @media (max-width: 56rem) {
   .tray { border-right: none }
   .room-card { font-size: min(0.9rem, 3.7vw) }
@@ -72,7 +74,8 @@ button[aria-pressed="true"] {
   .tools button { padding-inline: 0.5rem }
 }
 
-/* A phone has no room for six in a row, and the smallest has none for three. */
+/* A phone has no room for six in a row, and the smallest has none for three. The first width is
+   phone_width in screen.stet. */
 @media (max-width: 36rem) {
   .tools { display: grid }
 }
