@@ -1,5 +1,6 @@
 import test_tabs { css, open_tab, wait }
-import ./steps { build, finish_cottage, open_cottage }
+import ./rules/samples { solution }
+import ./steps { build, cross_dolls, figures, finish_cottage, load, open_cottage, take_job }
 
 with test_tabs
 
@@ -30,8 +31,13 @@ test "a full house that breaks a wish isn't done" {
 
 test "a dearer finish leaves the best bill, and the last job closes the book" {
   tab = open_cottage()
-  bills = `{"cottage":40,"townhouse":1,"bakery":1,"towers":1,"lodgings":1,"hotel":1}`
-  tab.store(:local, "dollhouse", `{"job":"cottage","best_bills":` + bills + "}")
+  commissions = Job.all.filter(job => job.commission() is not none)
+  load(
+    tab,
+    :cottage,
+    "",
+    bills: commissions.map(job => (job, if job == :cottage { 40 } else { 1 })),
+  )
   finish_cottage(tab)
   tab.reload()
   expect tab.is_visible("That's every job in the book. The plumber puts the kettle on.")
@@ -42,16 +48,14 @@ test "a dearer finish leaves the best bill, and the last job closes the book" {
 test "jobs can be played when the browser can't save" {
   tab = open_tab("/")
   tab.set_storage_full(true)
-  tab.click("Jobs")
-  tab.click("Honeymoon Cottage")
+  take_job(tab, "Honeymoon Cottage")
   build(tab, "parlor", "1B")
   expect tab.texts(css(".brief h2")) == ["Honeymoon Cottage"] and tab.count(css(".room")) == 1
 }
 
 test "a plot says which room the client wants on it" {
   tab = open_tab("/")
-  tab.click("Jobs")
-  tab.click("The Attic Bakery")
+  take_job(tab, "The Attic Bakery")
   build(tab, "parlor", "1C")
   expect tab.texts(css("[data-plot='2C'] .plot-name")) == ["2C", "bathroom wanted"]
   expect tab.count(css(".plot-name", text: "bathroom wanted")) == 1
@@ -59,29 +63,28 @@ test "a plot says which room the client wants on it" {
 
 test "a save can't bring a commission rooms that are off its plots or out of stock" {
   tab = open_tab("/")
-  tab.store(:local, "dollhouse", `{"job":"cottage","plans":{"cottage":"p1Al-k1Bl-k1Cl"}}`)
+  load(tab, :cottage, "p1Al-k1Bl-k1Cl")
   expect tab.texts(css(".remarks small")) == ["Mabel, kitchen 1B"]
   expect tab.has_text(css(".toast"), "couldn't be restored")
 }
 
 test "a save can't refit a room as one that's out of stock" {
   tab = open_tab("/")
-  tab.store(:local, "dollhouse", `{"job":"cottage","plans":{"cottage":"k1Bl-p1Cl-rk1Cl-rb1Cl"}}`)
+  load(tab, :cottage, "k1Bl-p1Cl-rk1Cl-rb1Cl")
   expect tab.texts(css(".remarks small")) == ["Ottilie, bedroom 1C", "Mabel, kitchen 1B"]
-  expect tab.texts(css(".figures dd"))[0] == "25¢"
+  expect figures(tab)[0] == "25¢"
   expect tab.has_text(css(".toast"), "couldn't be restored")
 }
 
 test "a wall that a pipe took first breaks a wish that doesn't blame the player" {
   tab = open_tab("/")
-  tab.click("Jobs")
-  tab.click("The Narrow Townhouse")
+  take_job(tab, "The Narrow Townhouse")
   build(tab, "parlor", "1E")
   build(tab, "bathroom", "2E")
   build(tab, "kitchen", "1D")
-  expect tab.texts(css(".figures dd"))[0] == "59¢"
+  expect figures(tab)[0] == "59¢"
   expect tab.texts(css(".broken span")) == ["A doorway between all neighbors"]
-  expect tab.texts(css(".cross small")) == ["Hattie, parlor 1E"]
+  expect cross_dolls(tab) == ["Hattie, parlor 1E"]
   expect tab.texts(css(".cross q")) == ["Bricks, where a doorway ought to be!"]
 }
 
@@ -94,24 +97,17 @@ test "every client who wants doorways judges either cause alike, as Help says" {
     ("p1{right}l-k2{right}l-b1{left}l", false),
   )
   tab = open_tab("/")
-  plans = `{"` + job.name + `":"` + plan + `"}`
-  tab.store(:local, "dollhouse", `{"job":"` + job.name + `","plans":` + plans + "}")
+  load(tab, job, plan)
   expect tab.count(css(".doorway")) == if has_doorway { 1 } else { 0 }
   expect tab.texts(css(".broken span")).has("A doorway between all neighbors") == not has_doorway
-  expect tab.texts(css(".cross small")).any(doll => doll.contains("parlor")) == not has_doorway
+  expect cross_dolls(tab).any(doll => doll.contains("parlor")) == not has_doorway
   tab.click("Help")
   expect tab.has_text(css("dialog"), "whether a pipe or your bricks kept it out")
 }
 
 test "Next job opens the first in the book that isn't done" {
   tab = open_tab("/")
-  plans = `{"bakery":"b1Cl-p1Bl-w2Cr-b1Dr-p1Al-p1Er-k2Dl-k2Br"}`
-  bills = `{"cottage":43,"bakery":60}`
-  tab.store(
-    :local,
-    "dollhouse",
-    `{"job":"bakery","plans":` + plans + `,"best_bills":` + bills + "}",
-  )
+  load(tab, :bakery, solution(:bakery), bills: [(:cottage, 43), (:bakery, 60)])
   tab.click("Next job")
   expect tab.texts(css(".brief h2")) == ["The Narrow Townhouse"]
 }

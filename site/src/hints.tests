@@ -1,6 +1,7 @@
 import test_tabs { css, open_tab, wait }
 import ./rules/jobs { Job }
-import ./steps { build, full_house, load, offered_plots, open_empty_site, take_job }
+import ./rules/samples { full_house }
+import ./steps { build, load, offered_plots, open_empty_site, take_job }
 
 with test_tabs
 
@@ -10,7 +11,7 @@ test "Refit's hint names the chosen kind, and gives way only to a lost ring" {
   expect tab.texts(css(".banner p")) == ["There's no room to refit. Turn Refit off to build one."]
 
   // This cottage is full, and its bed is on the wrong side.
-  tab.store(:local, "dollhouse", `{"job":"cottage","plans":{"cottage":"b1Cl-w2Cl-k1Br-p2Br"}}`)
+  load(tab, :cottage, "b1Cl-w2Cl-k1Br-p2Br")
   tab.click("Refit")
   tab.click("bedroom")
   expect tab.texts(css(".banner p")) == [

@@ -1,5 +1,5 @@
 import test_tabs { BrowserTab, css, open_tab, wait }
-import ./steps { figures, open_empty_site, saved_in, shown_plan }
+import ./steps { figures, load, open_empty_site, saved_in, shown_plan }
 
 with test_tabs
 
@@ -13,7 +13,7 @@ test "the keys choose, flip and undo" {
   tab.press("2")
   tab.press("f")
   tab.click("Build on 1A")
-  expect tab.texts(css(".figures dd"))[0] == "24¢"
+  expect figures(tab)[0] == "24¢"
   tab.press("b")
   expect tab.has_text(css(".banner"), "There's no doorway to brick up.")
   tab.press("ctrl+z")
@@ -46,7 +46,7 @@ test "the handbook gives the prices and the keys" {
 
 test "the key for a room that has run out leaves the choice alone" {
   tab = open_tab("/")
-  tab.store(:local, "dollhouse", `{"job":"cottage","plans":{"cottage":"w1Bl"}}`)
+  load(tab, :cottage, "w1Bl")
   tab.press("4")
   tab.press("1")
   expect tab.attribute("bedroom", "aria-pressed") == "true"
@@ -55,9 +55,7 @@ test "the key for a room that has run out leaves the choice alone" {
 test "each key does what its button does, and nothing while that's disabled" {
   plan = each("", "w1Bl", "k1Bl-p1Cl", "b1Bl-w1Cl", "w1Bl-k1Cl-p2Bl-b2Cl")
   (typist, clicker) = (open_tab("/"), open_tab("/", browser: "other"))
-  for tab in [typist, clicker] {
-    tab.store(:local, "dollhouse", `{"job":"cottage","plans":{"cottage":"` + plan + `"}}`)
-  }
+  for tab in [typist, clicker] { load(tab, :cottage, plan) }
 
   controls = [
     ("b", "Brick up"), ("4", "bedroom"), ("3", "parlor"), ("2", "kitchen"), ("1", "bathroom"),

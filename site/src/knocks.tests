@@ -1,5 +1,6 @@
 // Knocking through, played on the page.
 import test_tabs { BrowserTab, css, open_blank_tab, open_tab, wait }
+import ./rules/samples { show_home }
 import ./steps {
   best_bills, build_bricked_townhouse, click_all, cross_dolls, drawn_pipes, figures, is_within,
   shown_plan,
@@ -48,7 +49,7 @@ test "a wall with a pipe in it isn't offered, wet or dry, and the hint says why"
 }
 
 test "the keyboard opens each of Ottilie's walls, and Undo puts the last bricks back" {
-  tab = open_tab("/?house=k1Bl-p1Cl-b1Dr-b2Bl-w2Cr-rb1Dl-rk2Cr-x1B-x1C")
+  tab = open_tab("/?house={show_home}-rb1Dl-rk2Cr-x1B-x1C")
   tab.press("k")
   expect offered(tab) == ["1B", "1C"] and figures(tab)[0] == "110¢"
   tab.focus(wall_of("1B"))

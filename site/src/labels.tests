@@ -1,11 +1,14 @@
 // Dialogs, labels and badges, as they measure on narrow screens.
 import test_tabs { BrowserTab, css }
-import ./steps { build, click_all, grand_hotel, is_within, open_touch_screen }
+import ./rules/jobs { Job }
+import ./rules/samples { grand_hotel, show_home }
+import ./steps { finish_cottage, is_within, load, open_touch_screen, take_job }
 
 with test_tabs
 
-const every_job_done = `{"best_bills":{"cottage":43,"townhouse":78,"bakery":60,`
-  + `"towers":140,"lodgings":150,"hotel":122}}`
+const every_job_done: List<(Job, Int)> = [
+  (:cottage, 43), (:townhouse, 78), (:bakery, 60), (:towers, 140), (:lodgings, 150), (:hotel, 122),
+]
 
 fn expect_book_fits(tab: BrowserTab) {
   expect not tab.overflows_horizontally(css("html, dialog, .job"))
@@ -25,16 +28,12 @@ test "on the narrowest phone, Bathroom is inside its card" {
 test "on the narrowest phone, the order book shows the best bills whole" {
   set_time_limit(120s)
   tab = open_touch_screen(320, 568)
-  click_all(tab, ["Jobs", "Honeymoon Cottage"])
-  build(tab, "parlor", "1C")
-  build(tab, "bathroom", "2C")
-  tab.click("Flip")
-  build(tab, "kitchen", "1B")
-  build(tab, "bedroom", "2B")
+  take_job(tab, "Honeymoon Cottage")
+  finish_cottage(tab)
   tab.tap("Jobs")
   expect tab.texts(css(".badge")) == ["Done for 43¢"]
   expect_book_fits(tab)
-  tab.store(:local, "dollhouse", every_job_done)
+  load(tab, :own_house, show_home, bills: every_job_done)
   expect tab.count(css(".badge")) == 6
   expect_book_fits(tab)
 }
@@ -54,8 +53,7 @@ fn expect_words_whole(tab: BrowserTab, width: Int) {
 test "from 320 pixels up, every dialog fits, and every label and badge is inside its button" {
   set_time_limit(120s)
   tab = open_touch_screen(320, 568)
-  plans = `{"job":"hotel","plans":{"hotel":"` + grand_hotel + `","visit":"k1Bl"},`
-  tab.store(:local, "dollhouse", plans + every_job_done[1..])
+  load(tab, :hotel, grand_hotel, others: [(:visit, "k1Bl")], bills: every_job_done)
   match each("Knock through", "Lose a ring", "Jobs", "Help", "Start over", "a link") {
     "a link" => tab.visit("/?house=b1El")
     button => tab.click(button)

@@ -1,11 +1,12 @@
 import test_tabs { BrowserTab, css, open_tab, wait }
-import ./steps { build, open_empty_site }
+import ./rules/samples { show_home }
+import ./steps { build, cross_dolls, figures, open_empty_site }
 
 with test_tabs
 
 test "an empty site has no bill and no dolls" {
   tab = open_empty_site()
-  expect tab.texts(css(".figures dd")) == ["0¢", "0 of 0", "0"]
+  expect figures(tab) == ["0¢", "0 of 0", "0"]
   expect tab.has_text(css(".notebook"), "Nobody lives here yet.")
   expect tab.count(css(".speech")) == 0
 }
@@ -18,7 +19,7 @@ test "a pipe behind a bed wakes its doll, who is heard first" {
   wait(4s)
 
   // That's 8¢ through the floor, 10¢ down the wall and 14¢ across the base.
-  expect tab.texts(css(".figures dd")) == ["32¢", "1 of 1", "1"]
+  expect figures(tab) == ["32¢", "1 of 1", "1"]
   expect tab.texts(css(".remarks small")) == ["Ottilie, bedroom 1C", "Clara, kitchen 2C"]
   expect tab.texts(css(".cross q")) == ["There's gurgling behind my bed!"]
   expect tab.texts(css(".speech text")) == ["There's gurgling", "behind my bed!"]
@@ -42,7 +43,7 @@ test "everyone admires a tidy house" {
   build(tab, "kitchen", "2C 3C")
 
   // The second sink costs 8¢ in its floor, 10¢ in the wall, and 3¢ to slope into the first's drain.
-  expect tab.texts(css(".figures dd")) == ["53¢", "2 of 2", "1"]
+  expect figures(tab) == ["53¢", "2 of 2", "1"]
   expect tab.count(css(".admiring")) == 3 and tab.count(css(".heart")) == 3
 }
 
@@ -50,7 +51,7 @@ test "a fixture that can't drain is counted, marked and complained of" {
   tab = open_empty_site()
   build(tab, "bedroom", "1A 1B 1C 1D")
   build(tab, "bathroom", "2B")
-  expect tab.texts(css(".figures dd"))[1] == "2 of 3"
+  expect figures(tab)[1] == "2 of 3"
   expect tab.attribute(css(".out-of-order"), "transform") == "translate(392.0 -210.0)"
   expect tab.texts(css(".cross q"))[0] == "My bath won't drain! Brick up a doorway below."
 }
@@ -69,13 +70,13 @@ test "Clara is overheard crying for her ring, until she has it back" {
 
 // Who is cross, and who admires the plumbing.
 fn opinions_in(tab: BrowserTab) -> (List<Text>, List<Text>) {
-  (tab.texts(css(".cross small")).sorted(), tab.texts(css(".admiring small")).sorted())
+  (cross_dolls(tab).sorted(), tab.texts(css(".admiring small")).sorted())
 }
 
 test "whoever loses a ring heads the list with her bubble's line, and nothing else changes" {
   // Mabel is content, Clara and Edith admire their house, and Winnie's bath won't drain.
   (plan, doll) = each(
-    ("k1Bl-p1Cl-b1Dr-b2Bl-w2Cr", "Mabel"),
+    (show_home, "Mabel"),
     ("p1Cl-k2Cl-k3Cl", "Clara"),
     ("p1Cl-k2Cl-k3Cl", "Edith"),
     ("b1Al-b1Bl-b1Cl-b1Dl-w2Bl-b2Ar", "Winnie"),

@@ -1,5 +1,6 @@
 import test_tabs { css, open_tab, wait }
-import ./steps { build, drawn_pipes, full_house, lengths_in, open_empty_site, unplumbed_house }
+import ./rules/samples { full_house, stranded_kitchen, unplumbed_house }
+import ./steps { build, drawn_pipes, figures, lengths_in, open_empty_site, quote_on }
 
 with test_tabs
 
@@ -39,7 +40,7 @@ test "a sink that can't drain is foretold, and bricks mend it" {
   tab = open_empty_site()
   build(tab, "parlor", "1A 1B 1C 1D 1E")
   tab.click("kitchen")
-  expect tab.texts(css("[data-plot='2C'] .price-tag")) == ["1 won't drain"]
+  expect quote_on(tab, "2C") == ["1 won't drain"]
   tab.click("Build on 2C")
   wait(10s)
   expect drawn_pipes(tab) == []
@@ -82,7 +83,7 @@ test "a quote leaves out the pipes that are already paid for" {
   build(tab, "kitchen", "1A")
 
   // The new sink drops five notches into the first one's run.
-  expect tab.texts(css("[data-plot='1B'] .price-tag")) == ["5¢"]
+  expect quote_on(tab, "1B") == ["5¢"]
 }
 
 test "a plot shows its preview while it has the keyboard's focus" {
@@ -95,28 +96,25 @@ test "a plot shows its preview while it has the keyboard's focus" {
 }
 
 test "a room that mends one drain and strands another is quoted as doing both" {
-  tab = open_tab("/?house=p1Al-p1Bl-p1Cl-p1Dl-p1El-p2Cl-k3Cl")
-  expect tab.texts(css("[data-plot='2B'] .price-tag")) == ["1 won't drain", "Mends 1 for 87¢"]
+  tab = open_tab("/?house={stranded_kitchen}")
+  expect quote_on(tab, "2B") == ["1 won't drain", "Mends 1 for 87¢"]
   tab.click("Build on 2B")
-  expect tab.texts(css(".figures dd"))[..2] == ["87¢", "3 of 4"]
+  expect figures(tab)[..2] == ["87¢", "3 of 4"]
   expect tab.texts(css(".cross q")) == ["My bath won't drain! Brick up a doorway below."]
 }
 
 test "a room that only partly drains still shows its price" {
   tab = open_tab("/?house=p1Al-p1Bl-p1Cl-p1Dl")
-  expect tab.texts(css("[data-plot='2B'] .price-tag")) == ["1 won't drain", "59¢"]
+  expect quote_on(tab, "2B") == ["1 won't drain", "59¢"]
   expect tab.attribute("Build on 2B", "aria-description") == "1 won't drain, 59¢"
   tab.click("Build on 2B")
-  expect tab.texts(css(".figures dd"))[..2] == ["59¢", "2 of 3"]
+  expect figures(tab)[..2] == ["59¢", "2 of 3"]
 }
 
 test "on a desktop, no doll's bubble covers a quote, whoever's turn it is" {
   set_time_limit(120s)
-  (plan, tool) = each(
-    (full_house, "Brick up"),
-    (unplumbed_house, "Refit"),
-    ("p1Al-p1Bl-p1Cl-p1Dl-p1El-p2Cl-k3Cl", "bathroom"),
-  )
+  (plan, tool) =
+    each((full_house, "Brick up"), (unplumbed_house, "Refit"), (stranded_kitchen, "bathroom"))
   tab = open_tab("/?house={plan}")
   tab.set_frame_rate(4)
   tab.click(tool)

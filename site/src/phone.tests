@@ -1,7 +1,9 @@
 // The picture's words, as they measure on a phone.
 import test_tabs { BrowserTab, css, open_blank_tab, wait }
 import ./rules/drafts { draft }
-import ./steps { full_house, is_within, unplumbed_house }
+import ./rules/jobs { Job }
+import ./rules/samples { full_house, stranded_kitchen, unplumbed_house }
+import ./steps { is_within, load }
 
 with test_tabs
 
@@ -67,7 +69,7 @@ test "every quote is legible, in houses of all shapes" {
   plan = each(
     drafts + [
       // The longest quotes: a warning over a mend, warnings side by side, and nine drains mended.
-      "p1Al-p1Bl-p1Cl-p1Dl-p1El-p2Cl-k3Cl",
+      stranded_kitchen,
       "p1Al-p1Bl-p1Cl-p1Dl-p1El-p2Al-p2Bl-p2Cl-p2Dl-p2El-p3Al-p3Bl-p3Cl-p3Dl-p3El",
       "p1Al-p1Bl-p1Cl-p1Dl-p1El-w2Cl-w3Cl-w4Cl",
     ]
@@ -88,14 +90,14 @@ test "all twenty rooms' quotes for a refit are legible, with or without warnings
 
 test "a quote is clear of the room that a client wants on its plot" {
   set_time_limit(120s)
-  (job, plan) = each(
-    ("cottage", "p1Cl"),
-    ("bakery", "p1Al-p1Bl-p1Cl-b1Dl-b1El"),
-    ("lodgings", "b1Al-b1Bl-b1Cl-b2Al-b2Bl-p2Cl"),
-    ("hotel", "b1Al-b1Bl-b1Cl-b1Dl-b1El-p2Bl-p2Cl-p2Dl-b3Cl"),
+  (job, plan) = each<(Job, Text)>(
+    (Job.cottage, "p1Cl"),
+    (Job.bakery, "p1Al-p1Bl-p1Cl-b1Dl-b1El"),
+    (Job.lodgings, "b1Al-b1Bl-b1Cl-b2Al-b2Bl-p2Cl"),
+    (Job.hotel, "b1Al-b1Bl-b1Cl-b1Dl-b1El-p2Bl-p2Cl-p2Dl-b3Cl"),
   )
   tab = open_phone("/")
-  tab.store(:local, "dollhouse", `{"job":"` + job + `","plans":{"` + job + `":"` + plan + `"}}`)
+  load(tab, job, plan)
   wait(3s)
   expect_legible_with_each_tool(tab)
 }

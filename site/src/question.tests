@@ -1,17 +1,15 @@
 import test_tabs { BrowserTab, css, open_tab }
 import ./rules/jobs { Job }
-import ./steps { build, saved_in }
+import ./steps { build, load, saved_in, take_job }
 
 with test_tabs
 
 test "a yes to taking down the cottage leaves the player's own house standing" {
   (first, second) = (open_tab("/"), open_tab("/"))
-  first.click("Jobs")
-  first.click("Honeymoon Cottage")
+  take_job(first, "Honeymoon Cottage")
   build(first, "parlor", "1B")
   first.click("Start over")
-  second.click("Jobs")
-  second.click("Your own dollhouse")
+  take_job(second, "Your own dollhouse")
   first.click("Take it down")
   expect first.count(css(".room")) == 5 and second.count(css(".room")) == 5
   expect first.has_text(css(".toast"), "nothing was taken down")
@@ -41,26 +39,13 @@ fn meddle(tab: BrowserTab, meddling: Meddling, asked: Job) {
       tab.click("Undo")
       build(tab, "bedroom", "1C")
     }
-    :change_job => take_job(tab, :cottage)
+    :change_job => take_job(tab, "Honeymoon Cottage")
     :leave_and_return => {
-      take_job(tab, :cottage)
-      take_job(tab, asked)
+      take_job(tab, "Honeymoon Cottage")
+      take_job(tab, asked.title)
     }
     :lose_ring => tab.click("Lose a ring")
   }
-}
-
-fn take_job(tab: BrowserTab, chosen: Job) {
-  tab.click("Jobs")
-  tab.click(chosen.title)
-}
-
-// The houses are all alike, so only the job tells them apart.
-fn open_at(chosen: Job) -> BrowserTab {
-  tab = open_tab("/")
-  plans = `{"own_house":"k1Bl-p1Cl","cottage":"k1Bl-p1Cl","visit":"k1Bl-p1Cl"}`
-  tab.store(:local, "dollhouse", `{"plans":` + plans + `,"job":"` + chosen.name + `"}`)
-  tab
 }
 
 test "an answer changes no house but the one that was asked about, as it stood then" {
@@ -70,13 +55,19 @@ test "an answer changes no house but the one that was asked about, as it stood t
     (Job.own_house, "Cancel", none),
     (Job.visit, "Replace it", some("b1El")),
   )
-  (asker, other) = (open_at(asked), open_tab("/"))
+
+  // The houses are all alike, so only the job tells them apart.
+  plan = "k1Bl-p1Cl"
+  others = [Job.own_house, :cottage, :visit].filter(job => job != asked)
+  asker = open_tab("/")
+  load(asker, asked, plan, others: others.map(job => (job, "{plan}")))
+  other = open_tab("/")
   if asked == :visit { asker.visit("/?house=b1El") } else { asker.click("Start over") }
   meddling = each(Meddling.all)
   meddle(other, meddling, asked)
   var expected = copy saved_in(asker).plans
   is_as_it_was = meddling is :look | :build_and_undo | :leave_and_return
-  if replacement is some(plan) and is_as_it_was { expected[asked.name] = plan }
+  if replacement is some(new_plan) and is_as_it_was { expected[asked.name] = new_plan }
 
   asker.click(answer)
   expect saved_in(asker).plans == expected

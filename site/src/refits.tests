@@ -1,5 +1,6 @@
 // Refits, played through on the page.
-import test_tabs { BrowserTab, css, open_tab, wait }
+import test_tabs { css, open_tab, wait }
+import ./rules/samples { show_home }
 import ./steps {
   best_bills, build, click_all, cross_dolls, drawn_pipes, dull_pipes, figures, lengths_in,
   open_cottage, quote_on, shown_plan,
@@ -7,7 +8,7 @@ import ./steps {
 
 with test_tabs
 
-const tidy_home = "k1Bl-p1Cl-b1Dr-b2Bl-w2Cr-rb1Dl-rk2Cr"
+const tidy_home = "{show_home}-rb1Dl-rk2Cr"
 
 test "two refits answer a newcomer's three complaints" {
   tab = open_tab("/")

@@ -7,7 +7,7 @@ const on_finger = "translate(493.0 -228.0)"
 const in_trap = "translate(560.0 130.0)"
 
 // Clara's kitchen is over Ottilie's bathroom, and drains down its left wall.
-fn open_cottage() -> BrowserTab {
+fn open_claras_kitchen() -> BrowserTab {
   tab = open_empty_site()
   build(tab, "bathroom", "1C")
   build(tab, "kitchen", "2C")
@@ -32,7 +32,7 @@ fn gap(a: [F64], b: [F64]) -> F64 { (a[0] - b[0]).hypot(a[1] - b[1]) }
 
 test "the ring stays in the pipes, only falls, and is followed to the trap" {
   set_time_limit(120s)
-  tab = open_cottage()
+  tab = open_claras_kitchen()
   tab.click("Drop Clara's ring")
   expect tab.texts(css(".banner p")) == ["Clara's ring is slipping down the plughole."]
   pipes = drawn_pipes(tab)
@@ -61,7 +61,7 @@ test "the ring stays in the pipes, only falls, and is followed to the trap" {
 }
 
 test "opening the trap gives the ring back, and it can be lost again" {
-  tab = open_cottage()
+  tab = open_claras_kitchen()
   for _ in 0..2 {
     expect claras_ring(tab) == on_finger
     tab.click("Lose a ring")
@@ -79,7 +79,7 @@ test "opening the trap gives the ring back, and it can be lost again" {
 }
 
 test "nothing can be built, undone or dropped while a ring is lost" {
-  tab = open_cottage()
+  tab = open_claras_kitchen()
   expect tab.count(css(".hotspot")) == 7
   tab.click("Drop Ottilie's ring")
   expect tab.count(css(".hotspot")) == 0 and claras_ring(tab) == on_finger
@@ -105,7 +105,7 @@ test "the camera holds still for someone who asks for less motion" {
 }
 
 test "water marks the way from the ring's own sink" {
-  tab = open_cottage()
+  tab = open_claras_kitchen()
   tab.click("Drop Clara's ring")
   way = tab.attribute(css(".water"), "points") else ""
   expect way.starts_with("504.0 -176.0")

@@ -1,7 +1,9 @@
 import random
 import test_tabs { BrowserTab, css, open_blank_tab, open_tab, wait }
 import ./rules/drafts { Draft, draft }
-import ./steps { build, drawn_pipes, dull_pipes, open_empty_site, shown_plan }
+import ./steps {
+  best_bills, build, drawn_pipes, dull_pipes, figures, load, open_empty_site, shown_plan, take_job,
+}
 
 with test_tabs
 
@@ -144,8 +146,7 @@ test "two tabs keep each house and its ring as a plain model does" {
         }
       }
       :go_home => if not tower.has_lost_ring {
-        tab.click("Jobs")
-        tab.click("Your own dollhouse")
+        take_job(tab, "Your own dollhouse")
         is_home = true
       }
     }
@@ -167,16 +168,16 @@ fn expect_tower(tab: BrowserTab, tower: Tower) {
 
 const damage_notice = "Part of the house couldn't be restored."
 
-fn open_saved(job: Str, plan: Str) -> BrowserTab {
+fn open_saved(job: Job, plan: Str) -> BrowserTab {
   tab = open_blank_tab()
-  tab.store(:local, "dollhouse", `{"job":"` + job + `","plans":{"` + job + `":"` + plan + `"}}`)
+  load(tab, job, plan)
   tab.visit("/")
   tab
 }
 
 test "an unreadable move costs only itself, and there's a notice" {
-  tab = open_saved("own_house", "k1Bl-p1Cl-zzz-b1Dr")
-  expect tab.count(css(".room")) == 3 and tab.texts(css(".figures dd"))[0] == "20¢"
+  tab = open_saved(:own_house, "k1Bl-p1Cl-zzz-b1Dr")
+  expect tab.count(css(".room")) == 3 and figures(tab)[0] == "20¢"
   expect tab.has_text(css(".toast"), damage_notice)
   build(tab, "parlor", "1A")
   tab.reload()
@@ -184,22 +185,22 @@ test "an unreadable move costs only itself, and there's a notice" {
 }
 
 test "a saved move that can't be made gets the notice too" {
-  tab = open_saved("own_house", "k1Al-k1Al-w3Al")
+  tab = open_saved(:own_house, "k1Al-k1Al-w3Al")
   expect tab.count(css(".room")) == 1 and tab.has_text(css(".toast"), damage_notice)
 }
 
 test "a saved refit of an empty plot is skipped, and the next is made" {
-  tab = open_saved("own_house", "k1Bl-rp1Cl-rb1Br")
+  tab = open_saved(:own_house, "k1Bl-rp1Cl-rb1Br")
   expect tab.texts(css(".remarks small")) == ["Mabel, bedroom 1B"]
   expect tab.attribute(css(".room"), "transform") == "translate(448.0 0.0) scale(-1 1)"
   expect drawn_pipes(tab) == [] and dull_pipes(tab).size == 10 and tab.count(css(".cap")) == 1
-  expect tab.texts(css(".figures dd"))[0] == "25¢" and tab.has_text(css(".toast"), damage_notice)
+  expect figures(tab)[0] == "25¢" and tab.has_text(css(".toast"), damage_notice)
 }
 
 test "a saved knock through an outside wall is skipped, and the next is made" {
-  tab = open_saved("own_house", "k1Bl-p1Cl-x1B-d1C-d1B")
+  tab = open_saved(:own_house, "k1Bl-p1Cl-x1B-d1C-d1B")
   expect tab.count(css(".room")) == 2 and tab.count(css(".doorway")) == 1
-  expect tab.texts(css(".figures dd"))[0] == "20¢" and tab.has_text(css(".toast"), damage_notice)
+  expect figures(tab)[0] == "20¢" and tab.has_text(css(".toast"), damage_notice)
   expect shown_plan(tab) == "k1Bl-p1Cl-x1B-d1B"
 }
 
@@ -210,15 +211,11 @@ test "a saved house keeps every sound move, and has a notice exactly when it los
   seed = each(0..12)
   Draft { plan, sound } = draft(u64(seed), seed % 4)
   arrival = each(Arrival.all)
-  tab = if arrival == :on_load { open_saved("visit", plan) } else { open_tab("/") }
-  if arrival != :on_load {
-    job = if arrival == :by_jobs { "own_house" } else { "visit" }
-    tab.store(:local, "dollhouse", `{"job":"` + job + `","plans":{"visit":"` + plan + `"}}`)
-  }
-
+  tab = if arrival == :on_load { open_saved(:visit, plan) } else { open_tab("/") }
+  if arrival == :from_another_tab { load(tab, :visit, plan) }
   if arrival == :by_jobs {
-    tab.click("Jobs")
-    tab.click("A friend's dollhouse")
+    load(tab, :own_house, show_home, others: [(:visit, plan)])
+    take_job(tab, "A friend's dollhouse")
   }
 
   expect tab.count(css(".toast"), showing: damage_notice) == if plan == sound { 0 } else { 1 }
@@ -226,23 +223,27 @@ test "a saved house keeps every sound move, and has a notice exactly when it los
 }
 
 test "the notice waits for a player who's away, and is given once" {
-  tab = open_saved("own_house", "k1Bl-zzz")
+  tab = open_saved(:own_house, "k1Bl-zzz")
   tab.hide()
   wait(10m)
   tab.show()
   expect tab.count(css(".toast"), showing: damage_notice) == 1
-  for job in ["Honeymoon Cottage", "Your own dollhouse"] {
-    tab.click("Jobs")
-    tab.click(job)
-  }
+  for job in ["Honeymoon Cottage", "Your own dollhouse"] { take_job(tab, job) }
 
   expect tab.count(css(".toast"), showing: damage_notice) == 1
 }
 
 test "a save that can't be read at all has a notice, and an empty site has none" {
-  tab = open_saved("own_house", "")
+  tab = open_saved(:own_house, "")
   expect tab.count(css(".room")) == 0 and tab.count(css(".toast")) == 0
   tab.store(:local, "dollhouse", `{"plans":{"own_house":"k1Bl-p1`)
   tab.reload()
   expect tab.has_text(css(".toast"), "couldn't be restored")
+}
+
+test "a save with some of its fields missing keeps what it has" {
+  tab = open_tab("/")
+  tab.store(:local, "dollhouse", `{"best_bills":{"cottage":43}}`)
+  expect tab.count(css(".room")) == 5 and tab.count(css(".toast")) == 0
+  expect best_bills(tab) == ["Done for 43¢"]
 }

@@ -1,6 +1,6 @@
 // Second taps on the question that Try again and Start over ask.
 import test_tabs { BrowserTab, css, wait }
-import ./steps { build, click_all, figures, load, open_touch_screen }
+import ./steps { build, figures, load, open_touch_screen, take_job }
 
 with test_tabs
 
@@ -34,7 +34,7 @@ fn line_up(tab: BrowserTab, button: Str, answer: Str) -> (F64, F64) {
 test "a slow double tap on Try again leaves the house standing, and the question open" {
   set_time_limit(120s)
   tab = open_touch_screen(390, 664)
-  click_all(tab, ["Jobs", "Honeymoon Cottage"])
+  take_job(tab, "Honeymoon Cottage")
   for (kind, plot) in [("bathroom", "1C"), ("parlor", "2C"), ("kitchen", "1B"), ("bedroom", "2B")] {
     build(tab, kind, plot)
   }

@@ -1,6 +1,7 @@
 import test_tabs { BrowserTab, css, open_tab, wait }
 import ./rules/drafts { Draft, draft }
-import ./steps { build, drawn_pipes, saved_in, shown_plan }
+import ./rules/samples { show_home }
+import ./steps { build, drawn_pipes, saved_in, shown_plan, take_job }
 
 with test_tabs
 
@@ -36,8 +37,7 @@ test "a ring that's lost at home stays lost during a visit" {
   tab.click("Drop Agnes's ring")
   tab.click("Skip to the trap")
   tab.click("Open the trap")
-  tab.click("Jobs")
-  tab.click("Your own dollhouse")
+  take_job(tab, "Your own dollhouse")
   expect tab.is_visible("Mabel's ring is safe in the trap.")
 }
 
@@ -82,14 +82,9 @@ test "a link asks first exactly when the last friend's house would lose somethin
 
 const refusal = "The house in that link couldn't be read."
 
-fn go_home(tab: BrowserTab) {
-  tab.click("Jobs")
-  tab.click("Your own dollhouse")
-}
-
 test "a link that's empty, or has a move that can't be made, is refused" {
   tab = open_tab("/?house=k1Bl-p1Cl")
-  go_home(tab)
+  take_job(tab, "Your own dollhouse")
 
   // The last of these has a pipe in the wall.
   knocks: List<Text> = ["k1Bl-d1B", "k1Bl-p1Cl-d1B", "k1Bl-d3D", "p1Cl-k2Cl-b1Bl-d1B"]
@@ -99,8 +94,7 @@ test "a link that's empty, or has a move that can't be made, is refused" {
     expect tab.texts(css(".brief h2")) == ["Your own dollhouse"] and tab.count(css(".room")) == 5
   }
 
-  tab.click("Jobs")
-  tab.click("A friend's dollhouse")
+  take_job(tab, "A friend's dollhouse")
   expect tab.count(css(".room")) == 2
 }
 
@@ -111,7 +105,7 @@ fn open_after(before: Before) -> BrowserTab {
 
   // No draft begins with these moves, so a sound link has to ask.
   tab = open_tab("/?house=k1Al-k2Al-k3Al")
-  if before != :ring_lost_on_a_visit { go_home(tab) }
+  if before != :ring_lost_on_a_visit { take_job(tab, "Your own dollhouse") }
   if before != :back_from_a_visit { tab.click("Lose a ring") }
   tab.reload()
   tab
@@ -153,7 +147,7 @@ test "a newcomer's house can be shared, until Start over takes it down" {
   tab = open_tab("/")
   tab.click("Share")
   expect tab.has_text(css(".toast"), "A link to this house has been copied.")
-  expect (tab.copied() else "").ends_with("?house=k1Bl-p1Cl-b1Dr-b2Bl-w2Cr")
+  expect (tab.copied() else "").ends_with("?house={show_home}")
   tab.click("Start over")
   expect tab.is_visible("Take the whole house down?")
   expect tab.is_visible("Every room and pipe goes back in the box.")

@@ -1,5 +1,6 @@
 import test_tabs { css, open_tab, wait }
-import ./steps { grand_hotel, quote_on }
+import ./rules/samples { grand_hotel }
+import ./steps { quote_on }
 
 with test_tabs
 

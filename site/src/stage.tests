@@ -1,6 +1,7 @@
 import test_tabs { BoundingBox, BrowserTab, css, open_blank_tab, open_tab, wait }
 import ./rules/jobs { Job }
-import ./steps { build, drawn_pipes, dull_pipes, full_house, is_within, open_empty_site }
+import ./rules/samples { full_house, show_home, solution }
+import ./steps { build, drawn_pipes, dull_pipes, is_within, load, open_empty_site }
 
 with test_tabs
 
@@ -43,7 +44,7 @@ test "dry pipe is drawn dull as far as its joint, with a cap on each unused top"
   expect dull_pipes(tab) == [] and tab.count(css(".cap")) == 0
 
   // Clara's bathroom becomes a kitchen, whose sink keeps its place.
-  tab.visit("/?house=k1Bl-p1Cl-b1Dr-b2Bl-w2Cr-rk2Cr")
+  tab.visit("/?house={show_home}-rk2Cr")
   expect (drawn_pipes(tab) + dull_pipes(tab)).sorted() == pipes
 
   // The bath's run goes down the left wall to Mabel's drain, and the toilet's one length to
@@ -100,18 +101,14 @@ const screens = [
 type Banner = hint | unsatisfied | housewarming | done | chase
 
 // The hotel is as tall and as wide as a house gets, and the townhouse fills a picture's height.
-table nearly_finished(job: Job) -> (Str, Str, Str) {
-  :hotel => ("p1Cr-p2Cl-b1Dl-w2Dr-b3Cl-k4Cr-w3Dr-b1Bl-k1El-p2Br-w2El-b3Bl-b1Ar", "2A", "2E")
-  else   => ("k1Dl-w2Dr-p1El-w3Dr-b2Er", "3E", "2D")
-}
-
+// Each is loaded with just its last bedroom left to build.
 fn bring_up(tab: BrowserTab, banner: Banner, job: Job) {
-  (plan, last_plot, bathroom) = nearly_finished(job)
+  (plan, _) = solution(job).cut_last('-')
+  (last_plot, bathroom) = if job == :hotel { ("2A", "2E") } else { ("3E", "2D") }
 
   // Neither client wants that bathroom to change places with the kitchen below it.
   spoiled = plan.replace("k1", "w1").replace("w{bathroom}", "k{bathroom}")
-  plans = `{"` + job.name + `":"` + (if banner == :unsatisfied { spoiled } else { plan }) + `"}`
-  tab.store(:local, "dollhouse", `{"job":"` + job.name + `","plans":` + plans + "}")
+  load(tab, job, if banner == :unsatisfied { spoiled } else { plan })
   if banner == :hint { return tab.click("Brick up") }
   tab.click("Flip")
   tab.click("Build on {last_plot}")

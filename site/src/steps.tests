@@ -4,16 +4,6 @@ import test_tabs { BoundingBox, BrowserTab, css, open_blank_tab, open_tab, wait 
 import ./rules/jobs { Job }
 import ./saved { Saved }
 
-pub const full_house = "p1Al-b1Bl-k1Cl-w1Dr-b1Er-w2Al-b2Br-w2Cl-p2Dl-k2Er-"
-  + "b3Al-k3Bl-b3Cl-w3Dl-p3El-w4Al-w4Br-k4Cl-b4Dl-w4El"
-
-// It has every doorway, so a bathroom upstairs gets a warning in each of the middle columns.
-pub const unplumbed_house = "p1Al-b1Br-p1Cr-b1Dl-p1El-b2Al-p2Bl-b2Cl-p2Dr-b2Er-"
-  + "p3Ar-b3Br-p3Cl-b3Dl-p3El-b4Ar-p4Br-b4Cr-p4Dl-b4El"
-
-// This finishes The Grand Hotel.
-pub const grand_hotel = "p1Cr-p2Cl-b1Dl-w2Dr-b3Cl-k4Cr-w3Dr-b1Bl-k1El-p2Br-w2El-b3Bl-b1Ar-b2Ar"
-
 // With less motion, the camera is never on its way somewhere when the picture is measured.
 pub fn open_touch_screen(width: Int, height: Int) -> BrowserTab {
   tab = open_blank_tab()
@@ -25,11 +15,28 @@ pub fn open_touch_screen(width: Int, height: Int) -> BrowserTab {
   tab
 }
 
-// Opens a job with these moves made, as another tab's save would.
-pub fn load(tab: BrowserTab, job: Job, plan: Str) {
-  plans = `{"` + job.name + `":"` + plan + `"}`
-  tab.store(:local, "dollhouse", `{"job":"` + job.name + `","plans":` + plans + "}")
+// Writes the whole save, with this job open at this plan. A tab that's on the page hears it as
+// another tab's save. The format is spelled out, since it's what players' browsers already hold.
+pub fn load(
+  tab: BrowserTab,
+  job: Job,
+  plan: Str,
+  others: [(Job, Text)] = [],
+  bills: [(Job, Int)] = [],
+) {
+  plans =
+    [field(job.name, quoted(plan))] + others.map(other => field(other.0.name, quoted(other.1)))
+  save = object([
+    field("job", quoted(job.name)),
+    field("plans", object(plans)),
+    field("best_bills", object(bills.map(bill => field(bill.0.name, "{bill.1}")))),
+  ])
+  tab.store(:local, "dollhouse", save)
 }
+
+fn quoted(text: Str) -> Text { `"` + text + `"` }
+fn field(name: Str, value: Str) -> Text { "{quoted(name)}:{value}" }
+fn object(fields: [Text]) -> Text { `{` + fields.join(",") + `}` }
 
 pub fn open_empty_site() -> BrowserTab {
   tab = open_tab("/")
@@ -69,7 +76,7 @@ pub fn finish_cottage(tab: BrowserTab) {
 
 // Only the bricks right of 1D then stand between The Narrow Townhouse and its housewarming.
 pub fn build_bricked_townhouse(tab: BrowserTab) {
-  click_all(tab, ["Jobs", "The Narrow Townhouse"])
+  take_job(tab, "The Narrow Townhouse")
   build(tab, "kitchen", "1D")
   build(tab, "parlor", "1E")
   tab.click("Flip")

@@ -1,7 +1,7 @@
 import test_tabs { BrowserTab, css, open_tab, wait }
 import ./keys { commands }
 import ./rules/jobs { Job }
-import ./steps { build, build_bricked_townhouse, click_all, offered_plots, take_job }
+import ./steps { build, build_bricked_townhouse, click_all, figures, offered_plots, take_job }
 
 with test_tabs
 
@@ -80,7 +80,7 @@ test "two tabs refit the same house in turn, and each sees the other's work" {
 
   first.click("Refit 1D")
   second.click("Refit 1D")
-  expect first.texts(css(".figures dd"))[0] == "110¢" and first.count(css(".gurgle")) == 2
+  expect figures(first)[0] == "110¢" and first.count(css(".gurgle")) == 2
   second.click("Lose a ring")
   expect not first.is_visible("Refit 1D")
 }

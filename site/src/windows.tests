@@ -3,10 +3,8 @@ import random
 import test_tabs { BrowserTab, css, open_tab, wait }
 import ./phone { expect_legible, least_line_height }
 import ./rules/jobs { Job }
-import ./steps {
-  best_bills, build_bricked_townhouse, full_house, grand_hotel, is_within, load, open_touch_screen,
-  unplumbed_house,
-}
+import ./rules/samples { full_house, grand_hotel, show_home, stranded_kitchen, unplumbed_house }
+import ./steps { best_bills, build_bricked_townhouse, is_within, load, open_touch_screen }
 
 with test_tabs
 
@@ -95,8 +93,8 @@ fn expect_quotes_legible(tab: BrowserTab) {
 test "in any window, with any tool, hint or verdict, the house is large and its quotes legible" {
   set_time_limit(240s)
   (job, plan, keys) = each<(Job, Text, Text)>(
-    (Job.own_house, "k1Bl-p1Cl-b1Dr-b2Bl-w2Cr", "1 3 e"),
-    (Job.own_house, "p1Al-p1Bl-p1Cl-p1Dl-p1El-p2Cl-k3Cl", "1 b k"),
+    (Job.own_house, show_home, "1 3 e"),
+    (Job.own_house, stranded_kitchen, "1 b k"),
     (Job.own_house, full_house, "b"),
     (Job.own_house, unplumbed_house, "e"),
     (Job.cottage, "p1Cl", "1 e"),
@@ -121,7 +119,7 @@ test "no doll's bubble, large or small, touches a quote, whoever's turn it is" {
   (plan, key) = each(
     (full_house, "b"),
     (unplumbed_house, "e"),
-    ("p1Al-p1Bl-p1Cl-p1Dl-p1El-p2Cl-k3Cl", "1"),
+    (stranded_kitchen, "1"),
     ("p1Al-p1Br-p1Cl-p1Dr-p1El-w2Cl-w3Cl-w4Cl", "b"),
   )
   tab = open_touch_screen(390, 800)

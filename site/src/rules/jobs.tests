@@ -1,15 +1,6 @@
 import ./helpers { add, house_of, refit }
 import ./plans { read_plan }
-
-table solution(job: Job) -> Str {
-  :cottage   => "p1Cl-w2Cl-k1Br-b2Br"
-  :townhouse => "k1Dl-w2Dr-p1El-w3Dr-b2Er-b3Er"
-  :bakery    => "b1Cl-p1Bl-w2Cr-b1Dr-p1Al-p1Er-k2Dl-k2Br"
-  :towers    => "b1Cl-b1Br-p2Br-w3Bl-k1Dr-b2Cr-b2Dl-w3Dl"
-  :lodgings  => "p1Cl-b1Ar-b1Br-b2Cl-b2Ar-b2Bl-w3Cl-w3Br-k3Ar"
-  :hotel     => "p1Cr-p2Cl-b1Dl-w2Dr-b3Cl-k4Cr-w3Dr-b1Bl-k1El-p2Br-w2El-b3Bl-b1Ar-b2Ar"
-  else       => ""
-}
+import ./samples { solution }
 
 fn planned(plan: Str) -> House { house_of(read_plan(plan) else panic("that isn't a plan")) }
 
