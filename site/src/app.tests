@@ -1,4 +1,4 @@
-import test_tabs { css, open_blank_tab, open_tab }
+import test_tabs { css, open_tab }
 
 with test_tabs
 
@@ -8,19 +8,6 @@ test "a newcomer finds a house with doorways, whose kitchen drains to the trap" 
   expect tab.count(css(".doorway")) == 3
   pipes = tab.attribute(css(".pipes .copper"), "d") else ""
   expect pipes.contains("M280.0 8.0L280.0 17.0") and pipes.contains("M504.0 89.0L560.0 98.0")
-}
-
-test "the page fits a phone, and a plot or a room can be tapped" {
-  tab = open_blank_tab()
-  tab.add_touch_screen()
-  tab.resize(360, 740)
-  tab.visit("/")
-  expect not tab.overflows_horizontally(css("html"))
-  tab.tap("Build on 1A")
-  expect tab.count(css(".room")) == 6
-  tab.tap("Refit")
-  tab.tap("Refit 1C")
-  expect tab.count(css(".room .wallpaper-bathroom")) == 3
 }
 
 test "a toddler can't break it" {

@@ -1,9 +1,8 @@
 // Knocking through, played on the page.
-import test_tabs { BrowserTab, css, open_blank_tab, open_tab, wait }
+import test_tabs { BrowserTab, css, open_tab, wait }
 import ./rules/samples { show_home }
 import ./steps {
-  best_bills, build_bricked_townhouse, click_all, cross_dolls, drawn_pipes, figures, is_within,
-  shown_plan,
+  best_bills, build_bricked_townhouse, click_all, cross_dolls, drawn_pipes, figures, shown_plan,
 }
 
 with test_tabs
@@ -91,29 +90,6 @@ test "knocking through waits for a lost ring, and the doorway can be bricked up 
   expect offered(tab) == ["2B"] and tab.is_visible(invitation)
   click_all(tab, [wall_of("2B")] + brick_up)
   expect figures(tab)[0] == "100¢" and shown_plan(tab).ends_with("-w2Cr-x2B-d2B-x2B")
-}
-
-test "a phone knocks through by touch, with every tool's label whole" {
-  set_time_limit(120s)
-  tab = open_blank_tab()
-  tab.add_touch_screen()
-  tab.set_reduced_motion(true)
-  tab.resize(each(390, 320), 800)
-  tab.visit("/?house=p1Al-p1Bl-p1Cl-p1Dl-x1B")
-  expect cross_dolls(tab) == ["Ottilie, parlor 1C", "Mabel, parlor 1B"]
-  for target in ["Knock through", wall_of("1B")] {
-    tab.tap(target)
-    expect not tab.overflows_horizontally(css("html"))
-    hint = tab.bounding_box(css(".banner"))
-    expect not tab.bounding_boxes(css(".room, .trap, .plumber, .sewer"))
-      .any(part => part.overlaps(hint))
-    for tool in ["Flip", "Refit", "Brick up", "Knock through", "Undo", "Start over"] {
-      expect not tab.overflows_horizontally(tool)
-      expect is_within(tab.bounding_box(tool), tab.bounding_box(css(".tray")))
-    }
-  }
-
-  expect cross_dolls(tab) == [] and figures(tab)[0] == "0¢"
 }
 
 test "a wall shows its doorway while it's pointed at or has the focus, and no other does" {

@@ -1,5 +1,5 @@
 import test_tabs { css, open_tab, wait }
-import ./rules/samples { full_house, stranded_kitchen, unplumbed_house }
+import ./rules/samples { stranded_kitchen }
 import ./steps { build, drawn_pipes, figures, lengths_in, open_empty_site, quote_on }
 
 with test_tabs
@@ -109,21 +109,4 @@ test "a room that only partly drains still shows its price" {
   expect tab.attribute("Build on 2B", "aria-description") == "1 won't drain, 59¢"
   tab.click("Build on 2B")
   expect figures(tab)[..2] == ["59¢", "2 of 3"]
-}
-
-test "on a desktop, no doll's bubble covers a quote, whoever's turn it is" {
-  set_time_limit(120s)
-  (plan, tool) =
-    each((full_house, "Brick up"), (unplumbed_house, "Refit"), (stranded_kitchen, "bathroom"))
-  tab = open_tab("/?house={plan}")
-  tab.set_frame_rate(4)
-  tab.click(tool)
-  wait(3s)
-  tags = tab.bounding_boxes(css(".price-tag"))
-  expect tags.size >= 6
-  for _ in 0..tab.count(css(".room")) {
-    bubble = tab.bounding_box(css(".speech"))
-    expect not tags.any(tag => tag.overlaps(bubble))
-    wait(5s)
-  }
 }

@@ -1,6 +1,6 @@
 // Things that a player does, for the page tests to share.
 import json
-import test_tabs { BoundingBox, BrowserTab, css, open_blank_tab, open_tab, wait }
+import test_tabs { BrowserTab, css, open_blank_tab, open_tab, wait }
 import ./rules/jobs { Job }
 import ./saved { Saved }
 
@@ -131,11 +131,4 @@ pub fn lengths_in(path: Text?) -> List<Text> {
 pub fn shown_plan(tab: BrowserTab) -> Text {
   tab.click("Share")
   (tab.copied() else "").cut('=').1 else ""
-}
-
-pub fn is_within(inner: BoundingBox, outer: BoundingBox) -> Bool {
-  inner.x >= outer.x
-    and inner.y >= outer.y
-    and inner.x + inner.width <= outer.x + outer.width
-    and inner.y + inner.height <= outer.y + outer.height
 }

@@ -1,8 +1,9 @@
 // Dialogs, labels and badges, as they measure on narrow screens.
 import test_tabs { BrowserTab, css }
-import ./rules/jobs { Job }
-import ./rules/samples { grand_hotel, show_home }
-import ./steps { finish_cottage, is_within, load, open_touch_screen, take_job }
+import ../rules/jobs { Job }
+import ../rules/samples { grand_hotel, show_home }
+import ../steps { finish_cottage, load, open_touch_screen, take_job }
+import ./measures { is_within }
 
 with test_tabs
 

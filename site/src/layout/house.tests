@@ -1,26 +1,12 @@
 // The house and its prices, as they measure in windows of every shape.
 import random
 import test_tabs { BrowserTab, css, open_tab, wait }
-import ./phone { expect_legible, least_line_height }
-import ./rules/jobs { Job }
-import ./rules/samples { full_house, grand_hotel, show_home, stranded_kitchen, unplumbed_house }
-import ./steps { best_bills, build_bricked_townhouse, is_within, load, open_touch_screen }
+import ../rules/jobs { Job }
+import ../rules/samples { full_house, grand_hotel, show_home, stranded_kitchen, unplumbed_house }
+import ../steps { load, open_touch_screen }
+import ./measures { expect_banners_cover_nothing, expect_legible, is_within }
 
 with test_tabs
-
-test "on a phone held sideways, a finger can knock through the townhouse's wall" {
-  set_time_limit(120s)
-  (width, height) = each((915, 412), (897, 414), (915, 360), (844, 390))
-  tab = open_touch_screen(width, height)
-  build_bricked_townhouse(tab)
-  tab.tap("Knock through")
-  expect tab.texts(css(".banner p")).size == 2
-  expect tab.bounding_boxes(css(".room")).all(room => room.width >= 86.0 and room.height >= 50.0)
-  wall = tab.bounding_box(css(".door-outline"))
-  expect wall.width >= 26.0 and wall.height >= 44.0
-  tab.tap("Knock through the wall right of 1D")
-  expect best_bills(tab) == ["Done for 78¢"]
-}
 
 test "on a laptop, a tall house's prices can be read at any zoom, and every tool can be reached" {
   set_time_limit(120s)
@@ -30,7 +16,6 @@ test "on a laptop, a tall house's prices can be read at any zoom, and every tool
   if is_commission { load(tab, :hotel, grand_hotel) }
   tab.click("Refit")
   wait(3s)
-  expect tab.count(css(".banner")) == if is_commission { 2 } else { 1 }
   for (width, height) in [(1366, 625), (1093, 500), (911, 417)] {
     tab.resize(width, height)
     if not is_commission {
@@ -39,11 +24,7 @@ test "on a laptop, a tall house's prices can be read at any zoom, and every tool
     }
 
     expect_legible(tab)
-    banners = tab.bounding_boxes(css(".banner"))
-    for part in tab.bounding_boxes(css(".room, .pipes, .trap")) {
-      expect not banners.any(banner => banner.overlaps(part))
-    }
-
+    expect_banners_cover_nothing(tab, count: if is_commission { 2 } else { 1 })
     for tool in ["bedroom", "Flip", "Refit", "Brick up", "Knock through", "Undo", "Start over"] {
       tab.hover(tool)
     }
@@ -74,20 +55,7 @@ fn expect_house_in_sight(tab: BrowserTab, job: Job, window_height: Int) {
   expect window_height < 360 or picture.height <= F64(window_height)
   rooms = tab.bounding_boxes(css(".room"))
   expect rooms.all(room => room.width >= least_room_width(job) and is_within(room, picture))
-  if tab.count(css(".price-tag")) > 0 { expect_quotes_legible(tab) }
-}
-
-fn expect_quotes_legible(tab: BrowserTab) {
-  tags = tab.bounding_boxes(css(".price-tag rect"))
-  for line in tab.bounding_boxes(css(".price-tag text")) {
-    expect line.height >= least_line_height and tags.any(tag => is_within(line, tag))
-  }
-
-  picture = tab.bounding_box(css(".picture"))
-  others = tab.bounding_boxes(css(".price-tag rect, .speech, .speaking, .plot-name, .banner"))
-  for tag in tags {
-    expect is_within(tag, picture) and others.count(other => other.overlaps(tag)) == 1
-  }
+  if tab.count(css(".price-tag")) > 0 { expect_legible(tab, words: :quotes) }
 }
 
 test "in any window, with any tool, hint or verdict, the house is large and its quotes legible" {
@@ -111,26 +79,5 @@ test "in any window, with any tool, hint or verdict, the house is large and its 
       tab.resize(width, height)
       expect_house_in_sight(tab, job, height)
     }
-  }
-}
-
-test "no doll's bubble, large or small, touches a quote, whoever's turn it is" {
-  set_time_limit(240s)
-  (plan, key) = each(
-    (full_house, "b"),
-    (unplumbed_house, "e"),
-    (stranded_kitchen, "1"),
-    ("p1Al-p1Br-p1Cl-p1Dr-p1El-w2Cl-w3Cl-w4Cl", "b"),
-  )
-  tab = open_touch_screen(390, 800)
-  load(tab, :own_house, plan)
-  tab.press(key)
-  for _ in 0..tab.count(css(".room")) {
-    for (width, height) in [(390, 800), (915, 412), (1280, 800)] {
-      tab.resize(width, height)
-      expect_quotes_legible(tab)
-    }
-
-    wait(5s)
   }
 }

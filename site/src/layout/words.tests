@@ -1,15 +1,14 @@
-// The picture's words, as they measure on a phone.
-import test_tabs { BrowserTab, css, open_blank_tab, wait }
-import ./rules/drafts { draft }
-import ./rules/jobs { Job }
-import ./rules/samples { full_house, stranded_kitchen, unplumbed_house }
-import ./steps { is_within, load }
+// The quotes and the dolls' speech, which have to be legible and clear of each other.
+import test_tabs { BrowserTab, css, open_blank_tab, open_tab, wait }
+import ../rules/drafts { draft }
+import ../rules/jobs { Job }
+import ../rules/samples { full_house, stranded_kitchen, unplumbed_house }
+import ../steps { load, open_touch_screen }
+import ./measures { expect_legible, is_within, least_line_height }
 
 with test_tabs
 
-// A line of 11-pixel type has a box about 12.5 pixels high.
-pub const least_line_height = 12.5
-
+// This has a mouse and full motion, unlike a touch screen, so it waits for the camera.
 fn open_phone(address: Str) -> BrowserTab {
   tab = open_blank_tab()
   tab.resize(390, 800)
@@ -17,20 +16,6 @@ fn open_phone(address: Str) -> BrowserTab {
   tab.visit(address)
   wait(3s)
   tab
-}
-
-pub fn expect_legible(tab: BrowserTab) {
-  lines = tab.bounding_boxes(css(".price-tag text, .speech text, .speech q"))
-  expect lines.all(line => line.height >= least_line_height)
-
-  // Each line is inside its tag or its bubble, and those are in view and clear of all other words.
-  frames = tab.bounding_boxes(css(".price-tag rect, .speech"))
-  expect lines.all(line => frames.any(frame => is_within(line, frame)))
-  stage = tab.bounding_box(css(".stage"))
-  words = tab.bounding_boxes(css(".price-tag rect, .speech, .plot-name, .banner"))
-  for frame in frames {
-    expect is_within(frame, stage) and words.count(other => other.overlaps(frame)) == 1
-  }
 }
 
 test "a newcomer can read the five prices, and each doll in her turn" {
@@ -118,4 +103,42 @@ test "a lost ring's cry and the thanks are legible, with or without a close-up" 
   expect tab.has_text(css(".speech"), "My ring!")
   speech = tab.bounding_box(css(".speech"))
   expect speech.height >= least_line_height and is_within(speech, tab.bounding_box(css(".stage")))
+}
+
+test "no doll's bubble, large or small, touches a quote, whoever's turn it is" {
+  set_time_limit(240s)
+  (plan, key) = each(
+    (full_house, "b"),
+    (unplumbed_house, "e"),
+    (stranded_kitchen, "1"),
+    ("p1Al-p1Br-p1Cl-p1Dr-p1El-w2Cl-w3Cl-w4Cl", "b"),
+  )
+  tab = open_touch_screen(390, 800)
+  load(tab, :own_house, plan)
+  tab.press(key)
+  for _ in 0..tab.count(css(".room")) {
+    for (width, height) in [(390, 800), (915, 412), (1280, 800)] {
+      tab.resize(width, height)
+      expect_legible(tab, words: :quotes)
+    }
+
+    wait(5s)
+  }
+}
+
+test "on a desktop, no doll's bubble covers a quote, whoever's turn it is" {
+  set_time_limit(120s)
+  (plan, tool) =
+    each((full_house, "Brick up"), (unplumbed_house, "Refit"), (stranded_kitchen, "bathroom"))
+  tab = open_tab("/?house={plan}")
+  tab.set_frame_rate(4)
+  tab.click(tool)
+  wait(3s)
+  tags = tab.bounding_boxes(css(".price-tag"))
+  expect tags.size >= 6
+  for _ in 0..tab.count(css(".room")) {
+    bubble = tab.bounding_box(css(".speech"))
+    expect not tags.any(tag => tag.overlaps(bubble))
+    wait(5s)
+  }
 }
