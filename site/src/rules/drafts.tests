@@ -1,9 +1,8 @@
 // Plans that may have been spoiled, for the tests of saves and links.
 import random
-import ./helpers { many_moves, settled }
-import ./house { House }
-import ./model { Model }
+import ./helpers { many_moves, mix_for, settled }
 import ./plans { write_plan }
+import ./walk { Pair }
 
 const scribbles: List<Text> = ["zzz", "", "k1B", "K1Bl", "k5Al", "k1Blp1Cl"]
 
@@ -12,16 +11,16 @@ pub data Draft { plan: Text, sound: Text }
 
 // Up to `faults` of its words are scribbles, or moves that can't be made.
 pub fn draft(seed: u64, faults: Int) -> Draft {
-  // The seeds that give more refits or knocks get more moves, and so about as many rooms.
-  var dice = random.new(seed), house = House(), model = Model {}
+  var dice = random.new(seed), pair = Pair {}
   var words = List<Text>(), sound = List<Text>()
-  for wanted in many_moves(seed)[..12 + 4 * Int(seed % 3) + 8 * Int(seed % 4 / 2)] {
+
+  // Going by rounds gives every mix about as many rooms.
+  for wanted in many_moves(seed)[..mix_for(seed).moves_in(12)] {
     is_careless = words.size - sound.size < faults and dice.below(3) == 0
-    move = if is_careless { wanted } else { settled(house, wanted) }
+    move = if is_careless { wanted } else { settled(pair.house, wanted) }
     if is_careless and dice.below(2) == 0 {
       words.push(scribbles[dice.below(scribbles.size)])
-    } else if model.build(move) {
-      for run in house.make(move) else panic("the model allowed it") { model.lay(run.spots) }
+    } else if pair.make(move) is not none {
       words.push(write_plan([move]))
       sound.push(write_plan([move]))
     } else if is_careless {

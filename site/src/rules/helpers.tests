@@ -43,16 +43,29 @@ pub fn settled(house: House, move: Move) -> Move {
   :add(Room { ..room, plot: free else room.plot })
 }
 
-// Once they're settled, these fill most of a house. A generated list seldom gets to the top storey.
+// What a seed's moves have besides rooms and bricks. The moves come in rounds, with a room or some
+// bricks in each. Of every three rounds, about `refits` have a refit too. If there are knocks, about
+// one has more bricks and a knock.
+pub data Mix { refits: Int, has_knocks: Bool }
+
 // A third of the seeds give no refits, and half of them no knocks.
+pub fn mix_for(seed: u64) -> Mix { Mix { refits: Int(seed % 3), has_knocks: seed % 4 >= 2 } }
+
+// How many moves this many rounds come to, on average.
+pub fn Mix.moves_in(self, rounds: Int) -> Int {
+  rounds * (3 + @refits + if @has_knocks { 2 } else { 0 }) / 3
+}
+
+// Once they're settled, these fill most of a house. A generated list seldom gets to the top storey.
 pub fn many_moves(seed: u64) -> List<Move> {
+  mix = mix_for(seed)
   var dice = random.new(seed), refit_dice = random.new(~seed), moves = List<Move>()
   var knock_dice = random.new(seed +% 1)
   for _ in 0..36 {
     room = any_room(edit dice)
     moves.push(if dice.below(3) == 0 { :brick_up(room.plot) } else { :add(room) })
-    if refit_dice.below(3) < Int(seed % 3) { moves.push(:refit(any_room(edit refit_dice))) }
-    if seed % 4 >= 2 and knock_dice.below(3) == 0 {
+    if refit_dice.below(3) < mix.refits { moves.push(:refit(any_room(edit refit_dice))) }
+    if mix.has_knocks and knock_dice.below(3) == 0 {
       // These bricks are aimed low, where there's more often a doorway to take them.
       plot = any_room(edit knock_dice).plot
       moves.push(:brick_up(Plot { ..plot, storey: plot.storey / 3 }))

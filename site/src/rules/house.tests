@@ -1,7 +1,8 @@
 import ./grid { all_plots }
-import ./helpers { add, house_of, knock, many_moves, refit, settled }
+import ./helpers { add, house_of, knock, many_moves, refit }
 import ./model { Model, cell }
 import ./quote { quote_for }
+import ./walk { Pair, Step, grown, walk }
 
 fn prices(runs: List<Run>?) -> List<Int> { (runs else []).map(run => run.price) }
 
@@ -92,53 +93,64 @@ test "a later pipe has to go round a doorway that was knocked through" {
 }
 
 fn check_against_model(moves: [Move]) {
-  var house = House(), model = Model {}, total = 0
-  for wanted in moves {
-    move = settled(house, wanted)
-    quoted = quote_for(house, move)
-    (old_pipes, old_fees, were_stranded) = (copy model.pipes, model.fees, model.stranded_drains())
-    expect house.allows(move) == model.build(move)
-    runs = house.make(move) else continue
-    expect house.rooms() == model.rooms
-    expect Set.of(house.shell.doorways.map(cell)) == model.doorways
+  var total = 0
+  for step in walk(moves) {
+    total += step.runs.sum(run => run.price)
+    expect step.now.house.bill() == total + step.now.model.fees
+    check_runs(step)
+    check_house(step.now.house, step.now.model)
+    check_quote(step)
+  }
+}
 
-    if move is :knock_through(_) { expect runs.is_empty() }
+// This takes the model through the move again, to price each run at the moment that it was laid.
+fn check_runs(step: Step) {
+  var model = copy step.was.model
+  expect model.build(step.move)
+  if step.move is :knock_through(_) { expect step.runs.is_empty() }
 
-    // The dearest fixture comes first, by the prices before any of these runs was laid.
-    estimates = runs.filter_map(run => model.price_from(cell(run.spots[0])))
-    expect estimates == estimates.sorted().reversed()
+  // The dearest fixture comes first, by the prices before any of these runs was laid.
+  estimates = step.runs.filter_map(run => model.price_from(cell(run.spots[0])))
+  expect estimates == estimates.sorted().reversed()
 
-    for run in runs {
-      drain = cell(run.spots[0])
-      expect model.stranded_drains().has(drain) and model.price_from(drain) == run.price
-      model.lay(run.spots)
-      total += run.price
-    }
+  for run in step.runs {
+    drain = cell(run.spots[0])
+    expect model.stranded_drains().has(drain) and model.price_from(drain) == run.price
+    model.lay(run.spots)
+  }
+}
 
-    expect house.bill() == total + model.fees and house.pipes.size == model.pipes.size
-    expect house.pipes.all((from, to) => model.pipes.get(cell(from)) == cell(to))
-    wet = house.wet_pipes()
-    expect Set.of(wet.keys().map(cell)) == model.wet_pipes()
-    if model.fees == 0 { expect wet == house.pipes }
-    hollows = model.hollows()
-    expect model.pipes.all((from, to) => hollows.has(from) and hollows.has(to))
-    expect house.out_of_order().map(fixture => cell(fixture.drain)) == model.stranded_drains()
-    for fixture in house.shell.fixtures() {
-      expect house.is_working(fixture) == (model.price_from(cell(fixture.drain)) is not none)
-    }
+fn check_house(house: House, model: Model) {
+  expect house.rooms() == model.rooms
+  expect Set.of(house.shell.doorways.map(cell)) == model.doorways
+  expect house.pipes.size == model.pipes.size
+  expect house.pipes.all((from, to) => model.pipes.get(cell(from)) == cell(to))
+  wet = house.wet_pipes()
+  expect Set.of(wet.keys().map(cell)) == model.wet_pipes()
+  if model.fees == 0 { expect wet == house.pipes }
+  hollows = model.hollows()
+  expect model.pipes.all((from, to) => hollows.has(from) and hollows.has(to))
+  expect house.out_of_order().map(fixture => cell(fixture.drain)) == model.stranded_drains()
+  for fixture in house.shell.fixtures() {
+    expect house.is_working(fixture) == (model.price_from(cell(fixture.drain)) is not none)
+  }
+}
 
-    // The move did just what its quote said.
-    expect quoted.price == runs.sum(run => run.price) + model.fees - old_fees
-    expect quoted.stranded == model.stranded_by(move)
-    expect quoted.mended == were_stranded.count(drain => model.pipes.has(drain))
-    if move is not :refit(_) {
-      expect quoted.stranded - quoted.mended == model.stranded_drains().size - were_stranded.size
-    }
+// The move did just what its quote said.
+fn check_quote(step: Step) {
+  quoted = quote_for(step.was.house, step.move)
+  (was, now) = (step.was.model, step.now.model)
+  were_stranded = was.stranded_drains()
+  expect quoted.price == step.runs.sum(run => run.price) + now.fees - was.fees
+  expect quoted.stranded == now.stranded_by(step.move)
+  expect quoted.mended == were_stranded.count(drain => now.pipes.has(drain))
+  if step.move is not :refit(_) {
+    expect quoted.stranded - quoted.mended == now.stranded_drains().size - were_stranded.size
+  }
 
-    expect quoted.new_pipes.size == model.pipes.size - old_pipes.size
-    for from, to in quoted.new_pipes {
-      expect not old_pipes.has(cell(from)) and model.pipes.get(cell(from)) == cell(to)
-    }
+  expect quoted.new_pipes.size == now.pipes.size - was.pipes.size
+  for from, to in quoted.new_pipes {
+    expect not was.pipes.has(cell(from)) and now.pipes.get(cell(from)) == cell(to)
   }
 }
 
@@ -151,14 +163,7 @@ test "a house that's nearly full agrees with the model too" (seed: u64) {
 }
 
 test "the model agrees on which of a house's twenty walls can be knocked through" (seed: u64) {
-  var house = House(), model = Model {}
-  for wanted in many_moves(seed) {
-    move = settled(house, wanted)
-    runs = house.make(move) else continue
-    expect model.build(move)
-    for run in runs { model.lay(run.spots) }
-  }
-
+  Pair { house, model } = grown(many_moves(seed))
   for plot in all_plots() {
     var trial = copy model
     expect house.allows(:knock_through(plot)) == trial.build(:knock_through(plot))

@@ -1,7 +1,8 @@
-import ./helpers { add, house_of, many_moves, refit, settled }
+import ./helpers { add, house_of, many_moves, refit }
 import ./house { Move }
 import ./model { Cell, Model, drains_of, left_wall, right_wall }
 import ./plans { read_plan }
+import ./walk { Pair, walk }
 import ./wishes { Wish }
 
 fn opinions(moves: [Move]) -> List<Opinion> {
@@ -94,13 +95,8 @@ fn model_complaint(model: Model, wet: Set<Cell>, room: Room) -> Complaint? {
 }
 
 test "the dolls and the clients judge a growing house as a plain model does" (seed: u64) {
-  var house = House(), model = Model {}
-  for wanted in many_moves(seed) {
-    move = settled(house, wanted)
-    runs = house.make(move) else continue
-    expect model.build(move)
-    for run in runs { model.lay(run.spots) }
-
+  for step in walk(many_moves(seed)) {
+    Pair { house, model } = step.now
     wet = model.wet_pipes()
     cross = model.rooms.filter(room => model_complaint(model, wet, room) is not none)
     sinks = model.rooms.count(room => not drains_of(room).is_empty())
