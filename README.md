@@ -37,6 +37,7 @@ A link opens exactly the house that it describes, or changes nothing. One that's
 - **Tabs share one open job,** so a link that opens in a new tab takes the others to the friend's house too.
 - **A second tab shows a lost ring in the trap,** while the first is still following it.
 - **Two saves at the same instant may lose a move.** Both tabs then show the other's.
+- **A save that's cut short loses every house and best bill.** There's a notice, but the page offers no way back. The next save copies the old text to `dollhouse.unread` in the browser's storage.
 - **There's no redo.** Nothing brings back what Undo, Start over or a link took down.
 - **A second tap is ignored for just one second.** For the first second after Try again or Start over opens its question, a tap or click where that button was is no answer, and the question stays open. After that it counts. Any other answer counts at once, except that Stet itself drops a tap that comes within half a second and a finger's width of the first, even just outside the button.
 - **Bricks with a pipe behind them stay,** though a doll may go on complaining of them. Only Undo or Start over takes a pipe out.
