@@ -1,7 +1,10 @@
 // Refits, played through on the page.
 import test_tabs { css, open_tab, wait }
 import ./rules/samples { show_home }
-import ./steps { best_bills, build, click_all, cross_dolls, drawn_pipes, dull_pipes, figures, lengths_in, open_cottage, quote_on, shown_plan }
+import ./steps {
+  best_bills, build, click_all, cross_dolls, drawn_pipes, dull_pipes, figures, lengths_in,
+  open_cottage, quote_on, shown_plan,
+}
 
 with test_tabs
 

@@ -1,7 +1,9 @@
 import random
 import test_tabs { BrowserTab, css, open_blank_tab, open_tab, wait }
 import ./rules/drafts { Draft, draft }
-import ./steps { best_bills, build, drawn_pipes, dull_pipes, figures, load, open_empty_site, shown_plan, take_job }
+import ./steps {
+  best_bills, build, drawn_pipes, dull_pipes, figures, load, open_empty_site, shown_plan, take_job,
+}
 
 with test_tabs
 

@@ -20,12 +20,13 @@ pub const least_line_height = 12.5
 
 // Quotes are legible in any window. Speech needn't be, since a full bubble shrinks with the house
 // until the caption takes over.
-pub table Words   | lines: Str                                 | frames: Str {
+pub table Words     | lines: Str                                 | frames: Str {
   quotes            | ".price-tag text"                          | ".price-tag rect"
   quotes_and_speech | ".price-tag text, .speech text, .speech q" | ".price-tag rect, .speech"
 }
 
-// Each line is large enough and inside its tag or bubble, which is in view and clear of other words.
+// Each line is large enough and inside its tag or bubble, which is in view and clear of other
+// words.
 pub fn expect_legible(tab: BrowserTab, words: Words = :quotes_and_speech) {
   frames = tab.bounding_boxes(css(words.frames))
   for line in tab.bounding_boxes(css(words.lines)) {

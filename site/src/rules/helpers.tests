@@ -44,8 +44,8 @@ pub fn settled(house: House, move: Move) -> Move {
 }
 
 // What a seed's moves have besides rooms and bricks. The moves come in rounds, with a room or some
-// bricks in each. Of every three rounds, about `refits` have a refit too. If there are knocks, about
-// one has more bricks and a knock.
+// bricks in each. Of every three rounds, about `refits` have a refit too. If there are knocks,
+// about one has more bricks and a knock.
 pub data Mix { refits: Int, has_knocks: Bool }
 
 // A third of the seeds give no refits, and half of them no knocks.
